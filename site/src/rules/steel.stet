@@ -1,0 +1,96 @@
+// A steel bar with a segment for each letter, and what a word's flame does to it.
+import ./temper { Temper }
+
+pub const segment_count = 26
+
+// One dose of flame gives this much heat to its own letter, and spills some on each neighbor.
+pub const dose_heat = 30
+pub const spill_heat = 10
+
+// A place on the bar, from 0 for A to 25 for Z.
+pub type Place = Int where 0 <= it < segment_count
+
+pub fn letter_at(place: Place) -> Char { Char(u8(place) + 'A') }
+
+// How many times the letter at `place` appears in a lowercase word.
+pub fn doses(word: Str, place: Int) -> Int {
+  if not 0 <= place < segment_count { return 0 }
+  word.bytes.count(letter => Int(letter) == 'a' + place)
+}
+
+pub data Segment { heat: Int = 0, peak: Int = 0 }
+
+pub type Bar { pub readonly segments: List<Segment> }
+  claim @segments.size == segment_count
+  claim every segment in @segments { 0 <= segment.heat <= segment.peak }
+
+pub fn Bar.new() -> Bar {
+  claim every segment in result.segments { segment.peak == 0 }
+
+  Bar { segments: List.filled(segment_count, Segment {}) }
+}
+
+pub fn Bar.temper(self, place: Place) -> Temper { temper.at_peak(@segments[place].peak) }
+
+pub fn Bar.pattern(self) -> List<Temper> {
+  claim result.size == segment_count
+  claim every place: Place { result[place] == temper.at_peak(@segments[place].peak) }
+
+  @segments.map(segment => temper.at_peak(segment.peak))
+}
+
+fn Segment.at_heat(self, heat: Int) -> Segment { Segment { heat, peak: max(@peak, heat) } }
+
+// Every peak is the highest heat that its segment has had, up to and including `after`.
+spec fn tracks_peaks(before: Bar, after: Bar) -> Bool {
+  every place: Place {
+    after.segments[place].peak == max(before.segments[place].peak, after.segments[place].heat)
+  }
+}
+
+// The bar at its hottest, just as the flame has visited every letter of the word.
+pub fn Bar.heated(self, word: Str) -> Bar {
+  claim tracks_peaks(self, result)
+  claim every place: Place {
+    result.segments[place].heat - @segments[place].heat
+      == dose_heat * word.bytes.count(letter => Int(letter) == 'a' + place)
+        + spill_heat * (doses(word, place - 1) + doses(word, place + 1))
+  }
+
+  Bar {
+    segments: List.filled_by(segment_count, place => {
+      spills = doses(word, place - 1) + doses(word, place + 1)
+      gain = dose_heat * doses(word, place) + spill_heat * spills
+      @segments[place].at_heat(@segments[place].heat + gain)
+    }),
+  }
+}
+
+// The bar after the pause between two words. Each segment passes a fifth of its heat to each
+// neighbor, and then half of all the heat fades.
+pub fn Bar.rested(self) -> Bar {
+  claim tracks_peaks(self, result)
+  claim every hottest: Int {
+    if every segment in @segments { segment.heat <= hottest } {
+      every segment in result.segments { 2 * segment.heat <= hottest }
+    }
+  }
+
+  Bar {
+    segments: List.filled_by(segment_count, place => {
+      // An end has nowhere to pass one of its fifths, so it stands in for its missing neighbor.
+      left = @segments[max(place - 1, 0)].heat
+      right = @segments[min(place + 1, segment_count - 1)].heat
+      spread = (left + 3 * @segments[place].heat + right) / 5
+      @segments[place].at_heat(spread / 2)
+    }),
+  }
+}
+
+// The bar after a whole turn.
+pub fn Bar.after(self, word: Str) -> Bar {
+  // No color ever goes back.
+  claim every place: Place { Int(result.temper(place)) >= Int(@temper(place)) }
+
+  @heated(word).rested()
+}
