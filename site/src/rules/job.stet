@@ -1,0 +1,90 @@
+// One attempt at an order: the words played so far, the bar that they've made, and its grade.
+import ../words/dictionary { Word }
+import ./order { Order, outcome }
+import ./steel { Bar, Place, segment_count }
+
+// A bar with no more than this many wrong letters still earns a star.
+pub const near_miss = 3
+
+pub type Stars = Int where 0 <= it <= 3
+
+// How a segment's color stands to the one that was ordered.
+pub type Fit = under | matched | over
+
+pub fn fits(bar: Bar, sample: Bar) -> List<Fit> {
+  claim result.size == segment_count
+  claim every place: Place {
+    (result[place] == :matched) == (bar.temper(place) == sample.temper(place))
+      and (result[place] == :over) == (Int(bar.temper(place)) > Int(sample.temper(place)))
+  }
+
+  List.filled_by(segment_count, place => {
+    (made, wanted) = (Int(bar.temper(place)), Int(sample.temper(place)))
+    if made < wanted { Fit.under } else if made > wanted { Fit.over } else { Fit.matched }
+  })
+}
+
+pub type Job {
+  pub readonly order: Order,
+  pub readonly played: List<Word> = [],
+  pub readonly bar: Bar,
+  pub readonly was_hinted: Bool = false,
+  is_handed_over: Bool = false,
+}
+  // Nothing but the played words ever touches the bar.
+  claim identical(@bar, outcome(@played))
+
+pub fn Job.new(take order: Order) -> Job { Job { order, bar: Bar() } }
+
+pub fn Job.fits(self) -> List<Fit> { fits(@bar, @order.sample) }
+
+pub fn Job.matched_count(self) -> Int { @fits().count(fit => fit == :matched) }
+
+pub fn Job.is_match(self) -> Bool {
+  claim result == every place: Place { @bar.temper(place) == @order.sample.temper(place) }
+
+  @fits().all(fit => fit == :matched)
+}
+
+// A job ends by itself at a perfect match, since another word could only spoil it.
+pub fn Job.is_finished(self) -> Bool { @is_handed_over or @is_match() }
+
+pub fn Job.play(edit self, word: Word) {
+  claim identical(@order, old @order)
+  claim if old @is_finished() { identical(self, old self) } else { @played == old @played + [word] }
+  claim every place: Place { Int(@bar.temper(place)) >= Int((old @bar).temper(place)) }
+
+  if @is_finished() { return }
+  @bar = @bar.after(word.text)
+  @played.push(word)
+}
+
+pub fn Job.note_hint(edit self) { @was_hinted = true }
+
+pub fn Job.hand_over(edit self) { @is_handed_over = true }
+
+// Whether some colored stretch of the order has been made. A blank bar is only a few letters away
+// from a small order, and shouldn't be paid for.
+fn Job.has_matched_color(self) -> Bool {
+  for place, fit in @fits() {
+    if fit == :matched and @bar.temper(place) != :bare { return true }
+  }
+
+  false
+}
+
+pub fn Job.stars(self) -> Stars {
+  claim (result >= 2) == @is_match()
+  claim (result == 3) == (@is_match() and @played.size <= @order.par() and not @was_hinted)
+
+  if @is_match() {
+    return if @played.size <= @order.par() and not @was_hinted { 3 } else { 2 }
+  }
+
+  if segment_count - @matched_count() <= near_miss and @has_matched_color() { 1 } else { 0 }
+}
+
+// Every order can be matched, by playing its recipe.
+pub proof fn recipe_matches(job: Job) {
+  claim if identical(job.played, job.order.recipe) { job.is_match() }
+}

@@ -1,0 +1,29 @@
+// A customer's order, which is a pattern of colors that real words are known to make.
+import ../words/dictionary { Word }
+import ./steel { Bar }
+
+// What a fresh bar becomes when these words are played on it, one after another.
+pub spec fn outcome(words: [Word]) -> Bar {
+  last = words.last() else return Bar()
+  outcome(words[..words.size - 1]).after(last.text)
+}
+
+pub type Order { pub readonly recipe: List<Word>, pub readonly sample: Bar }
+  // Every order is made by playing real words.
+  claim identical(@sample, outcome(@recipe))
+
+pub fn Order.new(recipe: [Word]) -> Order {
+  claim result.recipe == recipe
+
+  var sample = Bar()
+  for turn, word in recipe {
+    invariant identical(sample, outcome(recipe[..turn]))
+
+    sample = sample.after(word.text)
+  }
+
+  Order { recipe, sample }
+}
+
+// Finding the very words of the recipe would be too much to ask, so par allows half as many again.
+pub fn Order.par(self) -> Int { @recipe.size + @recipe.size.ceil_div(2) }
