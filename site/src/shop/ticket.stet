@@ -1,0 +1,61 @@
+// A ticket names an order, in a link and in what the browser saves.
+import time
+import ../rules/order { Order }
+import ../words/dictionary
+import ./customers { Customer }
+import ./invent
+
+pub const walk_in_count = 9999
+
+pub type WalkIn = Int where 1 <= it <= walk_in_count
+pub type Ticket = book(Customer) | daily(time.Date) | walk_in(WalkIn)
+
+pub fn Ticket.code(self) -> Text {
+  match self {
+    :book(customer) => customer.name
+    :daily(date) => "{date}"
+    :walk_in(number) => "{number}"
+  }
+}
+
+pub fn from_code(code: Str) -> Ticket? {
+  if Customer.from_name(code) is some(customer) { return :book(customer) }
+  if time.Date.parse(code) is some(date) { return :daily(date) }
+  :walk_in(try WalkIn.of(try code.to_int()))
+}
+
+pub fn Ticket.order(self) -> Order {
+  match self {
+    :book(customer) => Order(customer.recipe.words().list().filter_map(dictionary.find))
+    :daily(date) => invent.order(date.day_number(), 3)
+    :walk_in(number) => invent.order(-number, 2 + number % 3)
+  }
+}
+
+// What's written on the ticket.
+pub data Wording { customer: Text, item: Text, note: Text }
+
+const walk_in_items: List<Text> = [
+  "A chisel", "A door latch", "A skate blade", "A fish hook", "A belt buckle", "A pen nib",
+  "A spur",
+]
+
+pub fn Ticket.wording(self) -> Wording {
+  match self {
+    :book(customer) => Wording {
+      customer: customer.title,
+      item: customer.item,
+      note: customers.note(customer),
+    }
+    :daily(date) => Wording {
+      customer: "The guild, {date}",
+      item: "The day's test piece",
+      note: "Every smith in town gets this same pattern. Let's see yours.",
+    }
+    :walk_in(number) => Wording {
+      customer: "Walk-in no. {number}",
+      item: walk_in_items[number % walk_in_items.size],
+      note: "I've no idea how this was made, but I'd like another just like it.",
+    }
+  }
+}
