@@ -1,0 +1,31 @@
+// Where things go on a canvas, in CSS pixels.
+import ../rules/steel { segment_count }
+
+pub data Area { width: F64, height: F64 }
+
+pub fn Area.is_narrow(self) -> Bool { @width < 640.0 }
+
+// A box that's divided into a cell for each letter.
+pub data Row { left: F64, top: F64, width: F64, height: F64 }
+
+// A row across the area, between two fractions of its height. A wide area keeps margins for labels.
+pub fn Area.row(self, from: F64, to: F64) -> Row {
+  (left, right) = if @is_narrow() { (6.0, 6.0) } else { (72.0, 24.0) }
+  Row {
+    left,
+    top: (from * @height).round(),
+    width: @width - left - right,
+    height: ((to - from) * @height).round(),
+  }
+}
+
+pub fn Row.cell_width(self) -> F64 { @width / F64(segment_count) }
+pub fn Row.bottom(self) -> F64 { @top + @height }
+pub fn Row.middle(self) -> F64 { @top + @height / 2.0 }
+
+// The middle of a letter's cell. A place such as 0.5 is between two letters.
+pub fn Row.x(self, place: F64) -> F64 { @left + (place + 0.5) * @cell_width() }
+
+// The rows of the forge.
+pub fn Area.order_row(self) -> Row { @row(0.47, 0.535) }
+pub fn Area.bar_row(self) -> Row { @row(0.56, 0.75) }

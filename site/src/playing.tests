@@ -1,0 +1,46 @@
+// Steps and questions that the page tests share.
+import test_tabs { BrowserTab, TestColor, css, wait }
+import ./paint/color
+import ./paint/layout { Area, Row }
+import ./rules/temper { Temper }
+
+pub fn play(tab: BrowserTab, words: Str) {
+  for word in words.words() {
+    tab.type("Word", word)
+    tab.press("enter")
+  }
+
+  wait(100ms)
+}
+
+pub fn advice(tab: BrowserTab) -> Text { tab.texts(css("#advice")).join("") }
+
+// The words played, the par, and how many letters are off.
+pub fn figures(tab: BrowserTab) -> List<Text> { tab.texts(css(".slip dd")) }
+
+pub fn area_of(tab: BrowserTab, canvas: Str) -> Area {
+  box = tab.bounding_box(css(canvas))
+  Area { width: box.width, height: box.height }
+}
+
+// Reads a row's colors back from the canvas, with a digit for each letter. A dot is bare, 1 is
+// straw, and so on up to 5 for gray.
+pub fn painted(tab: BrowserTab, canvas: Str, row: Row) -> Text {
+  var digits = ""
+  for place in 0..26 {
+    // This spot is clear of the letter, and of any mark.
+    pixel = tab.color_at(css(canvas), row.x(F64(place) - 0.2), row.top + row.height * 0.85)
+    digits.push(".12345"[Int(nearest_temper(pixel))])
+  }
+
+  digits
+}
+
+fn nearest_temper(pixel: TestColor) -> Temper {
+  Temper.all.min_by(shade => {
+    paint = color.of(shade)
+    (paint.red - F64(pixel.r)).abs()
+      + (paint.green - F64(pixel.g)).abs()
+      + (paint.blue - F64(pixel.b)).abs()
+  }) else panic("there are tempers")
+}

@@ -1,0 +1,71 @@
+// The workbench, where words are typed and the bar is heated.
+import ../paint/forge { Scene }
+import ../shop/remarks
+import ../smithy
+import ./canvas { Canvas }
+
+pub view Bench() {
+  live sample = smithy.work.order.sample
+  live scene = Scene { sample: @sample, bar: smithy.work.bar }
+
+  <Canvas
+    id="forge"
+    picture={:forge(@scene)}
+    aria-label="Order: {remarks.colors(@sample)}. Yours: {remarks.colors(smithy.work.bar)}."
+  />
+  <Advice/>
+  <WordForm/>
+  <Tools/>
+}
+
+view Advice() {
+  <p id="advice" role="status" class.danger={smithy.refusal is not none}>
+    {smithy.refusal else remarks.standing(smithy.work)}
+  </p>
+}
+
+view WordForm() {
+  <form
+    class="word-form"
+    on.submit={
+      smithy.fire()
+      Window.focus("word")
+    }
+  >
+    <input
+      id="word"
+      aria-label="Word"
+      placeholder="Type a word"
+      autofocus
+      autocomplete="off"
+      autocapitalize="none"
+      spellcheck="false"
+      maxlength="20"
+      value={smithy.typed}
+      on.input={smithy.set_typed(value)}
+    />
+    <button class="primary">"Fire"</button>
+  </form>
+}
+
+view Tools() {
+  live is_untouched = smithy.work.played.is_empty()
+
+  <div class="tools">
+    <ol class="words" id="played" aria-label="Words played">
+      for turn, word in smithy.work.played key turn { <li>{word.text}</li> }
+    </ol>
+    <div class="row">
+      <button
+        class="ghost"
+        disabled={@is_untouched}
+        on.click={
+          smithy.take_fresh_bar()
+          Window.focus("word")
+        }
+      >
+        "Fresh bar"
+      </button>
+    </div>
+  </div>
+}

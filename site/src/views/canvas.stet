@@ -1,0 +1,41 @@
+// A canvas that stays sharp at whatever size the style sheet gives it, and is repainted only when
+// its picture or its size changes.
+import browser
+import ../paint/forge
+import ../paint/layout { Area }
+
+pub type Picture = forge(forge.Scene)
+
+pub view Canvas(picture: Picture, ...canvas) {
+  var surface: HTMLCanvasElement? = none
+  var area = Area { width: 0.0, height: 0.0 }
+
+  fn watch_size(element: HTMLCanvasElement) {
+    @surface = element
+    ResizeObserver(_ => {
+      @area = Area { width: F64(element.client_width), height: F64(element.client_height) }
+    }).observe(element)
+  }
+
+  task repaint {
+    restart on picture, @area
+
+    if @surface is some(surface) and @area.width > 0.0 { paint(surface, @area, picture) }
+  }
+
+  <canvas role="img" on.mount={watch_size(element)} ...></canvas>
+}
+
+fn paint(surface: HTMLCanvasElement, area: Area, picture: Picture) {
+  pen = surface.get_context("2d") else return
+  density = window.device_pixel_ratio
+  surface.width = (area.width * density).round().to_int_clamped(1, 16_000)
+  surface.height = (area.height * density).round().to_int_clamped(1, 16_000)
+  pen.scale(density, density)
+  pen.text_baseline = :middle
+  pen.line_cap = :round
+  pen.line_join = :round
+  match picture {
+    :forge(scene) => forge.paint(pen, area, scene)
+  }
+}
