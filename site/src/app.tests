@@ -41,3 +41,18 @@ test "text that isn't a listed word is explained, kept for mending, and costs no
   expect advice(tab) == "“mnoo” isn't on the smithy's word list."
   expect tab.value("Word") == "mnoo" and figures(tab) == ["0", "2", "3"]
 }
+
+test "a typed word is forecast, and changes nothing until it's fired" {
+  tab = open_tab("/")
+  tab.type("Word", "mom")
+  expect advice(tab) == "Careful: MOM would overheat M."
+  tab.type("Word", "moo")
+  expect advice(tab) == "MOO would finish M."
+  tab.type("Word", "no")
+  expect advice(tab) == "NO would warm the bar, but finish no letter."
+  tab.type("Word", " Moon ")
+  expect advice(tab) == "MOON would finish the order!"
+  wait(100ms)
+  expect painted(tab, "#forge", area_of(tab, "#forge").bar_row()) == ".........................."
+  expect figures(tab) == ["0", "2", "3"]
+}

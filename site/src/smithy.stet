@@ -12,6 +12,15 @@ pub var typed = ""
 pub var refusal: Text? = none
 
 pub live spelling = @typed.trim().lower_ascii()
+live typed_word = dictionary.find(@spelling)
+
+pub live advice: Text = if @refusal is some(reason) {
+  reason
+} else if @typed_word is some(word) {
+  remarks.forecast(@work, word)
+} else {
+  remarks.standing(@work)
+}
 
 pub fn set_typed(text: Str) {
   @typed = text
@@ -19,7 +28,7 @@ pub fn set_typed(text: Str) {
 }
 
 pub fn fire() {
-  word = dictionary.find(@spelling) else {
+  word = @typed_word else {
     @refusal = remarks.refusal(@spelling)
     return
   }

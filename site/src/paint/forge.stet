@@ -4,15 +4,27 @@ import ../rules/job
 import ../rules/steel { Bar }
 import ./brush
 import ./color
+import ./flame
+import ./gauge
 import ./layout { Area, Row }
 import ./marks
 import ./metal
 
-pub data Scene { sample: Bar, bar: Bar }
+// `aim` has the letters that have been typed, but not yet fired.
+pub data Scene { sample: Bar, bar: Bar, aim: Text }
 
 pub fn paint(pen: CanvasRenderingContext2D, area: Area, scene: Scene) {
+  paint_gauge(pen, area.gauge_row(), scene)
   paint_order(pen, area.order_row(), scene)
   paint_bar(pen, area.bar_row(), scene)
+  flame.paint_doses(pen, area.bar_row(), scene.aim)
+}
+
+fn paint_gauge(pen: CanvasRenderingContext2D, row: Row, scene: Scene) {
+  gauge.paint_scale(pen, row)
+  gauge.paint_windows(pen, row, scene.bar, scene.sample)
+  gauge.paint_columns(pen, row, scene.bar.segments)
+  gauge.paint_forecast(pen, row, scene.bar, scene.sample, scene.aim)
 }
 
 // The order is a strip of paint chips, which are checked off as they're matched.

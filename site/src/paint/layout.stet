@@ -27,5 +27,6 @@ pub fn Row.middle(self) -> F64 { @top + @height / 2.0 }
 pub fn Row.x(self, place: F64) -> F64 { @left + (place + 0.5) * @cell_width() }
 
 // The rows of the forge.
+pub fn Area.gauge_row(self) -> Row { @row(0.03, 0.455) }
 pub fn Area.order_row(self) -> Row { @row(0.47, 0.535) }
 pub fn Area.bar_row(self) -> Row { @row(0.56, 0.75) }

@@ -6,7 +6,7 @@ import ./canvas { Canvas }
 
 pub view Bench() {
   live sample = smithy.work.order.sample
-  live scene = Scene { sample: @sample, bar: smithy.work.bar }
+  live scene = Scene { sample: @sample, bar: smithy.work.bar, aim: smithy.spelling }
 
   <Canvas
     id="forge"
@@ -19,9 +19,7 @@ pub view Bench() {
 }
 
 view Advice() {
-  <p id="advice" role="status" class.danger={smithy.refusal is not none}>
-    {smithy.refusal else remarks.standing(smithy.work)}
-  </p>
+  <p id="advice" role="status" class.danger={smithy.refusal is not none}>{smithy.advice}</p>
 }
 
 view WordForm() {
