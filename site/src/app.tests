@@ -56,3 +56,25 @@ test "a typed word is forecast, and changes nothing until it's fired" {
   expect painted(tab, "#forge", area_of(tab, "#forge").bar_row()) == ".........................."
   expect figures(tab) == ["0", "2", "3"]
 }
+
+test "the bar colors a letter at a time, and a fresh bar stops the torch" {
+  tab = open_tab("/")
+  row = area_of(tab, "#forge").bar_row()
+  tab.type("Word", "zebra")
+  tab.press("enter")
+  wait(570ms)
+  expect painted(tab, "#forge", row) == "....1....................1"
+
+  tab.click("Fresh bar")
+  wait(600ms)
+  expect painted(tab, "#forge", row) == ".........................."
+}
+
+test "with reduced motion, a word's colors appear at once" {
+  tab = open_tab("/")
+  tab.set_reduced_motion(true)
+  tab.type("Word", "zebra")
+  tab.press("enter")
+  wait(50ms)
+  expect painted(tab, "#forge", area_of(tab, "#forge").bar_row()) == "11..1............1.......1"
+}

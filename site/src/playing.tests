@@ -4,13 +4,15 @@ import ./paint/color
 import ./paint/layout { Area, Row }
 import ./rules/temper { Temper }
 
+// Fires the words without a pause, and then waits for the torch to finish.
 pub fn play(tab: BrowserTab, words: Str) {
+  tab.set_frame_rate(10)
   for word in words.words() {
     tab.type("Word", word)
     tab.press("enter")
   }
 
-  wait(100ms)
+  wait(4s)
 }
 
 pub fn advice(tab: BrowserTab) -> Text { tab.texts(css("#advice")).join("") }

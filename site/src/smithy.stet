@@ -1,4 +1,5 @@
 // The state of the game, and everything that the player can do to it.
+import ./paint/firing { Firing }
 import ./rules/job { Job }
 import ./shop/remarks
 import ./shop/ticket { Ticket }
@@ -10,6 +11,9 @@ pub var typed = ""
 
 // Why the typed text was turned down. It goes at the next key.
 pub var refusal: Text? = none
+
+// The latest turn, for as long as it's being shown.
+pub var replay: Firing? = none
 
 pub live spelling = @typed.trim().lower_ascii()
 live typed_word = dictionary.find(@spelling)
@@ -33,11 +37,33 @@ pub fn fire() {
     return
   }
 
+  show_turn(Firing { before: @work.bar, word: word.text })
   @work.play(word)
   set_typed("")
 }
 
+// A quick typist's next word cuts this short.
+action show_turn(turn: Firing) {
+  restart if running
+
+  if Window.matches_media("(prefers-reduced-motion: reduce)") { return }
+  @replay = turn
+  start = await Window.next_frame()
+  while @replay?.is_over() == false {
+    now = await Window.next_frame()
+    @replay = Firing { ..turn, seconds: (now - start) / 1000.0 }
+  }
+
+  @replay = none
+}
+
+fn stop_showing_turn() {
+  show_turn.stop()
+  @replay = none
+}
+
 pub fn take_fresh_bar() {
+  stop_showing_turn()
   @work = Job(@work.order)
   set_typed("")
 }

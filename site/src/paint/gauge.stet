@@ -51,8 +51,8 @@ pub fn paint_windows(pen: CanvasRenderingContext2D, row: Row, bar: Bar, sample: 
 // Each column is the heat that a segment has now, under a chalk line at the most that it's had.
 pub fn paint_columns(pen: CanvasRenderingContext2D, row: Row, segments: [Segment]) {
   fire = pen.create_linear_gradient(0, row.bottom(), 0, row.top)
-  fire.add_color_stop(0, "#c2470f")
-  fire.add_color_stop(0.3, color.ember.css())
+  fire.add_color_stop(0, "#a85a14")
+  fire.add_color_stop(0.3, "#f2a53c")
   fire.add_color_stop(1, "#fff0b8")
   for place, segment in segments {
     if segment.peak == 0 { continue }

@@ -38,3 +38,12 @@ test "the columns show the heat that's left, and the forecast stands on top of i
   expect column_ends_at(tab, 'n', 47) and pixel(tab, 'n', 30) == safe
   expect column_ends_at(tab, 'l', 21) and pixel(tab, 'l', 15) == safe
 }
+
+test "a word typed while the torch is still at work is forecast on the bar that it will meet" {
+  tab = open_tab("/")
+  tab.type("Word", "no")
+  tab.press("enter")
+  tab.type("Word", "mom")
+  wait(50ms)
+  expect column_ends_at(tab, 'm', 67)
+}

@@ -1,4 +1,5 @@
 // The workbench, where words are typed and the bar is heated.
+import ../paint/firing
 import ../paint/forge { Scene }
 import ../shop/remarks
 import ../smithy
@@ -6,7 +7,8 @@ import ./canvas { Canvas }
 
 pub view Bench() {
   live sample = smithy.work.order.sample
-  live scene = Scene { sample: @sample, bar: smithy.work.bar, aim: smithy.spelling }
+  live frame = smithy.replay?.frame() else firing.still(smithy.work.bar)
+  live scene = Scene { sample: @sample, bar: smithy.work.bar, frame: @frame, aim: smithy.spelling }
 
   <Canvas
     id="forge"
