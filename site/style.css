@@ -107,6 +107,40 @@ h1 {
   text-transform: uppercase;
 }
 
+/* The verdict */
+
+.verdict { display: grid; grid-template-columns: minmax(0, 1fr); gap: 0.9rem; text-align: center }
+.verdict h2 { margin: 0; font-size: 1.9rem; outline: none }
+.verdict p { margin: 0.2rem 0 0; font-size: 1rem }
+.verdict .stars { font-size: 2.2rem; line-height: 1.2 }
+.verdict .row, .verdict .words { justify-content: center }
+.verdict details { justify-self: center; border: 0; color: var(--faded) }
+
+.stars { color: #51463d; white-space: nowrap }
+.stars span { display: inline-block }
+.stars .earned { color: var(--straw); text-shadow: 0 0 0.5em #e8a03c80 }
+
+.cloth {
+  padding: 0.8rem 0;
+  border-radius: 10px;
+  background: radial-gradient(70% 90% at 50% 40%, #1f4034, #0f211b);
+  outline: 1px dashed #e8c86c40;
+  outline-offset: -5px;
+}
+
+.cloth p { margin: 0; font: italic 1.1rem var(--serif) }
+#counter { height: 14rem }
+
+@media (prefers-reduced-motion: no-preference) {
+  .verdict { animation: appear 0.5s }
+  .verdict .earned { animation: stamp 0.35s 0.2s backwards }
+  .verdict .earned:nth-child(2) { animation-delay: 0.4s }
+  .verdict .earned:nth-child(3) { animation-delay: 0.6s }
+}
+
+@keyframes appear { from { opacity: 0.1 } }
+@keyframes stamp { from { opacity: 0; scale: 2.5 } }
+
 @media (width < 42rem) {
   .smithy { padding-inline: 0.4rem }
   .slip { flex-direction: column; align-items: stretch; padding: 0.6rem 0.8rem }
@@ -115,6 +149,8 @@ h1 {
   .slip dl div { display: flex; align-items: baseline; gap: 0.4rem; padding: 0; border: 0 }
   .slip dd { font-size: 1.2rem }
   #forge { height: 17rem }
+  #counter { height: 10rem }
+  .cloth { outline: none }
   #advice { min-height: 3em }
   .tools { flex-direction: column }
 }

@@ -2,6 +2,7 @@
 import ./rules/steel { segment_count }
 import ./smithy
 import ./views/bench { Bench }
+import ./views/verdict { Verdict }
 
 view Page() {
   <div class="smithy dark">
@@ -10,7 +11,7 @@ view Page() {
     </header>
     <main>
       <OrderSlip/>
-      <Bench/>
+      if smithy.shows_verdict { <Verdict/> } else { <Bench/> }
     </main>
   </div>
 }

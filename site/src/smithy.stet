@@ -15,12 +15,13 @@ pub var refusal: Text? = none
 // The latest turn, for as long as it's being shown.
 pub var replay: Firing? = none
 
+pub live shows_verdict = @work.is_finished() and @replay is none
 pub live spelling = @typed.trim().lower_ascii()
 live typed_word = dictionary.find(@spelling)
 
 pub live advice: Text = if @refusal is some(reason) {
   reason
-} else if @typed_word is some(word) {
+} else if @typed_word is some(word) and not @work.is_finished() {
   remarks.forecast(@work, word)
 } else {
   remarks.standing(@work)
@@ -32,6 +33,7 @@ pub fn set_typed(text: Str) {
 }
 
 pub fn fire() {
+  if @work.is_finished() { return }
   word = @typed_word else {
     @refusal = remarks.refusal(@spelling)
     return
@@ -66,4 +68,9 @@ pub fn take_fresh_bar() {
   stop_showing_turn()
   @work = Job(@work.order)
   set_typed("")
+}
+
+pub fn hand_over() {
+  stop_showing_turn()
+  @work.hand_over()
 }

@@ -8,6 +8,7 @@ fn rgb(red: F64, green: F64, blue: F64) -> Color { Color { red, green, blue } }
 pub const chalk = rgb(240, 232, 218)
 pub const soot = rgb(22, 18, 16)
 pub const ember = rgb(255, 138, 48)
+pub const verdigris = rgb(120, 190, 150)
 pub const alarm = rgb(255, 84, 72)
 
 pub table of(shade: Temper) -> Color {

@@ -9,7 +9,7 @@ pub fn Area.is_narrow(self) -> Bool { @width < 640.0 }
 pub data Row { left: F64, top: F64, width: F64, height: F64 }
 
 // A row across the area, between two fractions of its height. A wide area keeps margins for labels.
-pub fn Area.row(self, from: F64, to: F64) -> Row {
+fn Area.row(self, from: F64, to: F64) -> Row {
   (left, right) = if @is_narrow() { (6.0, 6.0) } else { (72.0, 24.0) }
   Row {
     left,
@@ -30,3 +30,13 @@ pub fn Row.x(self, place: F64) -> F64 { @left + (place + 0.5) * @cell_width() }
 pub fn Area.gauge_row(self) -> Row { @row(0.03, 0.455) }
 pub fn Area.order_row(self) -> Row { @row(0.47, 0.535) }
 pub fn Area.bar_row(self) -> Row { @row(0.56, 0.75) }
+
+// The rows of the counter, which have no labels and so are centered.
+pub fn Area.sample_row(self) -> Row { @centered_row(0.08, 0.42) }
+pub fn Area.marks_row(self) -> Row { @centered_row(0.42, 0.56) }
+pub fn Area.made_row(self) -> Row { @centered_row(0.56, 0.9) }
+
+fn Area.centered_row(self, from: F64, to: F64) -> Row {
+  row = @row(from, to)
+  Row { ..row, left: (@width - row.width) / 2.0 }
+}

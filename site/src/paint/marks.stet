@@ -1,4 +1,4 @@
-// The checks and crosses that say how a segment stands to its order.
+// The checks, rings and crosses that say how a segment stands to its order.
 import browser
 import math { tau }
 import ./brush
@@ -12,6 +12,14 @@ pub fn check(pen: CanvasRenderingContext2D, row: Row, place: Int, tint: Color) {
   pen.stroke_style = tint.css()
   pen.line_width = arm / 2.0
   brush.line(pen, [(x - arm * 1.2, y), (x - arm * 0.3, y + arm), (x + arm * 1.3, y - arm)])
+}
+
+pub fn ring(pen: CanvasRenderingContext2D, row: Row, place: Int) {
+  pen.stroke_style = color.chalk.css()
+  pen.line_width = size(row) / 2.0
+  pen.begin_path()
+  pen.arc(row.x(F64(place)), row.middle(), size(row) * 1.6, 0, tau)
+  pen.stroke()
 }
 
 pub fn cross(pen: CanvasRenderingContext2D, row: Row, place: Int) {

@@ -1,7 +1,7 @@
 import ./helpers { job_after, words }
 
 test "each segment is under, over or matched" {
-  // MOON orders M straw, N bronze and O purple. MOM makes M purple, and N and O straw.
+  // MOON orders M straw, N bronze and O purple. MOM makes M bronze, and N and O straw.
   job = job_after("moon", "mom")
   expect job.fits()[11..16] == [:matched, :over, :under, :under, :matched]
   expect job.matched_count() == 23 and not job.is_finished()

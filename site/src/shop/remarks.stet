@@ -6,17 +6,22 @@ import ../rules/temper { Temper }
 import ../words/dictionary { Word }
 
 // A bar's colors, as in "straw M; bronze N–O".
-pub fn colors(bar: Bar) -> Text {
+fn colors(bar: Bar) -> Text {
   pattern = bar.pattern()
   shown = Temper.all.filter(shade => shade != :bare and pattern.has(shade))
   if shown.is_empty() { return "all bare" }
   shown.map(shade => "{shade.name} {bands.letters_with(pattern, shade)}").join("; ")
 }
 
+pub fn both_bars(work: Job) -> Text {
+  "Order: {colors(work.order.sample)}. Yours: {colors(work.bar)}."
+}
+
+fn letters_that_are(fit: Fit, work: Job) -> Text { bands.letters_with(work.fits(), fit) }
+
 // What's left to do, and what can't be undone.
 pub fn standing(work: Job) -> Text {
-  (under, over) =
-    (bands.letters_with(work.fits(), Fit.under), bands.letters_with(work.fits(), Fit.over))
+  (under, over) = (letters_that_are(:under, work), letters_that_are(:over, work))
   if not over.is_empty() {
     return "Overheated for good: {over}. Carry on, or take a fresh bar."
   }
@@ -37,6 +42,22 @@ pub fn forecast(work: Job, word: Word) -> Text {
 
 fn newly(fit: Fit, now: [Fit], later: [Fit]) -> Text {
   bands.letters_with(List.filled_by(now.size, at => later[at] == fit and now[at] != fit), true)
+}
+
+// What the customer makes of a finished bar.
+pub fn appraisal(work: Job) -> Text {
+  if not work.is_match() { return faults(work) }
+  praise = "Every color matches, in {work.played.size.with_noun("word", "words")}."
+  if work.stars() == 3 { return praise }
+  "{praise} The third star takes {work.order.par()} or fewer, with no hints."
+}
+
+fn faults(work: Job) -> Text {
+  (under, over) = (letters_that_are(:under, work), letters_that_are(:over, work))
+  var sentences = List<Text>()
+  if not over.is_empty() { sentences.push("Overheated: {over}.") }
+  if not under.is_empty() { sentences.push("Too pale: {under}.") }
+  sentences.join(" ")
 }
 
 // Why the forge won't take this text, which isn't on the list.

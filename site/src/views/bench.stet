@@ -4,17 +4,14 @@ import ../paint/forge { Scene }
 import ../shop/remarks
 import ../smithy
 import ./canvas { Canvas }
+import ./parts { WordList }
 
 pub view Bench() {
   live sample = smithy.work.order.sample
   live frame = smithy.replay?.frame() else firing.still(smithy.work.bar)
   live scene = Scene { sample: @sample, bar: smithy.work.bar, frame: @frame, aim: smithy.spelling }
 
-  <Canvas
-    id="forge"
-    picture={:forge(@scene)}
-    aria-label="Order: {remarks.colors(@sample)}. Yours: {remarks.colors(smithy.work.bar)}."
-  />
+  <Canvas id="forge" picture={:forge(@scene)} aria-label={remarks.both_bars(smithy.work)}/>
   <Advice/>
   <WordForm/>
   <Tools/>
@@ -52,9 +49,7 @@ view Tools() {
   live is_untouched = smithy.work.played.is_empty()
 
   <div class="tools">
-    <ol class="words" id="played" aria-label="Words played">
-      for turn, word in smithy.work.played key turn { <li>{word.text}</li> }
-    </ol>
+    <WordList id="played" aria-label="Words played" words={smithy.work.played}/>
     <div class="row">
       <button
         class="ghost"
@@ -66,6 +61,7 @@ view Tools() {
       >
         "Fresh bar"
       </button>
+      <button disabled={@is_untouched} on.click={smithy.hand_over()}>"Hand it over"</button>
     </div>
   </div>
 }

@@ -1,10 +1,12 @@
 // A canvas that stays sharp at whatever size the style sheet gives it, and is repainted only when
 // its picture or its size changes.
 import browser
+import ../paint/counter
 import ../paint/forge
 import ../paint/layout { Area }
+import ../rules/steel { Bar }
 
-pub type Picture = forge(forge.Scene)
+pub type Picture = forge(forge.Scene) | counter(sample: Bar, made: Bar)
 
 pub view Canvas(picture: Picture, ...canvas) {
   var surface: HTMLCanvasElement? = none
@@ -37,5 +39,6 @@ fn paint(surface: HTMLCanvasElement, area: Area, picture: Picture) {
   pen.line_join = :round
   match picture {
     :forge(scene) => forge.paint(pen, area, scene)
+    :counter(sample, made) => counter.paint(pen, area, sample, made)
   }
 }

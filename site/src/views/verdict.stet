@@ -1,0 +1,43 @@
+// The end of a job, where the two bars are compared.
+import ../rules/job { Stars }
+import ../shop/remarks
+import ../smithy
+import ./canvas { Canvas }
+import ./parts { StarRow, WordList }
+
+table headline(stars: Stars) -> Str {
+  3    => "A masterwork"
+  2    => "A perfect match"
+  1    => "Near enough to sell"
+  else => "One for the scrap bin"
+}
+
+pub view Verdict() {
+  live work = smithy.work
+
+  <section class="verdict">
+    <header>
+      <StarRow earned={@work.stars()}/>
+      // The focus comes here and not to a button, so that a stray Enter doesn't skip the verdict.
+      <h2 tabindex="-1" autofocus>{headline(@work.stars())}</h2>
+      <p id="appraisal">{remarks.appraisal(@work)}</p>
+    </header>
+    <div class="cloth">
+      <p>"The customer's bar"</p>
+      <Canvas
+        id="counter"
+        picture={:counter(@work.order.sample, @work.bar)}
+        aria-label={remarks.both_bars(@work)}
+      />
+      <p>"Your bar"</p>
+    </div>
+    <div class="row">
+      <button on.click={smithy.take_fresh_bar()}>"Try again"</button>
+    </div>
+    <WordList id="played" aria-label="Words played" words={@work.played}/>
+    <details>
+      <summary>"How the customer's bar was made"</summary>
+      <WordList id="recipe" words={@work.order.recipe}/>
+    </details>
+  </section>
+}

@@ -1,0 +1,42 @@
+import test_tabs { BrowserTab, css, open_tab, wait }
+import ../playing { area_of, figures, painted, play }
+
+with test_tabs
+
+fn verdict(tab: BrowserTab) -> List<Text> {
+  [tab.name_of(css(".verdict .stars"))] + tab.texts(css(".verdict h2, #appraisal"))
+}
+
+test "a match ends the job by itself, and a word typed after it is ignored" {
+  tab = open_tab("/")
+  play(tab, "mono zebra")
+  expect verdict(tab) == ["3 of 3 stars", "A masterwork", "Every color matches, in 1 word."]
+  expect figures(tab) == ["1", "2", "0"]
+  expect tab.texts(css("#played li")) == ["mono"]
+  expect tab.texts(css("#recipe li")) == []
+  tab.click("How the customer's bar was made")
+  expect tab.texts(css("#recipe li")) == ["moon"]
+}
+
+test "handing over a flawed bar lays it beside the customer's, and names its faults" {
+  tab = open_tab("/")
+  expect tab.is_disabled("Hand it over")
+  play(tab, "mom")
+  tab.click("Hand it over")
+  wait(1s)
+  expect verdict(tab) == ["0 of 3 stars", "One for the scrap bin", "Overheated: M. Too pale: N–O."]
+  area = area_of(tab, "#counter")
+  expect painted(tab, "#counter", area.sample_row()) == "............123..........."
+  expect painted(tab, "#counter", area.made_row()) == "............211..........."
+
+  tab.click("Try again")
+  expect figures(tab) == ["0", "2", "3"] and tab.is_focused("Word")
+}
+
+test "a near miss earns a star, even if it's handed over while the torch is lit" {
+  tab = open_tab("/")
+  tab.type("Word", "moons")
+  tab.press("enter")
+  tab.click("Hand it over")
+  expect verdict(tab) == ["1 of 3 stars", "Near enough to sell", "Overheated: S."]
+}
