@@ -78,3 +78,20 @@ test "with reduced motion, a word's colors appear at once" {
   wait(50ms)
   expect painted(tab, "#forge", area_of(tab, "#forge").bar_row()) == "11..1............1.......1"
 }
+
+test "a reload keeps the bar, even in the middle of a firing" {
+  tab = open_tab("/")
+  tab.type("Word", "moo")
+  tab.press("enter")
+  tab.reload()
+  expect figures(tab) == ["1", "2", "2"] and advice(tab) == "Still needs heat: N–O."
+}
+
+test "the game can be played when its storage is damaged or full" {
+  tab = open_tab("/")
+  tab.store(:local, "ledger", `{"entries":{"astronomer":{"best":7}}}`)
+  tab.reload()
+  tab.set_storage_full(true)
+  play(tab, "moon")
+  expect tab.is_visible("A masterwork")
+}

@@ -1,12 +1,16 @@
 // The state of the game, and everything that the player can do to it.
+import storage
 import ./paint/firing { Firing }
 import ./rules/job { Job }
+import ./shop/ledger { Ledger }
 import ./shop/remarks
 import ./shop/ticket { Ticket }
 import ./words/dictionary
 
-pub var open_ticket = Ticket.book(:astronomer)
-pub var work = Job(@open_ticket.order())
+live saved = storage.slot("ledger", Ledger())
+
+pub var open_ticket = @saved.value.latest_ticket() else Ticket.book(:astronomer)
+pub var work = @saved.value.resume(@open_ticket)
 pub var typed = ""
 
 // Why the typed text was turned down. It goes at the next key.
@@ -27,6 +31,11 @@ pub live advice: Text = if @refusal is some(reason) {
   remarks.standing(@work)
 }
 
+fn save() {
+  (slip, latest) = (@open_ticket, @work)
+  @saved.change(book => book.record(slip, latest))
+}
+
 pub fn set_typed(text: Str) {
   @typed = text
   @refusal = none
@@ -41,6 +50,7 @@ pub fn fire() {
 
   show_turn(Firing { before: @work.bar, word: word.text })
   @work.play(word)
+  save()
   set_typed("")
 }
 
@@ -67,10 +77,12 @@ fn stop_showing_turn() {
 pub fn take_fresh_bar() {
   stop_showing_turn()
   @work = Job(@work.order)
+  save()
   set_typed("")
 }
 
 pub fn hand_over() {
   stop_showing_turn()
   @work.hand_over()
+  save()
 }

@@ -1,0 +1,47 @@
+// What the browser remembers between visits.
+import json { Json }
+import ../rules/job { Job, Stars }
+import ../words/dictionary
+import ./ticket { Ticket }
+
+// Only the words are kept, and the bar is made again from them, so no saved text can give a bar
+// that the rules couldn't.
+data Entry is Json {
+  played: List<Text> = [],
+  was_hinted: Bool = false,
+  is_finished: Bool = false,
+  best: Stars = 0,
+}
+
+pub type Ledger { entries: Map<Text, Entry> = Map(), latest: Text = "" }
+pub Ledger is Json
+
+pub fn Ledger.new() -> Ledger { Ledger {} }
+
+pub fn Ledger.best(self, slip: Ticket) -> Stars { @entries.get(slip.code())?.best else 0 }
+
+pub fn Ledger.latest_ticket(self) -> Ticket? { ticket.from_code(@latest) }
+
+pub fn Ledger.record(edit self, slip: Ticket, work: Job) {
+  // A star that's been earned is never taken away.
+  claim every code, entry in old @entries { (@entries.get(code)?.best else 0) >= entry.best }
+
+  earned = if work.is_finished() { work.stars() } else { 0 }
+  @latest = slip.code()
+  @entries[@latest] = Entry {
+    played: work.played.map(word => word.text),
+    was_hinted: work.was_hinted,
+    is_finished: work.is_finished(),
+    best: max(@best(slip), earned),
+  }
+}
+
+// The job as it was left, or a fresh one.
+pub fn Ledger.resume(self, slip: Ticket) -> Job {
+  var work = Job(slip.order())
+  entry = @entries.get(slip.code()) else return work
+  for word in entry.played.filter_map(text => dictionary.find(text)) { work.play(word) }
+  if entry.was_hinted { work.note_hint() }
+  if entry.is_finished { work.hand_over() }
+  work
+}

@@ -1,0 +1,22 @@
+import ../rules/helpers { job_after }
+
+const astronomer = Ticket.book(:astronomer)
+
+test "only a finished job earns stars, and a fresh bar keeps them" {
+  var book = Ledger(), work = job_after("moon", "moons")
+  book.record(astronomer, work)
+  expect book.best(astronomer) == 0
+  work.hand_over()
+  book.record(astronomer, work)
+  expect book.best(astronomer) == 1
+  book.record(astronomer, job_after("moon", ""))
+  expect book.best(astronomer) == 1 and book.best(:book(:farmer)) == 0
+}
+
+test "a job resumes as it was left" (was_hinted: Bool, was_handed_over: Bool) {
+  var book = Ledger(), work = job_after("moon", "no mom")
+  if was_hinted { work.note_hint() }
+  if was_handed_over { work.hand_over() }
+  book.record(astronomer, work)
+  expect json.decode<Ledger>(json.encode(book)).resume(astronomer) == work
+}
