@@ -25,6 +25,7 @@ body {
 }
 
 main { display: grid; grid-template-columns: minmax(0, 1fr); gap: 0.65rem }
+h2 { font-family: var(--serif) }
 canvas { display: block; width: 100% }
 
 .masthead {
@@ -34,6 +35,8 @@ canvas { display: block; width: 100% }
   gap: 0.5rem;
   margin-bottom: 0.65rem;
 }
+
+.masthead .row { flex-wrap: nowrap; gap: 0.25rem }
 
 h1 {
   margin: 0;
@@ -107,6 +110,42 @@ h1 {
   text-transform: uppercase;
 }
 
+/* The order book */
+
+dialog h2 { margin: 0; font-size: 1.6rem }
+.order-book { width: min(62rem, 100vw - 1rem); max-width: none }
+#total { margin: 0; color: var(--faded) }
+
+.orders {
+  display: grid;
+  grid-template-columns: repeat(auto-fill, minmax(15rem, 1fr));
+  gap: 0.7rem;
+  padding: 0;
+  list-style: none;
+}
+
+.orders li { margin: 0 }
+
+.order {
+  display: grid;
+  grid-template-columns: 1fr auto;
+  align-items: center;
+  gap: 0.45rem;
+  width: 100%;
+  padding: 0.7rem 0.85rem;
+  border: 1px solid var(--seam);
+  border-radius: 8px;
+  background: #1d1815;
+  text-align: start;
+}
+
+.order:hover { background: #2b221c }
+.order[aria-current] { border-color: var(--primary) }
+.order strong { font: bold 1.1rem var(--serif) }
+.order canvas { grid-column: 1 / -1; height: 1.5rem }
+.order small { color: var(--faded) }
+.order small:last-child { text-align: end }
+
 /* The verdict */
 
 .verdict { display: grid; grid-template-columns: minmax(0, 1fr); gap: 0.9rem; text-align: center }
@@ -129,6 +168,7 @@ h1 {
 }
 
 .cloth p { margin: 0; font: italic 1.1rem var(--serif) }
+.cloth .words { margin: 0.5rem 0.5rem 0.2rem }
 #counter { height: 14rem }
 
 @media (prefers-reduced-motion: no-preference) {

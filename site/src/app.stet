@@ -1,18 +1,28 @@
 // Tempering the Alphabet, a word game about heating steel.
+import icons { Icon }
 import ./rules/steel { segment_count }
 import ./smithy
 import ./views/bench { Bench }
+import ./views/order_book { OrderBook }
 import ./views/verdict { Verdict }
 
 view Page() {
+  var shows_book = false
+
   <div class="smithy dark">
     <header class="masthead">
       <h1>"Tempering the Alphabet"</h1>
+      <div class="row">
+        <button aria-label="Order book" on.click={@shows_book = true}>
+          <Icon name={icons.book_open}/><span class="wide-only">"Order book"</span>
+        </button>
+      </div>
     </header>
     <main>
       <OrderSlip/>
       if smithy.shows_verdict { <Verdict/> } else { <Bench/> }
     </main>
+    if @shows_book { <OrderBook on.close={@shows_book = false}/> }
   </div>
 }
 

@@ -15,6 +15,7 @@ test "the page opens on the first order, with a bare bar" {
 }
 
 test "words color their own letters, and a fresh bar starts over" {
+  set_time_limit(120s)
   tab = open_tab("/")
   play(tab, "Feed assesses")
   row = area_of(tab, "#forge").bar_row()

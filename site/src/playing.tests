@@ -6,7 +6,7 @@ import ./rules/temper { Temper }
 
 // Fires the words without a pause, and then waits for the torch to finish.
 pub fn play(tab: BrowserTab, words: Str) {
-  tab.set_frame_rate(10)
+  tab.set_frame_rate(2)
   for word in words.words() {
     tab.type("Word", word)
     tab.press("enter")

@@ -1,4 +1,6 @@
 // The state of the game, and everything that the player can do to it.
+import locale
+import router
 import storage
 import ./paint/firing { Firing }
 import ./rules/job { Job }
@@ -8,9 +10,10 @@ import ./shop/ticket { Ticket }
 import ./words/dictionary
 
 live saved = storage.slot("ledger", Ledger())
+pub live records = @saved.value
 
-pub var open_ticket = @saved.value.latest_ticket() else Ticket.book(:astronomer)
-pub var work = @saved.value.resume(@open_ticket)
+pub var open_ticket = linked_ticket() else @records.latest_ticket() else Ticket.book(:astronomer)
+pub var work = @records.resume(@open_ticket)
 pub var typed = ""
 
 // Why the typed text was turned down. It goes at the next key.
@@ -29,6 +32,32 @@ pub live advice: Text = if @refusal is some(reason) {
   remarks.forecast(@work, word)
 } else {
   remarks.standing(@work)
+}
+
+fn linked_ticket() -> Ticket? { ticket.from_code(try router.query("order")) }
+
+pub fn todays_ticket() -> Ticket {
+  :daily(locale.local_date(Clock.now()) else panic("today has a date"))
+}
+
+pub fn any_walk_in() -> Ticket { :walk_in(1 + Random.below(ticket.walk_in_count)) }
+
+pub fn open(slip: Ticket) {
+  @open_ticket = slip
+  router.replace("?order={slip.code()}")
+  put_on_bench(@records.resume(slip))
+}
+
+pub fn open_next() { open(@records.next_waiting(@open_ticket) else any_walk_in()) }
+
+pub fn take_fresh_bar() { put_on_bench(Job(@work.order)) }
+
+fn put_on_bench(take next: Job) {
+  stop_showing_turn()
+  @work = next
+  save()
+  set_typed("")
+  Window.focus("word")
 }
 
 fn save() {
@@ -72,13 +101,6 @@ action show_turn(turn: Firing) {
 fn stop_showing_turn() {
   show_turn.stop()
   @replay = none
-}
-
-pub fn take_fresh_bar() {
-  stop_showing_turn()
-  @work = Job(@work.order)
-  save()
-  set_typed("")
 }
 
 pub fn hand_over() {

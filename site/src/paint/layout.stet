@@ -40,3 +40,5 @@ fn Area.centered_row(self, from: F64, to: F64) -> Row {
   row = @row(from, to)
   Row { ..row, left: (@width - row.width) / 2.0 }
 }
+
+pub fn Area.whole_row(self) -> Row { Row { left: 0.0, top: 0.0, width: @width, height: @height } }

@@ -2,6 +2,7 @@
 import json { Json }
 import ../rules/job { Job, Stars }
 import ../words/dictionary
+import ./customers { Customer }
 import ./ticket { Ticket }
 
 // Only the words are kept, and the bar is made again from them, so no saved text can give a bar
@@ -21,6 +22,13 @@ pub fn Ledger.new() -> Ledger { Ledger {} }
 pub fn Ledger.best(self, slip: Ticket) -> Stars { @entries.get(slip.code())?.best else 0 }
 
 pub fn Ledger.latest_ticket(self) -> Ticket? { ticket.from_code(@latest) }
+
+// The next customer in the book who has given no stars yet, going round to the front if need be.
+pub fn Ledger.next_waiting(self, after: Ticket) -> Ticket? {
+  slips = Customer.all.map(customer => Ticket.book(customer))
+  start = slips.find(after) else 0
+  (slips[start..] + slips[..start]).first_where(slip => slip != after and @best(slip) == 0)
+}
 
 pub fn Ledger.record(edit self, slip: Ticket, work: Job) {
   // A star that's been earned is never taken away.

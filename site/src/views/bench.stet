@@ -51,14 +51,7 @@ view Tools() {
   <div class="tools">
     <WordList id="played" aria-label="Words played" words={smithy.work.played}/>
     <div class="row">
-      <button
-        class="ghost"
-        disabled={@is_untouched}
-        on.click={
-          smithy.take_fresh_bar()
-          Window.focus("word")
-        }
-      >
+      <button class="ghost" disabled={@is_untouched} on.click={smithy.take_fresh_bar()}>
         "Fresh bar"
       </button>
       <button disabled={@is_untouched} on.click={smithy.hand_over()}>"Hand it over"</button>

@@ -4,9 +4,10 @@ import browser
 import ../paint/counter
 import ../paint/forge
 import ../paint/layout { Area }
+import ../paint/metal
 import ../rules/steel { Bar }
 
-pub type Picture = forge(forge.Scene) | counter(sample: Bar, made: Bar)
+pub type Picture = forge(forge.Scene) | counter(sample: Bar, made: Bar) | swatch(Bar)
 
 pub view Canvas(picture: Picture, ...canvas) {
   var surface: HTMLCanvasElement? = none
@@ -40,5 +41,6 @@ fn paint(surface: HTMLCanvasElement, area: Area, picture: Picture) {
   match picture {
     :forge(scene) => forge.paint(pen, area, scene)
     :counter(sample, made) => counter.paint(pen, area, sample, made)
+    :swatch(bar) => metal.paint(pen, area.whole_row(), metal.depths(bar))
   }
 }

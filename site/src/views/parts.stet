@@ -1,4 +1,6 @@
 // Small views that several screens use.
+import icons { Icon }
+import widgets/dialog { Dialog }
 import ../rules/job { Stars }
 import ../words/dictionary { Word }
 
@@ -12,4 +14,16 @@ pub view StarRow(earned: Stars) {
   <span class="stars" role="img" aria-label="{earned} of 3 stars">
     for star in 1..=3 { <span class.earned={star <= earned}>"★"</span> }
   </span>
+}
+
+pub view Popup(title: Str, class: HtmlName, on.close, children: view()) {
+  <Dialog class={class} aria-label={title} on.close={on.close()}>
+    <header class="row">
+      <h2>{title}</h2>
+      <button class="ghost icon end" aria-label="Close" on.click={on.close()}>
+        <Icon name={icons.x}/>
+      </button>
+    </header>
+    children()
+  </Dialog>
 }

@@ -30,11 +30,12 @@ pub view Verdict() {
         aria-label={remarks.both_bars(@work)}
       />
       <p>"Your bar"</p>
+      <WordList id="played" aria-label="Words played" words={@work.played}/>
     </div>
     <div class="row">
       <button on.click={smithy.take_fresh_bar()}>"Try again"</button>
+      <button class="primary" on.click={smithy.open_next()}>"Next order"</button>
     </div>
-    <WordList id="played" aria-label="Words played" words={@work.played}/>
     <details>
       <summary>"How the customer's bar was made"</summary>
       <WordList id="recipe" words={@work.order.recipe}/>

@@ -1,0 +1,78 @@
+import test_tabs { BrowserTab, css, open_blank_tab, open_tab, wait }
+import ../playing { advice, area_of, figures, painted, play }
+
+with test_tabs
+
+fn customer(tab: BrowserTab) -> Text { tab.texts(css(".customer")).join("").replace("— ", "") }
+
+fn pick(tab: BrowserTab, item: Str) {
+  tab.click("Order book")
+  tab.click(css(".order strong", text: item))
+}
+
+test "stars go in the book, and the next order is the next one without any" {
+  set_time_limit(120s)
+  tab = open_tab("/?order=farmer")
+  play(tab, "feeds")
+  tab.click("Hand it over")
+  pick(tab, "A telescope ring")
+  play(tab, "moon")
+  tab.click("Next order")
+  expect customer(tab) == "The banker" and tab.is_focused("Word")
+
+  tab.visit("/")
+  expect customer(tab) == "The banker"
+  tab.click("Order book")
+  expect tab.texts(css("#total")) == ["4 of 36 stars"]
+  expect [1, 2, 3].map(n => tab.count(css(".orders li:nth-child({n}) .earned"))) == [3, 1, 0]
+}
+
+test "each card shows its own order's bar" {
+  tab = open_tab("/")
+  tab.click("Order book")
+  wait(1s)
+  canvas = ".orders li:nth-child(3) canvas"
+  expect painted(tab, canvas, area_of(tab, canvas).whole_row()) == ".................1232....."
+}
+
+test "leaving an order keeps its bar, and carries nothing over to the next" {
+  tab = open_tab("/")
+  tab.type("Word", "moo")
+  tab.press("enter")
+  tab.type("Word", "no")
+  pick(tab, "A longsword")
+  expect figures(tab) == ["0", "6", "13"] and tab.value("Word") == "" and tab.is_focused("Word")
+  pick(tab, "A telescope ring")
+  expect figures(tab) == ["1", "2", "2"]
+}
+
+test "today's order goes by the player's own date" {
+  tab = open_blank_tab()
+  tab.set_time_zone("Pacific/Honolulu")
+  tab.visit("/")
+  tab.click("Order book")
+  tab.click(css("#daily"))
+  expect customer(tab) == "The guild, 2027-02-28" and figures(tab)[1] == "5"
+}
+
+test "a walk-in's address gives a friend the same order" {
+  tab = open_tab("/")
+  tab.click("Order book")
+  tab.click("Serve a walk-in")
+  friend = open_tab(tab.address(), browser: "friend")
+  expect customer(tab).starts_with("Walk-in no. ")
+  expect customer(friend) == customer(tab) and advice(friend) == advice(tab)
+}
+
+test "an address that names no order opens the first one" {
+  expect customer(open_tab("/?order=plumber")) == "The astronomer"
+}
+
+test "two tabs keep each other's stars" {
+  (first, second) = (open_tab("/?order=farmer"), open_tab("/?order=banker"))
+  play(first, "feed")
+  play(second, "trust")
+  first.click("Try again")
+  first.click("Order book")
+  expect first.texts(css("#total")) == ["6 of 36 stars"]
+}
