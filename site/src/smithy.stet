@@ -3,6 +3,7 @@ import locale
 import router
 import storage
 import ./paint/firing { Firing }
+import ./rules/hint
 import ./rules/job { Job }
 import ./shop/ledger { Ledger }
 import ./shop/remarks
@@ -16,7 +17,7 @@ pub var open_ticket = linked_ticket() else @records.latest_ticket() else Ticket.
 pub var work = @records.resume(@open_ticket)
 pub var typed = ""
 
-// Why the typed text was turned down. It goes at the next key.
+// Why a word or a hint was refused. It goes at the next key.
 pub var refusal: Text? = none
 
 // The latest turn, for as long as it's being shown.
@@ -107,4 +108,17 @@ pub fn hand_over() {
   stop_showing_turn()
   @work.hand_over()
   save()
+}
+
+// The hint goes in the field, so that the player sees what it would do before firing it.
+pub fn ask_for_hint() {
+  word = hint.next_word(@work) else {
+    @refusal = "No one word gets closer without doing harm. Try a fresh bar."
+    return
+  }
+
+  @work.note_hint()
+  save()
+  set_typed(word.text)
+  Window.focus("word")
 }

@@ -51,6 +51,15 @@ view Tools() {
   <div class="tools">
     <WordList id="played" aria-label="Words played" words={smithy.work.played}/>
     <div class="row">
+      <button
+        id="hint"
+        class="ghost"
+        disabled={smithy.work.is_finished()}
+        on.click={smithy.ask_for_hint()}
+      >
+        "Hint"
+        if not smithy.work.was_hinted { <small>"(costs the third star)"</small> }
+      </button>
       <button class="ghost" disabled={@is_untouched} on.click={smithy.take_fresh_bar()}>
         "Fresh bar"
       </button>

@@ -40,3 +40,24 @@ test "a near miss earns a star, even if it's handed over while the torch is lit"
   tab.click("Hand it over")
   expect verdict(tab) == ["1 of 3 stars", "Near enough to sell", "Overheated: S."]
 }
+
+test "a hint fills the field, and costs the third star even after a reload" {
+  tab = open_tab("/")
+  tab.click(css("#hint"))
+  expect tab.value("Word") == "moon" and tab.is_focused("Word")
+  tab.reload()
+  play(tab, "moon")
+  expect verdict(tab) == [
+    "2 of 3 stars",
+    "A perfect match",
+    "Every color matches, in 1 word. The third star takes 2 or fewer, with no hints.",
+  ]
+}
+
+test "a hint that can't be given is free" {
+  tab = open_tab("/")
+  play(tab, "moons")
+  tab.click(css("#hint"))
+  expect tab.is_visible("No one word gets closer without doing harm. Try a fresh bar.")
+  expect tab.is_visible("(costs the third star)")
+}

@@ -32,6 +32,8 @@ fn spell_out() -> List<Text> {
 pub type Word { pub readonly text: Text }
   claim listed.has(@text)
 
+pub fn all_words() -> List<Word> { listed.map(text => Word { text }) }
+
 fn first_at_or_after(text: Str) -> Int { listed.partition_point(word => word < text) }
 
 pub fn find(text: Str) -> Word? {
