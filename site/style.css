@@ -95,6 +95,9 @@ h1 {
 
 #word::placeholder { font-style: italic; font-weight: normal; letter-spacing: 0; text-transform: none }
 
+.completions [role="listbox"], .completions[role="listbox"] { display: flex; flex-flow: row wrap; justify-content: center }
+.completions [role="option"] { width: auto; font: 1.05rem var(--serif) }
+
 .tools { display: flex; flex-wrap: wrap; align-items: center; justify-content: space-between; gap: 0.5rem }
 
 .words { display: flex; flex-wrap: wrap; gap: 0.4rem; margin: 0; padding: 0; list-style: none }

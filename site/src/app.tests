@@ -1,4 +1,4 @@
-import test_tabs { css, open_tab, wait }
+import test_tabs { css, open_tab, role, wait }
 import ./playing { advice, area_of, figures, painted, play }
 
 with test_tabs
@@ -95,4 +95,15 @@ test "the game can be played when its storage is damaged or full" {
   tab.set_storage_full(true)
   play(tab, "moon")
   expect tab.is_visible("A masterwork")
+}
+
+test "listed words are offered while typing, and picking one doesn't fire it" {
+  tab = open_tab("/")
+  tab.type("Word", "quen")
+  expect tab.texts(role(:option)) == ["quench", "quenched", "quenches", "quenching"]
+  tab.press("down")
+  tab.press("enter")
+  expect tab.value("Word") == "quench" and figures(tab)[0] == "0"
+  tab.press("enter")
+  expect tab.texts(css("#played li")) == ["quench"]
 }

@@ -1,8 +1,10 @@
 // The workbench, where words are typed and the bar is heated.
+import widgets/combobox { Combobox }
 import ../paint/firing
 import ../paint/forge { Scene }
 import ../shop/remarks
 import ../smithy
+import ../words/dictionary
 import ./canvas { Canvas }
 import ./parts { WordList }
 
@@ -21,7 +23,13 @@ view Advice() {
   <p id="advice" role="status" class.danger={smithy.refusal is not none}>{smithy.advice}</p>
 }
 
+const most_offered = 5
+
+// Picking an offered word only fills the field, since firing can't be undone.
 view WordForm() {
+  live longer = if smithy.spelling.size >= 2 { dictionary.completions(smithy.spelling) } else { [] }
+  live offered: List<dictionary.Word> = @longer[..min(@longer.size, most_offered)]
+
   <form
     class="word-form"
     on.submit={
@@ -29,7 +37,7 @@ view WordForm() {
       Window.focus("word")
     }
   >
-    <input
+    <Combobox
       id="word"
       aria-label="Word"
       placeholder="Type a word"
@@ -38,9 +46,15 @@ view WordForm() {
       autocapitalize="none"
       spellcheck="false"
       maxlength="20"
-      value={smithy.typed}
+      text={smithy.typed}
+      options={@offered}
+      no_options=""
+      popup_class="completions"
       on.input={smithy.set_typed(value)}
-    />
+      on.pick={smithy.set_typed(value.text)}
+    >
+      view row(word) { {word.text} }
+    </Combobox>
     <button class="primary">"Fire"</button>
   </form>
 }
