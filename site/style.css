@@ -100,6 +100,8 @@ h1 {
 
 .tools { display: flex; flex-wrap: wrap; align-items: center; justify-content: space-between; gap: 0.5rem }
 
+.welcome { max-width: 42rem; margin: 0 auto; color: var(--straw); font: italic 1.1rem / 1.35 var(--serif); text-align: center }
+
 .words { display: flex; flex-wrap: wrap; gap: 0.4rem; margin: 0; padding: 0; list-style: none }
 
 .words li {
@@ -148,6 +150,14 @@ dialog h2 { margin: 0; font-size: 1.6rem }
 .order canvas { grid-column: 1 / -1; height: 1.5rem }
 .order small { color: var(--faded) }
 .order small:last-child { text-align: end }
+
+/* How to play */
+
+.help { width: min(38rem, 100vw - 1rem); max-width: none; font-size: 0.98rem }
+.help canvas { height: 2.5rem }
+.help li { margin-block: 0.6rem }
+.help strong { color: var(--straw) }
+.help p + p { margin-top: 0.2rem }
 
 /* The verdict */
 

@@ -3,16 +3,21 @@ import icons { Icon }
 import ./rules/steel { segment_count }
 import ./smithy
 import ./views/bench { Bench }
+import ./views/help { Help }
 import ./views/order_book { OrderBook }
 import ./views/verdict { Verdict }
 
 view Page() {
   var shows_book = false
+  var shows_help = false
 
   <div class="smithy dark">
     <header class="masthead">
       <h1>"Tempering the Alphabet"</h1>
       <div class="row">
+        <button class="ghost" aria-label="How to play" on.click={@shows_help = true}>
+          <Icon name={icons.circle_question_mark}/><span class="wide-only">"How to play"</span>
+        </button>
         <button aria-label="Order book" on.click={@shows_book = true}>
           <Icon name={icons.book_open}/><span class="wide-only">"Order book"</span>
         </button>
@@ -22,6 +27,7 @@ view Page() {
       <OrderSlip/>
       if smithy.shows_verdict { <Verdict/> } else { <Bench/> }
     </main>
+    if @shows_help { <Help on.close={@shows_help = false}/> }
     if @shows_book { <OrderBook on.close={@shows_book = false}/> }
   </div>
 }

@@ -107,3 +107,17 @@ test "listed words are offered while typing, and picking one doesn't fire it" {
   tab.press("enter")
   expect tab.texts(css("#played li")) == ["quench"]
 }
+
+test "a new player is told what to do, until they've earned a star" {
+  tab = open_tab("/")
+  expect tab.is_visible(css(".welcome"))
+  tab.click("How to play")
+  expect tab.has_text(
+    role(:dialog),
+    "straw at 25, bronze at 45, purple at 65, blue at 85, gray at 115.",
+  )
+  tab.click("Close")
+  play(tab, "moon")
+  tab.click("Next order")
+  expect not tab.is_visible(css(".welcome"))
+}

@@ -21,6 +21,8 @@ pub fn Ledger.new() -> Ledger { Ledger {} }
 
 pub fn Ledger.best(self, slip: Ticket) -> Stars { @entries.get(slip.code())?.best else 0 }
 
+pub fn Ledger.is_new_player(self) -> Bool { @entries.all((_, entry) => entry.best == 0) }
+
 pub fn Ledger.latest_ticket(self) -> Ticket? { ticket.from_code(@latest) }
 
 // The next customer in the book who has given no stars yet, going round to the front if need be.

@@ -13,10 +13,18 @@ pub view Bench() {
   live frame = smithy.replay?.frame() else firing.still(smithy.work.bar)
   live scene = Scene { sample: @sample, bar: smithy.work.bar, frame: @frame, aim: smithy.spelling }
 
+  if smithy.records.is_new_player() { <Welcome/> }
   <Canvas id="forge" picture={:forge(@scene)} aria-label={remarks.both_bars(smithy.work)}/>
   <Advice/>
   <WordForm/>
   <Tools/>
+}
+
+view Welcome() {
+  <p class="welcome">
+    "Each word heats its own letters, and warms their neighbors. Type one that lifts the gauge's "
+    "columns into the colored windows, and fire it. Steel keeps its color, so don't overshoot."
+  </p>
 }
 
 view Advice() {

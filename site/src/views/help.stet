@@ -1,0 +1,41 @@
+// How to play.
+import ../rules/job { near_miss }
+import ../rules/steel { Bar, dose_heat, spill_heat }
+import ../rules/temper { Temper }
+import ./canvas { Canvas }
+import ./parts { Popup, StarRow }
+
+pub view Help(on.close) {
+  live thresholds = Temper.all[1..].map(shade => "{shade.name} at {shade.starts_at}").join(", ")
+
+  <Popup title="How to temper" class="help" on.close={on.close()}>
+    <Canvas
+      picture={:swatch(Bar().after("cabbage").after("monsoon").after("rust"))}
+      aria-hidden="true"
+    />
+    <p>
+      "Give every letter of your bar the color that the order shows, in as few words as you can."
+    </p>
+    <ul>
+      <li>
+        <strong>"A word aims the flame. "</strong>
+        "Each time a letter appears, it gets {dose_heat} heat, and its neighbors in the alphabet get {spill_heat}."
+      </li>
+      <li>
+        <strong>"Heat lingers. "</strong>
+        "Between words it spreads sideways and half of it fades. The next word builds on the rest."
+      </li>
+      <li>
+        <strong>"Color never goes back. "</strong>
+        "It shows the most heat that a letter has had: {@thresholds}."
+      </li>
+      <li>
+        <strong>"Look before you fire. "</strong>
+        "As you type, the gauge shows where the heat would reach. Land each column in its colored window. A red one is too hot."
+      </li>
+    </ul>
+    <p><StarRow earned={3}/>" A perfect match, in par or fewer words, with no hints"</p>
+    <p><StarRow earned={2}/>" Any perfect match"</p>
+    <p><StarRow earned={1}/>" A color matched, and at most {near_miss} letters off"</p>
+  </Popup>
+}
