@@ -72,7 +72,7 @@ h1 {
 /* The workbench */
 
 #forge {
-  height: clamp(19rem, 100dvh - 21.5rem, 29rem);
+  height: clamp(19rem, 100dvh - 22rem, 29rem);
   border-radius: 10px;
   outline: 1px solid var(--seam);
   background: radial-gradient(70% 55% at 50% 105%, #3b2112, transparent), #161210;
@@ -81,7 +81,7 @@ h1 {
 #advice { margin: 0; min-height: 1.5em; text-align: center; font-size: 1rem }
 
 .word-form { display: flex; flex-flow: row; align-items: stretch; gap: 0.5rem; width: min(100%, 30rem); margin: 0 auto }
-.word-form button { height: 3rem; padding-inline: 1.4rem; font-size: 1.05rem }
+.word-form > button { height: 3rem; padding-inline: 1.4rem; font-size: 1.05rem }
 
 #word {
   flex: 1;
@@ -95,8 +95,9 @@ h1 {
 
 #word::placeholder { font-style: italic; font-weight: normal; letter-spacing: 0; text-transform: none }
 
-.completions [role="listbox"], .completions[role="listbox"] { display: flex; flex-flow: row wrap; justify-content: center }
-.completions [role="option"] { width: auto; font: 1.05rem var(--serif) }
+/* The offered words are in one row, since a column would flip upward and cover the bar. */
+.completions [role="listbox"] { grid-auto-flow: column; overflow-x: auto; scrollbar-width: none }
+.completions [role="option"] { justify-content: center; width: auto; min-height: 0; padding: 0.3rem 0.6rem; font: 1.05rem var(--serif) }
 
 .tools { display: flex; flex-wrap: wrap; align-items: center; justify-content: space-between; gap: 0.5rem }
 
@@ -206,4 +207,9 @@ dialog h2 { margin: 0; font-size: 1.6rem }
   .cloth { outline: none }
   #advice { min-height: 3em }
   .tools { flex-direction: column }
+  .tools .row { justify-content: center; gap: 0.2rem }
+  .tools button { padding-inline: 0.45rem }
+  #total { width: 100% }
+  #daily { margin: 0 }
+  .welcome { font-size: 0.95rem }
 }

@@ -121,3 +121,12 @@ test "a new player is told what to do, until they've earned a star" {
   tab.click("Next order")
   expect not tab.is_visible(css(".welcome"))
 }
+
+test "the page fits a phone, and the offered words leave the forge in view" {
+  tab = open_tab("/?order=queen")
+  tab.resize(360, 800)
+  tab.type("Word", "inter")
+  wait(500ms)
+  expect not tab.overflows_horizontally(css("html"))
+  expect not tab.bounding_box(css(".completions")).overlaps(tab.bounding_box(css("#forge")))
+}

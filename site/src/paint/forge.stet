@@ -31,7 +31,7 @@ fn paint_gauge(pen: CanvasRenderingContext2D, row: Row, scene: Scene) {
   gauge.paint_forecast(pen, row, scene.bar, scene.sample, scene.aim)
 }
 
-// The order is a strip of paint chips, which are checked off as they're matched.
+// The order is a strip of paint chips, which show their letters until they're checked off.
 fn paint_order(pen: CanvasRenderingContext2D, row: Row, scene: Scene) {
   brush.margin_label(pen, "Order", row, row.middle())
   for place, fit in job.fits(scene.frame.bar, scene.sample) {
@@ -39,8 +39,11 @@ fn paint_order(pen: CanvasRenderingContext2D, row: Row, scene: Scene) {
     chip = Row { ..row, left: row.x(F64(place) - 0.5) + 0.5, width: row.cell_width() - 1.0 }
     pen.fill_style = color.of(wanted).css()
     brush.fill_box(pen, chip, 2.0)
-    if fit == :over { marks.cross(pen, row, place) }
-    if fit == :matched and wanted != :bare { marks.check(pen, row, place, color.of(wanted).ink()) }
+    match fit {
+      :under => marks.letter(pen, row, place, color.of(wanted).ink())
+      :matched => if wanted != :bare { marks.check(pen, row, place, color.of(wanted).ink()) }
+      :over => marks.cross(pen, row, place)
+    }
   }
 }
 

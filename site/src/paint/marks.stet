@@ -1,11 +1,19 @@
-// The checks, rings and crosses that say how a segment stands to its order.
+// The marks that say how a segment stands to its order.
 import browser
 import math { tau }
+import ../rules/steel { letter_at }
 import ./brush
 import ./color { Color }
 import ./layout { Row }
 
 fn size(row: Row) -> F64 { min(row.cell_width() * 0.23, 4.5) }
+
+pub fn letter(pen: CanvasRenderingContext2D, row: Row, place: Int, tint: Color) {
+  pen.font = "bold {size(row) * 3.4}px {brush.serif}"
+  pen.text_align = :center
+  pen.fill_style = tint.css()
+  pen.fill_text("{letter_at(place)}", row.x(F64(place)), row.middle() + 1.0)
+}
 
 pub fn check(pen: CanvasRenderingContext2D, row: Row, place: Int, tint: Color) {
   (x, y, arm) = (row.x(F64(place)), row.middle(), size(row))
