@@ -2,6 +2,7 @@
 import icons { Icon }
 import ./rules/steel { segment_count }
 import ./smithy
+import ./sound
 import ./views/bench { Bench }
 import ./views/help { Help }
 import ./views/order_book { OrderBook }
@@ -15,6 +16,7 @@ view Page() {
     <header class="masthead">
       <h1>"Tempering the Alphabet"</h1>
       <div class="row">
+        <SoundButton/>
         <button class="ghost" aria-label="How to play" on.click={@shows_help = true}>
           <Icon name={icons.circle_question_mark}/><span class="wide-only">"How to play"</span>
         </button>
@@ -30,6 +32,16 @@ view Page() {
     if @shows_help { <Help on.close={@shows_help = false}/> }
     if @shows_book { <OrderBook on.close={@shows_book = false}/> }
   </div>
+}
+
+view SoundButton() {
+  <button
+    class="ghost icon"
+    aria-label={if sound.is_on { "Mute" } else { "Unmute" }}
+    on.click={sound.toggle()}
+  >
+    <Icon name={if sound.is_on { icons.volume_2 } else { icons.volume_x }}/>
+  </button>
 }
 
 view OrderSlip() {

@@ -130,3 +130,11 @@ test "the page fits a phone, and the offered words leave the forge in view" {
   expect not tab.overflows_horizontally(css("html"))
   expect not tab.bounding_box(css(".completions")).overlaps(tab.bounding_box(css("#forge")))
 }
+
+test "muting lasts past a reload" {
+  tab = open_tab("/")
+  tab.click("Mute")
+  tab.reload()
+  tab.click("Unmute")
+  expect tab.is_visible("Mute")
+}

@@ -8,6 +8,7 @@ import ./rules/job { Job }
 import ./shop/ledger { Ledger }
 import ./shop/remarks
 import ./shop/ticket { Ticket }
+import ./sound
 import ./words/dictionary
 
 live saved = storage.slot("ledger", Ledger())
@@ -88,6 +89,8 @@ pub fn fire() {
 action show_turn(turn: Firing) {
   restart if running
 
+  sound.ring_word(turn.word)
+  @replay = none
   if Window.matches_media("(prefers-reduced-motion: reduce)") { return }
   @replay = turn
   start = await Window.next_frame()
@@ -101,6 +104,7 @@ action show_turn(turn: Firing) {
 
 fn stop_showing_turn() {
   show_turn.stop()
+  sound.hush()
   @replay = none
 }
 
