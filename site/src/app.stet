@@ -1,5 +1,6 @@
 // Tempering the Alphabet, a word game about heating steel.
 import icons { Icon }
+import widgets/toasts { ToastList }
 import ./rules/steel { segment_count }
 import ./smithy
 import ./sound
@@ -31,6 +32,7 @@ view Page() {
     </main>
     if @shows_help { <Help on.close={@shows_help = false}/> }
     if @shows_book { <OrderBook on.close={@shows_book = false}/> }
+    <ToastList/>
   </div>
 }
 

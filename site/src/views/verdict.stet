@@ -1,6 +1,9 @@
 // The end of a job, where the two bars are compared.
+import browser
+import widgets/toasts
 import ../rules/job { Stars }
 import ../shop/remarks
+import ../shop/share
 import ../smithy
 import ./canvas { Canvas }
 import ./parts { StarRow, WordList }
@@ -10,6 +13,17 @@ table headline(stars: Stars) -> Str {
   2    => "A perfect match"
   1    => "Near enough to sell"
   else => "One for the scrap bin"
+}
+
+action copy_result() {
+  skip if running
+
+  link = "{window.location.origin}{window.location.pathname}?order={smithy.open_ticket.code()}"
+  if await Clipboard.write(share.message(smithy.work, link)) {
+    toasts.show("Copied, with a link to this order.", kind: :success)
+  } else {
+    toasts.show("This browser wouldn't copy it.", kind: :error)
+  }
 }
 
 pub view Verdict() {
@@ -34,6 +48,7 @@ pub view Verdict() {
     </div>
     <div class="row">
       <button on.click={smithy.take_fresh_bar()}>"Try again"</button>
+      <button on.click={copy_result()}>"Copy result"</button>
       <button class="primary" on.click={smithy.open_next()}>"Next order"</button>
     </div>
     <details>

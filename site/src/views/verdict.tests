@@ -61,3 +61,17 @@ test "a hint that can't be given is free" {
   expect tab.is_visible("No one word gets closer without doing harm. Try a fresh bar.")
   expect tab.is_visible("(costs the third star)")
 }
+
+test "the copied result has the player's bar and a link, and none of the words" {
+  tab = open_tab("/")
+  play(tab, "moons")
+  tab.click("Hand it over")
+  tab.click("Copy result")
+  lines = (tab.copied() else panic("nothing was copied")).lines()
+  expect lines[..3] == [
+    "Tempering the Alphabet ★☆☆ 1 word, par 2",
+    "⬜⬜⬜⬜⬜⬜⬜⬜⬜⬜⬜⬜🟨",
+    "🟫🟪⬜⬜⬜🟨⬜⬜⬜⬜⬜⬜⬜",
+  ]
+  expect lines.size == 4 and lines[3].ends_with("/?order=astronomer")
+}
