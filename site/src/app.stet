@@ -28,7 +28,7 @@ view Page() {
     </header>
     <main>
       <OrderSlip/>
-      if smithy.shows_verdict { <Verdict/> } else { <Bench/> }
+      if smithy.shows_verdict { <Verdict key={smithy.open_ticket.code()}/> } else { <Bench/> }
     </main>
     if @shows_help { <Help on.close={@shows_help = false}/> }
     if @shows_book { <OrderBook on.close={@shows_book = false}/> }

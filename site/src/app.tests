@@ -138,3 +138,10 @@ test "muting lasts past a reload" {
   tab.click("Unmute")
   expect tab.is_visible("Mute")
 }
+
+test "nothing that a person does at random breaks the page" {
+  set_time_limit(120s)
+  tab = open_tab("/")
+  tab.set_frame_rate(2)
+  tab.run_random_steps(60)
+}

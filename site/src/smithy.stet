@@ -50,7 +50,12 @@ pub fn open(slip: Ticket) {
   put_on_bench(@records.resume(slip))
 }
 
-pub fn open_next() { open(@records.next_waiting(@open_ticket) else any_walk_in()) }
+pub fn open_next() {
+  open(@records.next_waiting(@open_ticket) else any_walk_in())
+
+  // A customer whose bar was scrapped is still waiting for another.
+  if @work.is_finished() { take_fresh_bar() }
+}
 
 pub fn take_fresh_bar() { put_on_bench(Job(@work.order)) }
 

@@ -20,3 +20,13 @@ test "a job resumes as it was left" (was_hinted: Bool, was_handed_over: Bool) {
   book.record(astronomer, work)
   expect json.decode<Ledger>(json.encode(book)).resume(astronomer) == work
 }
+
+test "the book goes round to its front, until nobody is waiting" {
+  var book = Ledger()
+  expect book.next_waiting(:book(:queen)) == astronomer
+  for customer in Customer.all {
+    book.record(:book(customer), job_after(customer.recipe, customer.recipe))
+  }
+
+  expect book.next_waiting(astronomer) is none
+}

@@ -76,3 +76,19 @@ test "two tabs keep each other's stars" {
   first.click("Order book")
   expect first.texts(css("#total")) == ["6 of 36 stars"]
 }
+
+test "a scrapped order keeps its recipe hidden, and comes round again with a fresh bar" {
+  set_time_limit(120s)
+  tab = open_tab("/?order=farmer")
+  play(tab, "zoo")
+  tab.click("Hand it over")
+  pick(tab, "A telescope ring")
+  play(tab, "moon")
+  tab.click("How the customer's bar was made")
+  pick(tab, "A hay knife")
+  expect tab.is_visible("One for the scrap bin") and tab.texts(css("#recipe li")) == []
+
+  pick(tab, "A telescope ring")
+  tab.click("Next order")
+  expect customer(tab) == "The farmer" and figures(tab) == ["0", "2", "3"]
+}
