@@ -34,7 +34,11 @@ pub type Job {
   // Nothing but the played words ever touches the bar.
   claim identical(@bar, outcome(@played))
 
-pub fn Job.new(take order: Order) -> Job { Job { order, bar: Bar() } }
+pub fn Job.new(take order: Order) -> Job {
+  claim identical(result.order, order) and result.played.is_empty() and not result.is_handed_over
+
+  Job { order, bar: Bar() }
+}
 
 pub fn Job.fits(self) -> List<Fit> { fits(@bar, @order.sample) }
 
@@ -50,7 +54,7 @@ pub fn Job.is_match(self) -> Bool {
 pub fn Job.is_finished(self) -> Bool { @is_handed_over or @is_match() }
 
 pub fn Job.play(edit self, word: Word) {
-  claim identical(@order, old @order)
+  claim identical(@order, old @order) and @is_handed_over == old @is_handed_over
   claim if old @is_finished() { identical(self, old self) } else { @played == old @played + [word] }
   claim every place: Place { Int(@bar.temper(place)) >= Int((old @bar).temper(place)) }
 
@@ -59,9 +63,17 @@ pub fn Job.play(edit self, word: Word) {
   @played.push(word)
 }
 
-pub fn Job.note_hint(edit self) { @was_hinted = true }
+pub fn Job.note_hint(edit self) {
+  claim identical(@bar, old @bar)
 
-pub fn Job.hand_over(edit self) { @is_handed_over = true }
+  @was_hinted = true
+}
+
+pub fn Job.hand_over(edit self) {
+  claim identical(@bar, old @bar)
+
+  @is_handed_over = true
+}
 
 // Whether some colored stretch of the order has been made. A blank bar is only a few letters away
 // from a small order, and shouldn't be paid for.

@@ -70,6 +70,14 @@ pub fn Bar.heated(self, word: Str) -> Bar {
 // neighbor, and then half of all the heat fades.
 pub fn Bar.rested(self) -> Bar {
   claim tracks_peaks(self, result)
+
+  // Heat always reaches both neighbors.
+  claim every place in 1..segment_count {
+    result.segments[place].heat >= @segments[place - 1].heat / 10
+      and result.segments[place - 1].heat >= @segments[place].heat / 10
+  }
+
+  // No segment is left more than half as hot as the hottest was.
   claim every hottest: Int {
     if every segment in @segments { segment.heat <= hottest } {
       every segment in result.segments { 2 * segment.heat <= hottest }
