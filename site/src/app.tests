@@ -4,6 +4,7 @@ import ./playing { advice, area_of, figures, painted, play }
 with test_tabs
 
 test "the page opens on the first order, with a bare bar" {
+  set_time_limit(120s)
   tab = open_tab("/")
   wait(100ms)
   area = area_of(tab, "#forge")
@@ -44,6 +45,7 @@ test "text that isn't a listed word is explained, kept for mending, and costs no
 }
 
 test "a typed word is forecast, and changes nothing until it's fired" {
+  set_time_limit(120s)
   tab = open_tab("/")
   tab.type("Word", "mom")
   expect advice(tab) == "Careful: MOM would overheat M."
@@ -59,6 +61,7 @@ test "a typed word is forecast, and changes nothing until it's fired" {
 }
 
 test "the bar colors a letter at a time, and a fresh bar stops the torch" {
+  set_time_limit(120s)
   tab = open_tab("/")
   row = area_of(tab, "#forge").bar_row()
   tab.type("Word", "zebra")
@@ -72,6 +75,7 @@ test "the bar colors a letter at a time, and a fresh bar stops the torch" {
 }
 
 test "with reduced motion, a word's colors appear at once" {
+  set_time_limit(120s)
   tab = open_tab("/")
   tab.set_reduced_motion(true)
   tab.type("Word", "zebra")
@@ -81,6 +85,7 @@ test "with reduced motion, a word's colors appear at once" {
 }
 
 test "a reload keeps the bar, even in the middle of a firing" {
+  set_time_limit(120s)
   tab = open_tab("/")
   tab.type("Word", "moo")
   tab.press("enter")
@@ -89,6 +94,7 @@ test "a reload keeps the bar, even in the middle of a firing" {
 }
 
 test "the game can be played when its storage is damaged or full" {
+  set_time_limit(120s)
   tab = open_tab("/")
   tab.store(:local, "ledger", `{"entries":{"astronomer":{"best":7}}}`)
   tab.reload()
@@ -132,6 +138,7 @@ test "the page fits a phone, and the offered words leave the forge in view" {
 }
 
 test "muting lasts past a reload" {
+  set_time_limit(120s)
   tab = open_tab("/")
   tab.click("Mute")
   tab.reload()

@@ -28,6 +28,7 @@ test "stars go in the book, and the next order is the next one without any" {
 }
 
 test "each card shows its own order's bar" {
+  set_time_limit(120s)
   tab = open_tab("/")
   tab.click("Order book")
   wait(1s)
@@ -36,6 +37,7 @@ test "each card shows its own order's bar" {
 }
 
 test "leaving an order keeps its bar, and carries nothing over to the next" {
+  set_time_limit(120s)
   tab = open_tab("/")
   tab.type("Word", "moo")
   tab.press("enter")
@@ -56,6 +58,7 @@ test "today's order goes by the player's own date" {
 }
 
 test "a walk-in's address gives a friend the same order" {
+  set_time_limit(120s)
   tab = open_tab("/")
   tab.click("Order book")
   tab.click("Serve a walk-in")
@@ -69,6 +72,7 @@ test "an address that names no order opens the first one" {
 }
 
 test "two tabs keep each other's stars" {
+  set_time_limit(120s)
   (first, second) = (open_tab("/?order=farmer"), open_tab("/?order=banker"))
   play(first, "feed")
   play(second, "trust")

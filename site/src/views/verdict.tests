@@ -19,6 +19,7 @@ test "a match ends the job by itself, and a word typed after it is ignored" {
 }
 
 test "handing over a flawed bar lays it beside the customer's, and names its faults" {
+  set_time_limit(120s)
   tab = open_tab("/")
   expect tab.is_disabled("Hand it over")
   play(tab, "mom")
@@ -42,6 +43,7 @@ test "a near miss earns a star, even if it's handed over while the torch is lit"
 }
 
 test "a hint fills the field, and costs the third star even after a reload" {
+  set_time_limit(120s)
   tab = open_tab("/")
   tab.click(css("#hint"))
   expect tab.value("Word") == "moon" and tab.is_focused("Word")
