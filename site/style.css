@@ -65,7 +65,14 @@ h1 {
 .slip q { font-style: italic }
 .slip .customer { white-space: nowrap; color: #65523b }
 .slip dl { display: flex; gap: 0; margin: 0 }
-.slip dl div { display: block; padding: 0 1.1rem; border-left: 1px dashed #a8936c; text-align: center }
+
+.slip dl div {
+  display: block;
+  padding: 0 1.1rem;
+  border-left: 1px dashed #a8936c;
+  text-align: center;
+}
+
 .slip dt { color: #65523b; font-size: 0.9rem; white-space: nowrap }
 .slip dd { margin: 0; font-size: 1.7rem; font-weight: bold; line-height: 1.1 }
 
@@ -80,7 +87,15 @@ h1 {
 
 #advice { margin: 0; min-height: 1.5em; text-align: center; font-size: 1rem }
 
-.word-form { display: flex; flex-flow: row; align-items: stretch; gap: 0.5rem; width: min(100%, 30rem); margin: 0 auto }
+.word-form {
+  display: flex;
+  flex-flow: row;
+  align-items: stretch;
+  gap: 0.5rem;
+  width: min(100%, 30rem);
+  margin: 0 auto;
+}
+
 .word-form > button { height: 3rem; padding-inline: 1.4rem; font-size: 1.05rem }
 
 #word {
@@ -93,15 +108,39 @@ h1 {
   text-transform: uppercase;
 }
 
-#word::placeholder { font-style: italic; font-weight: normal; letter-spacing: 0; text-transform: none }
+#word::placeholder {
+  font-style: italic;
+  font-weight: normal;
+  letter-spacing: 0;
+  text-transform: none;
+}
 
 /* The offered words are in one row, since a column would flip upward and cover the bar. */
 .completions [role="listbox"] { grid-auto-flow: column; overflow-x: auto; scrollbar-width: none }
-.completions [role="option"] { justify-content: center; width: auto; min-height: 0; padding: 0.3rem 0.6rem; font: 1.05rem var(--serif) }
 
-.tools { display: flex; flex-wrap: wrap; align-items: center; justify-content: space-between; gap: 0.5rem }
+.completions [role="option"] {
+  justify-content: center;
+  width: auto;
+  min-height: 0;
+  padding: 0.3rem 0.6rem;
+  font: 1.05rem var(--serif);
+}
 
-.welcome { max-width: 42rem; margin: 0 auto; color: var(--straw); font: italic 1.1rem / 1.35 var(--serif); text-align: center }
+.tools {
+  display: flex;
+  flex-wrap: wrap;
+  align-items: center;
+  justify-content: space-between;
+  gap: 0.5rem;
+}
+
+.welcome {
+  max-width: 42rem;
+  margin: 0 auto;
+  color: var(--straw);
+  font: italic 1.1rem / 1.35 var(--serif);
+  text-align: center;
+}
 
 .words { display: flex; flex-wrap: wrap; gap: 0.4rem; margin: 0; padding: 0; list-style: none }
 

@@ -64,7 +64,7 @@ fn put_on_bench(take next: Job) {
   @work = next
   save()
   set_typed("")
-  Window.focus("word")
+  if not @work.is_finished() { Window.focus("word") }
 }
 
 fn save() {

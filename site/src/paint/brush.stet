@@ -41,7 +41,8 @@ pub fn glow(
   pen.fill()
 }
 
-// A label in the margin to the left of a row.
+// A label in the margin to the left of a row. A narrow canvas has no margin, so there it falls
+// outside the picture.
 pub fn margin_label(pen: CanvasRenderingContext2D, text: Str, row: Row, y: F64) {
   pen.font = "italic 15px {serif}"
   pen.text_align = :right
