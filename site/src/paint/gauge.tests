@@ -47,3 +47,13 @@ test "a word typed while the torch is still at work is forecast on the bar that 
   wait(50ms)
   expect column_ends_at(tab, 'm', 67)
 }
+
+test "a forecast that just reaches the next color is too hot" {
+  tab = open_tab("/")
+
+  // This leaves A at 15, so the spill from B takes it to exactly 25.
+  play(tab, "cacti")
+  tab.type("Word", "b")
+  wait(100ms)
+  expect pixel(tab, 'a', 20) == too_hot
+}
