@@ -17,11 +17,14 @@ Type a word, and the gauge shows how hot each letter would get. Land the columns
 windows, and press Enter to fire. There's no undo, but you can always take a fresh bar.
 
 - Each appearance of a letter gives it 30 heat, and gives its neighbors 10.
-- Between words, a letter passes a fifth of its heat to each neighbor, and then half of the heat fades.
+- Between words, a letter passes a fifth of its heat to each neighbor, and then half of the heat
+  fades.
 - Straw starts at 25, bronze at 45, purple at 65 and blue at 85. At 115 the steel turns gray, which
   nobody orders.
 - A perfect match earns two stars, or three if it's within par and had no hints. A bar that's handed
   over with a color matched and at most three letters off earns one.
+- Each bar is graded by itself. A fresh one forgets your hints, and whether you looked at the
+  customer's words.
 
 The order book has twelve customers, whose notes are clues to their words. It also has an order for
 each day, and 9,999 walk-ins. A link such as `?order=2027-01-08` gives a friend the same order. The
