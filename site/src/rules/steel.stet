@@ -30,7 +30,14 @@ pub fn Bar.new() -> Bar {
   Bar { segments: List.filled(segment_count, Segment {}) }
 }
 
-pub fn Bar.temper(self, place: Place) -> Temper { temper.at_peak(@segments[place].peak) }
+pub fn Bar.temper(self, place: Place) -> Temper {
+  // A color depends on nothing but its own segment's highest heat.
+  claim every shade: Temper {
+    (Int(result) >= Int(shade)) == (@segments[place].peak >= shade.starts_at)
+  }
+
+  temper.at_peak(@segments[place].peak)
+}
 
 pub fn Bar.pattern(self) -> List<Temper> {
   claim result.size == segment_count
@@ -95,8 +102,52 @@ pub fn Bar.rested(self) -> Bar {
   }
 }
 
-// The bar after a whole turn.
+// The next two say what a word's flame does. They call none of the code above, so that a slip
+// there can't change the rule too.
+spec fn appearances(word: Str, place: Int) -> Int {
+  if 0 <= place < segment_count {
+    word.bytes.count(letter => Int(letter) == 'a' + place)
+  } else {
+    0
+  }
+}
+
+// A segment's heat once it has had a dose for each appearance, and its neighbors' spills.
+spec fn flamed(bar: Bar, word: Str, place: Place) -> Int {
+  bar.segments[place].heat
+    + dose_heat * appearances(word, place)
+    + spill_heat * (appearances(word, place - 1) + appearances(word, place + 1))
+}
+
+// The bar after a whole turn. Jobs, orders and hints all go by this, so it claims every rule.
 pub fn Bar.after(self, word: Str) -> Bar {
+  // The flame comes once. Then a fifth of each segment's heat goes to each neighbor that it has,
+  // and half fades.
+  claim every place: Place {
+    own = flamed(self, word, place)
+    from_left = if place > 0 { flamed(self, word, place - 1) - own } else { 0 }
+    from_right = if place < segment_count - 1 { flamed(self, word, place + 1) - own } else { 0 }
+    result.segments[place].heat == (5 * own + from_left + from_right) / 10
+  }
+
+  // A peak is the most heat that its segment had before the turn, under the flame, or at the end.
+  claim every place: Place {
+    result.segments[place].peak
+      == max(@segments[place].peak, max(flamed(self, word, place), result.segments[place].heat))
+  }
+
+  // No segment is left more than half as hot as the hottest was under the flame.
+  claim every hottest: Int {
+    if every place: Place { flamed(self, word, place) <= hottest } {
+      every segment in result.segments { 2 * segment.heat <= hottest }
+    }
+  }
+
+  // A word always leaves some color on each of its own letters.
+  claim every place: Place {
+    appearances(word, place) == 0 or result.temper(place) != :bare
+  }
+
   // No color ever goes back.
   claim every place: Place { Int(result.temper(place)) >= Int(@temper(place)) }
 

@@ -45,3 +45,34 @@ test "the flame matches a model that visits one letter at a time" (turns: List<L
     bar = bar.after(word)
   }
 }
+
+test "whole turns match a model that hands out heat a share at a time" (turns: List<List<Place>>) {
+  var bar = Bar(), heat = List.filled(26, 0), peak = List.filled(26, 0)
+  for places in turns {
+    var word = ""
+    for place in places {
+      word.add("{letter_at(place)}".lower_ascii())
+      for near in max(place - 1, 0)..=min(place + 1, 25) {
+        heat[near] += if near == place { 30 } else { 10 }
+        peak[near] = max(peak[near], heat[near])
+      }
+    }
+
+    var fifths = heat.map(amount => 5 * amount)
+    for right in 1..26 {
+      flow = heat[right - 1] - heat[right]
+      fifths[right - 1] -= flow
+      fifths[right] += flow
+    }
+
+    for place in 0..26 {
+      heat[place] = fifths[place] / 10
+      peak[place] = max(peak[place], heat[place])
+    }
+
+    bar = bar.after(word)
+    expect heats(bar) == heat and bar.segments.map(segment => segment.peak) == peak
+    expect bar.pattern().map(shade => Int(shade))
+      == peak.map(most => [25, 45, 65, 85, 115].count(start => start <= most))
+  }
+}

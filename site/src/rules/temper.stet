@@ -11,6 +11,10 @@ pub table Temper | starts_at: Int {
   gray           | 115
 }
 
+// Steel goes from straw through purple to blue, and each color takes more heat than the last.
+claim Int(Temper.straw) < Int(Temper.purple) < Int(Temper.blue)
+claim every i in 1..Temper.all.size { Temper.all[i - 1].starts_at < Temper.all[i].starts_at }
+
 // The color of steel whose highest heat so far is `peak`.
 pub fn at_peak(peak: Int) -> Temper {
   claim result == :bare or result.starts_at <= peak
