@@ -33,9 +33,22 @@ pub type Job {
 }
   // Nothing but the played words ever touches the bar.
   claim identical(@bar, outcome(@played))
+  // Whatever is done to a job, it keeps its order, its words, its hint and its colors.
+  claim every method {
+    identical(@order, old @order) and @played.starts_with(old @played)
+  }
+  claim every method { @was_hinted or not old @was_hinted }
+  claim every method {
+    every place: Place { Int(@bar.temper(place)) >= Int((old @bar).temper(place)) }
+  }
+  // A finished job stays finished, and takes no more words.
+  claim every method {
+    if old @is_finished() { @is_finished() and @played == old @played }
+  }
 
 pub fn Job.new(take order: Order) -> Job {
-  claim identical(result.order, order) and result.played.is_empty() and not result.is_handed_over
+  claim identical(result.order, order) and result.played.is_empty()
+  claim not result.was_hinted and not result.is_handed_over
 
   Job { order, bar: Bar() }
 }
@@ -51,12 +64,16 @@ pub fn Job.is_match(self) -> Bool {
 }
 
 // A job ends by itself at a perfect match, since another word could only spoil it.
-pub fn Job.is_finished(self) -> Bool { @is_handed_over or @is_match() }
+pub fn Job.is_finished(self) -> Bool {
+  claim result
+    == (@is_handed_over or every place: Place { @bar.temper(place) == @order.sample.temper(place) })
+
+  @is_handed_over or @is_match()
+}
 
 pub fn Job.play(edit self, word: Word) {
-  claim identical(@order, old @order) and @is_handed_over == old @is_handed_over
+  claim @was_hinted == old @was_hinted and @is_handed_over == old @is_handed_over
   claim if old @is_finished() { identical(self, old self) } else { @played == old @played + [word] }
-  claim every place: Place { Int(@bar.temper(place)) >= Int((old @bar).temper(place)) }
 
   if @is_finished() { return }
   @bar = @bar.after(word.text)
@@ -64,13 +81,15 @@ pub fn Job.play(edit self, word: Word) {
 }
 
 pub fn Job.note_hint(edit self) {
-  claim identical(@bar, old @bar)
+  claim @was_hinted
+  claim identical(@played, old @played) and @is_handed_over == old @is_handed_over
 
   @was_hinted = true
 }
 
 pub fn Job.hand_over(edit self) {
-  claim identical(@bar, old @bar)
+  claim @is_handed_over
+  claim identical(@played, old @played) and @was_hinted == old @was_hinted
 
   @is_handed_over = true
 }

@@ -42,3 +42,12 @@ test "three wrong letters earn a star, but four don't, and nor does a blank bar"
   expect job_after("moon", "wavy moon").stars() == 0
   expect job_after("moon", "").stars() == 0
 }
+
+test "a hint still costs the third star after later words, and after handing over" {
+  var job = job_after("myself", "")
+  job.note_hint()
+  for word in words("my self") { job.play(word) }
+  expect job.stars() == 2
+  job.hand_over()
+  expect job.stars() == 2
+}
