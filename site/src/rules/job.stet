@@ -55,7 +55,15 @@ pub fn Job.new(take order: Order) -> Job {
 
 pub fn Job.fits(self) -> List<Fit> { fits(@bar, @order.sample) }
 
-pub fn Job.matched_count(self) -> Int { @fits().count(fit => fit == :matched) }
+spec fn Job.letters_off(self) -> Int {
+  range_list(0, segment_count).count(place => @bar.temper(place) != @order.sample.temper(place))
+}
+
+pub fn Job.matched_count(self) -> Int {
+  claim result == segment_count - @letters_off()
+
+  @fits().count(fit => fit == :matched)
+}
 
 pub fn Job.is_match(self) -> Bool {
   claim result == every place: Place { @bar.temper(place) == @order.sample.temper(place) }
@@ -78,6 +86,25 @@ pub fn Job.play(edit self, word: Word) {
   if @is_finished() { return }
   @bar = @bar.after(word.text)
   @played.push(word)
+}
+
+// A new job, once these words have been tried on it, one after another.
+pub fn Job.after_words(order: Order, words: [Word]) -> Job {
+  claim identical(result.order, order) and not result.was_hinted and not result.is_handed_over
+  claim words.starts_with(result.played) and (result.is_match() or result.played == words)
+
+  // Every order can be matched by the steps that a player has, and can earn all three stars.
+  claim if words == order.recipe { result.is_match() and result.stars() == 3 }
+
+  var job = Job(order)
+  for turn, word in words {
+    invariant identical(job.order, order) and not job.was_hinted and not job.is_handed_over
+    invariant words.starts_with(job.played) and (job.is_match() or job.played.size == turn)
+
+    job.play(word)
+  }
+
+  job
 }
 
 pub fn Job.note_hint(edit self) {
@@ -107,6 +134,13 @@ fn Job.has_matched_color(self) -> Bool {
 pub fn Job.stars(self) -> Stars {
   claim (result >= 2) == @is_match()
   claim (result == 3) == (@is_match() and @played.size <= @order.par() and not @was_hinted)
+  claim (result == 1)
+    == (1 <= @letters_off() <= near_miss and any place: Place {
+      @bar.temper(place) != :bare and @bar.temper(place) == @order.sample.temper(place)
+    })
+
+  // Nobody is paid for a bar that they haven't touched, if any color was ordered.
+  claim if @played.is_empty() and not @is_match() { result == 0 }
 
   if @is_match() {
     return if @played.size <= @order.par() and not @was_hinted { 3 } else { 2 }

@@ -26,4 +26,8 @@ pub fn Order.new(recipe: [Word]) -> Order {
 }
 
 // Finding the very words of the recipe would be too much to ask, so par allows half as many again.
-pub fn Order.par(self) -> Int { @recipe.size + @recipe.size.ceil_div(2) }
+pub fn Order.par(self) -> Int {
+  claim 3 * @recipe.size <= 2 * result <= 3 * @recipe.size + 1
+
+  @recipe.size + @recipe.size.ceil_div(2)
+}

@@ -48,9 +48,8 @@ pub fn Ledger.record(edit self, slip: Ticket, work: Job) {
 
 // The job as it was left, or a fresh one.
 pub fn Ledger.resume(self, slip: Ticket) -> Job {
-  var work = Job(slip.order())
-  entry = @entries.get(slip.code()) else return work
-  for word in entry.played.filter_map(text => dictionary.find(text)) { work.play(word) }
+  entry = @entries.get(slip.code()) else return Job(slip.order())
+  var work = Job.after_words(slip.order(), entry.played.filter_map(text => dictionary.find(text)))
   if entry.was_hinted { work.note_hint() }
   if entry.is_finished { work.hand_over() }
   work
