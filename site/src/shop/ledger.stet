@@ -15,9 +15,18 @@ data Entry is Json {
 }
 
 pub type Ledger { entries: Map<Text, Entry> = Map(), latest: Text = "" }
+  // A star that's been earned is never taken away.
+  claim every method {
+    every slip: Ticket { @best(slip) >= (old self).best(slip) }
+  }
+
 pub Ledger is Json
 
-pub fn Ledger.new() -> Ledger { Ledger {} }
+pub fn Ledger.new() -> Ledger {
+  claim every slip: Ticket { result.best(slip) == 0 }
+
+  Ledger {}
+}
 
 pub fn Ledger.best(self, slip: Ticket) -> Stars { @entries.get(slip.code())?.best else 0 }
 
@@ -33,7 +42,17 @@ pub fn Ledger.next_waiting(self, after: Ticket) -> Ticket? {
 }
 
 pub fn Ledger.record(edit self, slip: Ticket, work: Job) {
-  // A star that's been earned is never taken away.
+  // A finished job's stars are stored if they're the best so far, and an unfinished one earns none.
+  claim if work.is_finished() {
+    @best(slip) == max(old @best(slip), work.stars())
+  } else {
+    @best(slip) == old @best(slip)
+  }
+
+  claim every other: Ticket { other == slip or @best(other) == (old self).best(other) }
+  claim @latest_ticket() == slip
+
+  // Stars are kept even under a code that names no ticket in this version of the game.
   claim every code, entry in old @entries { (@entries.get(code)?.best else 0) >= entry.best }
 
   earned = if work.is_finished() { work.stars() } else { 0 }

@@ -30,3 +30,15 @@ test "the book goes round to its front, until nobody is waiting" {
 
   expect book.next_waiting(astronomer) is none
 }
+
+test "the best stars rise with a better bar, and stay after a worse one" {
+  var book = Ledger(), bests = List<Int>()
+  for played in ["zoo", "moons", "moon", "moons", "zoo"] {
+    var work = job_after("moon", played)
+    work.hand_over()
+    book.record(astronomer, work)
+    bests.push(book.best(astronomer))
+  }
+
+  expect bests == [0, 1, 3, 3, 3]
+}

@@ -24,6 +24,9 @@ pub fn from_code(code: Str) -> Ticket? {
   :walk_in(try WalkIn.of(try code.to_int()))
 }
 
+// A code names just one ticket, so a link opens the order that it was made for.
+pub proof fn code_reads_back(slip: Ticket) { claim from_code(slip.code()) == slip }
+
 pub fn Ticket.order(self) -> Order {
   match self {
     :book(customer) => Order(customer.recipe.words().list().filter_map(dictionary.find))
