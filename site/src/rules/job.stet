@@ -24,6 +24,15 @@ pub fn fits(bar: Bar, sample: Bar) -> List<Fit> {
   })
 }
 
+// The order isn't matched until the last of these words, if it's matched at all.
+pub spec fn stops_at_match(order: Order, words: [Word]) -> Bool {
+  every turn in 0..words.size {
+    any place: Place {
+      outcome(words[..turn]).temper(place) != order.sample.temper(place)
+    }
+  }
+}
+
 pub type Job {
   pub readonly order: Order,
   pub readonly played: List<Word> = [],
@@ -33,6 +42,8 @@ pub type Job {
 }
   // Nothing but the played words ever touches the bar.
   claim identical(@bar, outcome(@played))
+  // No word is played after a match.
+  claim stops_at_match(@order, @played)
   // Whatever is done to a job, it keeps its order, its words, its hint and its colors.
   claim every method {
     identical(@order, old @order) and @played.starts_with(old @played)
@@ -92,6 +103,7 @@ pub fn Job.play(edit self, word: Word) {
 pub fn Job.after_words(order: Order, words: [Word]) -> Job {
   claim identical(result.order, order) and not result.was_hinted and not result.is_handed_over
   claim words.starts_with(result.played) and (result.is_match() or result.played == words)
+  claim if stops_at_match(order, words) { result.played == words }
 
   // Every order can be matched by the steps that a player has, and can earn all three stars.
   claim if words == order.recipe { result.is_match() and result.stars() == 3 }

@@ -7,10 +7,16 @@ const irregular_verbs: Str = embed "irregular_verbs.txt"
 const adjectives: Str = embed "adjectives.txt"
 const others: Str = embed "others.txt"
 
-// Every word that can be played, once each and in alphabetical order.
-const listed: List<Text> = spell_out()
+// `find` searches by halves, so it relies on this order.
+type Alphabetical { texts: List<Text> }
+  claim every later in 0..@texts.size {
+    every earlier in 0..later { @texts[earlier] <= @texts[later] }
+  }
 
-fn spell_out() -> List<Text> {
+// Every word that can be played, once each.
+const listed: Alphabetical = spell_out()
+
+fn spell_out() -> Alphabetical {
   var found = List<Text>()
   for word in others.words() { found.push(word) }
   for noun in nouns.words() { found.append([noun, with_s(noun)]) }
@@ -25,27 +31,28 @@ fn spell_out() -> List<Text> {
 
   found.sort()
   found.dedup()
-  found
+  Alphabetical { texts: found }
 }
 
 // Only this module can make a Word, so whatever holds one holds a word from the list.
 pub type Word { pub readonly text: Text }
-  claim listed.has(@text)
+  claim listed.texts.has(@text)
 
-pub fn all_words() -> List<Word> { listed.map(text => Word { text }) }
+pub fn all_words() -> List<Word> { listed.texts.map(text => Word { text }) }
 
-fn first_at_or_after(text: Str) -> Int { listed.partition_point(word => word < text) }
+fn first_at_or_after(text: Str) -> Int { listed.texts.partition_point(word => word < text) }
 
 pub fn find(text: Str) -> Word? {
   claim if result is some(word) { word.text == text }
+  claim (result is not none) == listed.texts.has(text)
 
-  if listed.get(first_at_or_after(text)) == text { Word { text } } else { none }
+  if listed.texts.get(first_at_or_after(text)) == text { Word { text } } else { none }
 }
 
 // The longer words that begin with `start`, shortest first.
 pub fn completions(start: Str) -> List<Word> {
   var found = List<Word>()
-  for text in listed[first_at_or_after(start)..] {
+  for text in listed.texts[first_at_or_after(start)..] {
     if not text.starts_with(start) { break }
     if text != start { found.push(Word { text }) }
   }

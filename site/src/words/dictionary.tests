@@ -1,10 +1,10 @@
 test "the list is in order, with no repeats and nothing but lowercase letters" {
-  expect listed.size > 19_000
-  for i in 1..listed.size { expect listed[i - 1] < listed[i] }
-  expect listed.all(word => word.size >= 2 and word.bytes.all(letter => letter is 'a'..='z'))
+  expect listed.texts.size > 19_000
+  for i in 1..listed.texts.size { expect listed.texts[i - 1] < listed.texts[i] }
+  expect listed.texts.all(word => word.size >= 2 and word.bytes.all(letter => letter is 'a'..='z'))
 }
 
-test "every listed word is found" { expect listed.all(text => find(text)?.text == text) }
+test "every listed word is found" { expect listed.texts.all(text => find(text)?.text == text) }
 
 test "words are found with their endings, and misspellings aren't" {
   expect find(each("anvils", "quenches", "hotter", "forging", "struck", "the")) is not none
