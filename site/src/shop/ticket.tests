@@ -1,3 +1,5 @@
+import codec
+import sha256
 import ../rules/job { Job }
 
 // The order is worth making, and its recipe earns three stars without finishing early.
@@ -36,3 +38,64 @@ test "each day has its own fair order, which is the same for everyone" {
 test "a ticket's code reads back" (ticket: Ticket) { expect from_code(ticket.code()) == ticket }
 
 expect from_code(each("", "plumber", "0", "10000", "2027-02-30")) is none
+
+// A link and a saved bar hold only a ticket's code, so each code has to go on naming the order that
+// it first did. If a test below fails, people's links and bars would meet another pattern. So undo
+// the change, and leave these answers alone. A new word can safely go in others.txt.
+fn named_by(code: Str) -> Text {
+  order = from_code(code)?.order() else return "no order"
+  colors = order.sample.pattern().map(shade => "{Char(".12345"[Int(shade)])}").join("")
+  "{colors} {order.recipe.map(word => word.text).join(" ")}"
+}
+
+test named_by {
+  "astronomer" => "............123........... moon"
+  "farmer"     => "...232.................... feed"
+  "banker"     => ".................1232..... trust"
+  "tailor"     => ".11..........23...142..... cotton button"
+  "baker"      => "11..1.........1..1342..... butter toast"
+  "clockmaker" => "..2.......111441.......... clock noon"
+  "barber"     => "1.......1...11111421...... soap trim mirror"
+  "gardener"   => "...241111.11133........... hedge leek onion"
+  "captain"    => "...342..1........2.11..... rudder reef tide"
+  "fiddler"    => "...3421.21.1.....1........ jig fiddle reel"
+  "knight"     => "111341.....1111..322...... castle lance steed armor"
+  "queen"      => "..1341.....1...2122222.... decree velvet purple scepter"
+  "2027-01-08" => "..344......2.1...1221..... cell crust descend"
+  "2027-01-09" => "1..32...1.....1114111..... terror dude pirate"
+  "2028-02-29" => "1..33.....12......342..... status sulk delude"
+  "0000-01-01" => "1112431....111............ gamble need fence"
+  "9999-12-31" => "31......1.11..2..141...... look sass alias"
+  "1"          => "...11......111431222...... porter stoop model"
+  "2"          => "11422........23211.1..1... warden pear concoct drape"
+  "3"          => "1...211.1....11..443...... station regress"
+  "9999"       => "..11221.1...143....11..... tongue confine"
+}
+
+fn fingerprint(text: Str) -> Text { codec.hex(sha256.sha256(text)[..8]) }
+
+test "every walk-in keeps its order" {
+  set_time_limit(120s)
+  (first, expected) =
+    each((1, "28e35fdb293af639"), (3334, "152fa5666ab2cb3f"), (6667, "ccf4ad23300e1ea6"))
+  expect fingerprint(List.filled_by(3333, i => named_by("{first + i}")).join("\n")) == expected
+}
+
+test "every day from 2027 to 2031 keeps its order" {
+  set_time_limit(120s)
+  first = time.Date { year: 2027, month: 1, day: 1 }
+  days = first.through(time.Date { year: 2031, month: 12, day: 31 })
+  expect fingerprint(days.map(day => named_by("{day}")).join("\n")) == "466d78a0ee545825"
+}
+
+test "orders are drawn from the same words of nouns.txt and verbs.txt, in the same order" {
+  drawn_from = dictionary.everyday_words().map(word => word.text)
+  expect (drawn_from.size, fingerprint(drawn_from.join(" "))) == (4650, "4c3c682256ee344c")
+}
+
+// A saved bar would lose a word that left the list, and that word's colors too. This is the one
+// answer here that may be updated, and only if words have been added and none removed.
+test "no word has left the list" {
+  listed = dictionary.all_words().map(word => word.text)
+  expect (listed.size, fingerprint(listed.join(" "))) == (19_809, "65fb79e12a5f81f9")
+}

@@ -96,3 +96,27 @@ test "a scrapped order keeps its recipe hidden, and comes round again with a fre
   tab.click("Next order")
   expect customer(tab) == "The farmer" and figures(tab) == ["0", "2", "3"]
 }
+
+// The page runs as JavaScript, and the tests in ticket.tests don't.
+test "a link that's been shared still opens its pattern" {
+  set_time_limit(120s)
+  (code, pattern) =
+    each(("2027-01-08", "..344......2.1...1221....."), ("9999", "..11221.1...143....11....."))
+  tab = open_tab("/?order={code}")
+  wait(100ms)
+  expect painted(tab, "#forge", area_of(tab, "#forge").order_row()) == pattern
+}
+
+test "bars that the first version saved can still be finished" {
+  set_time_limit(120s)
+  tab = open_tab("/")
+  walk_in = `"3":{"played":["station"],"was_hinted":true,"is_finished":false,"best":0}`
+  daily = `"2027-01-08":{"played":["cell","crust"],"was_hinted":false,"is_finished":false,"best":1}`
+  tab.store(:local, "ledger", `{"entries":{` + "{walk_in},{daily}" + `},"latest":"3"}`)
+  tab.reload()
+  play(tab, "regress")
+  expect customer(tab) == "Walk-in no. 3" and tab.is_visible("A perfect match")
+  tab.visit("/?order=2027-01-08")
+  play(tab, "descend")
+  expect tab.is_visible("A masterwork")
+}
