@@ -28,6 +28,9 @@ pub fn from_code(code: Str) -> Ticket? {
 pub proof fn code_reads_back(slip: Ticket) { claim from_code(slip.code()) == slip }
 
 pub fn Ticket.order(self) -> Order {
+  // The book's twelve orders are each tested for this.
+  claim self is :book(_) or invent.is_worth_making(result)
+
   match self {
     :book(customer) => Order(customer.recipe.words().list().filter_map(dictionary.find))
     :daily(date) => invent.order(date.day_number(), 3)
