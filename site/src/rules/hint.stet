@@ -30,11 +30,15 @@ fn from_recipe(work: Job) -> Word? {
   if work.order.recipe[..work.played.size] == work.played { next } else { none }
 }
 
-// One dose is enough to color steel, so this leaves out the words that have a letter ordered bare.
+// One dose is enough to color steel, so this leaves out the words with a letter that must stay
+// bare.
 fn likely_words(work: Job) -> List<Word> {
-  wanted = work.order.sample.pattern()
-  dictionary.all_words()
-    .filter(word => word.text.bytes.all(letter => wanted[letter - 'a'] != :bare))
+  (wanted, made) = (work.order.sample.pattern(), work.bar.pattern())
+  dictionary.all_words().filter(
+    word => word.text.bytes.all(
+      letter => wanted[letter - 'a'] != :bare or made[letter - 'a'] != :bare
+    )
+  )
 }
 
 fn is_safe(work: Job, word: Word) -> Bool {

@@ -13,3 +13,19 @@ test "off the recipe, the hint is the shortest word that gets closest" {
 test "there's no hint when no word can help" {
   expect next_word(job_after("moon", "moons")) is none
 }
+
+test "there's no hint when some words are safe, but none gets closer" {
+  // A is already overheated, and M, N and O have their colors.
+  work = job_after("moon", "hay moon hay hay")
+  expect not work.fits().has(:under) and likely_words(work).any(word => is_safe(work, word))
+  expect next_word(work) is none
+}
+
+test "a hint may use a letter that's already overheated, if it makes that no worse" {
+  // A and B were ordered bare, and have cooled since BANANA.
+  expect next_word(job_after("jig", "banana go"))?.text == "jab"
+}
+
+test "a player who has left the recipe isn't given its next word" {
+  expect next_word(job_after("my us", "us"))?.text == "my"
+}
