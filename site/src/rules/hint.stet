@@ -3,19 +3,33 @@ import ../words/dictionary { Word }
 import ./job { Job }
 import ./steel { Bar, Place, segment_count }
 
-// The recipe's next word if the player has followed it so far, and otherwise the safe word that
-// gets closest to the order. It's none if no safe word gets any closer.
-pub fn next_word(work: Job) -> Word? {
-  // A hint never takes a letter past its ordered color.
-  claim if result is some(word) {
-    every place: Place {
-      Int(work.bar.after(word.text).temper(place))
-        <= max(Int(work.bar.temper(place)), Int(work.order.sample.temper(place)))
-    }
+spec fn does_no_harm(work: Job, word: Word) -> Bool {
+  every place: Place {
+    Int(work.bar.after(word.text).temper(place))
+      <= max(Int(work.bar.temper(place)), Int(work.order.sample.temper(place)))
   }
+}
+
+// The recipe's next word if the player has followed it so far, and otherwise a safe word that gets
+// closer to the order. It's none if no safe word gets any closer.
+pub fn next_word(work: Job) -> Word? {
+  // A hint never takes a letter past its ordered color, or darkens one that's past it already.
+  claim if result is some(word) { does_no_harm(work, word) }
 
   if from_recipe(work) is some(word) and is_safe(work, word) { return word }
-  closest = try likely_words(work)
+
+  // One dose is enough to color steel, so the letters that were ordered bare are left out. One
+  // that's overheated already may stand another dose, but that's a longer search, so it comes last.
+  (wanted, made) = (work.order.sample.pattern(), work.bar.pattern())
+  is_ordered = wanted.map(shade => shade != :bare)
+  may_heat = List.filled_by(segment_count, place => is_ordered[place] or made[place] != :bare)
+  best_of(work, words_within(is_ordered)) else best_of(work, words_within(may_heat))
+}
+
+fn best_of(work: Job, words: [Word]) -> Word? {
+  claim if result is some(word) { does_no_harm(work, word) }
+
+  closest = try words
     .filter(word => is_safe(work, word))
     .min_by(word => (shortfall(work, work.bar.after(word.text)), word.text.size))
   if shortfall(work, work.bar.after(closest.text)) < shortfall(work, work.bar) {
@@ -30,15 +44,9 @@ fn from_recipe(work: Job) -> Word? {
   if work.order.recipe[..work.played.size] == work.played { next } else { none }
 }
 
-// One dose is enough to color steel, so this leaves out the words with a letter that must stay
-// bare.
-fn likely_words(work: Job) -> List<Word> {
-  (wanted, made) = (work.order.sample.pattern(), work.bar.pattern())
-  dictionary.all_words().filter(
-    word => word.text.bytes.all(
-      letter => wanted[letter - 'a'] != :bare or made[letter - 'a'] != :bare
-    )
-  )
+// The words that have only the allowed letters.
+fn words_within(is_allowed: [Bool]) -> List<Word> {
+  dictionary.all_words().filter(word => word.text.bytes.all(letter => is_allowed[letter - 'a']))
 }
 
 fn is_safe(work: Job, word: Word) -> Bool {

@@ -1,4 +1,4 @@
-import ./helpers { job_after }
+import ./helpers { job_after, words }
 
 test "hints follow the recipe for as long as the player does" {
   expect next_word(job_after("hedge leek onion", ""))?.text == "hedge"
@@ -17,7 +17,7 @@ test "there's no hint when no word can help" {
 test "there's no hint when some words are safe, but none gets closer" {
   // A is already overheated, and M, N and O have their colors.
   work = job_after("moon", "hay moon hay hay")
-  expect not work.fits().has(:under) and likely_words(work).any(word => is_safe(work, word))
+  expect not work.fits().has(:under) and is_safe(work, words("on")[0])
   expect next_word(work) is none
 }
 
@@ -28,4 +28,9 @@ test "a hint may use a letter that's already overheated, if it makes that no wor
 
 test "a player who has left the recipe isn't given its next word" {
   expect next_word(job_after("my us", "us"))?.text == "my"
+}
+
+test "a hint stays off the overheated letters when it can" {
+  // EX would get as close.
+  expect next_word(job_after("box", "eerie bob"))?.text == "ox"
 }
