@@ -1,3 +1,4 @@
+import ../shop/customers { Customer }
 import ./helpers { job_after, words }
 
 test "hints follow the recipe for as long as the player does" {
@@ -33,4 +34,34 @@ test "a player who has left the recipe isn't given its next word" {
 test "a hint stays off the overheated letters when it can" {
   // EX would get as close.
   expect next_word(job_after("box", "eerie bob"))?.text == "ox"
+}
+
+// The word spoils nothing, and takes some letter that's still too pale to a new high.
+fn would_help(work: Job, word: Word) -> Bool {
+  later = work.bar.after(word.text)
+  var gets_closer = false
+  for place, fit in work.fits() {
+    (shade, wanted) = (later.temper(place), work.order.sample.temper(place))
+    if Int(shade) > Int(wanted) and shade != work.bar.temper(place) { return false }
+    if fit == :under and later.segments[place].peak > work.bar.segments[place].peak {
+      gets_closer = true
+    }
+  }
+
+  gets_closer
+}
+
+test "every hint helps, and they end only when no word on the whole list would" (
+  customer: Customer,
+  pick: u16,
+) {
+  set_time_limit(120s)
+  listed = dictionary.all_words()
+  var work = job_after(customer.recipe, listed[Int(pick) * 7919 % listed.size].text)
+  while next_word(work) is some(word) {
+    expect would_help(work, word)
+    work.play(word)
+  }
+
+  expect listed.first_where(word => would_help(work, word)) is none
 }
