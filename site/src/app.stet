@@ -1,6 +1,7 @@
 // Tempering the Alphabet, a word game about heating steel.
 import icons { Icon }
 import widgets/toasts { ToastList }
+import ./rules/hint
 import ./rules/steel { segment_count }
 import ./smithy
 import ./sound
@@ -8,6 +9,9 @@ import ./views/bench { Bench }
 import ./views/help { Help }
 import ./views/order_book { OrderBook }
 import ./views/verdict { Verdict }
+
+// No control can get a hint except from the function that charges for it.
+claim never uses hint.next_word except [smithy.ask_for_hint]
 
 view Page() {
   var shows_book = false

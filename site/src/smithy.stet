@@ -36,6 +36,12 @@ pub live advice: Text = if @refusal is some(reason) {
   remarks.standing(@work)
 }
 
+// The bar on the bench is for the order on the slip, so its stars go to the right customer.
+tested claim @work.order == @open_ticket.order()
+
+// The stars that a verdict shows are in the order book.
+tested claim if @work.is_finished() { @records.best(@open_ticket) >= @work.stars() }
+
 fn linked_ticket() -> Ticket? { ticket.from_code(try router.query("order")) }
 
 pub fn todays_ticket() -> Ticket {
