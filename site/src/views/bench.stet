@@ -69,6 +69,7 @@ view WordForm() {
 
 view Tools() {
   live is_untouched = smithy.work.played.is_empty()
+  live is_fresh = @is_untouched and not smithy.work.was_hinted
 
   <div class="tools">
     <WordList id="played" aria-label="Words played" words={smithy.work.played}/>
@@ -82,7 +83,7 @@ view Tools() {
         "Hint"
         if not smithy.work.was_hinted { <small>"(costs the third star)"</small> }
       </button>
-      <button class="ghost" disabled={@is_untouched} on.click={smithy.take_fresh_bar()}>
+      <button class="ghost" disabled={@is_fresh} on.click={smithy.take_fresh_bar()}>
         "Fresh bar"
       </button>
       <button disabled={@is_untouched} on.click={smithy.hand_over()}>"Hand it over"</button>

@@ -77,3 +77,13 @@ test "the copied result has the player's bar and a link, and none of the words" 
   ]
   expect lines.size == 4 and lines[3].ends_with("/?order=astronomer")
 }
+
+test "a fresh bar forgets a hint, even if no word was fired" {
+  set_time_limit(120s)
+  tab = open_tab("/")
+  expect tab.is_disabled("Fresh bar")
+  tab.click(css("#hint"))
+  tab.click("Fresh bar")
+  play(tab, "moon")
+  expect verdict(tab)[0] == "3 of 3 stars"
+}
