@@ -74,6 +74,22 @@ test "the bar colors a letter at a time, and a fresh bar stops the torch" {
   expect painted(tab, "#forge", row) == ".........................."
 }
 
+test "a second word's firing starts from the colors and the heat that the first left" {
+  set_time_limit(120s)
+  tab = open_tab("/")
+  play(tab, "feed")
+  row = area_of(tab, "#forge").bar_row()
+  tab.set_frame_rate(20)
+  tab.type("Word", "feed")
+  tab.press("enter")
+  wait(50ms)
+  expect painted(tab, "#forge", row) == "...232...................."
+
+  // The torch has finished, and the bar is still cooling.
+  wait(1400ms)
+  expect painted(tab, "#forge", row) == "...343...................."
+}
+
 test "with reduced motion, a word's colors appear at once" {
   set_time_limit(120s)
   tab = open_tab("/")
