@@ -23,7 +23,9 @@ test "a job resumes as it was left" (was_hinted: Bool, was_handed_over: Bool) {
 
 test "the book goes round to its front, until nobody is waiting" {
   var book = Ledger()
+  expect book.next_waiting(:book(:knight)) == Ticket.book(:queen)
   expect book.next_waiting(:book(:queen)) == astronomer
+  expect book.next_waiting(:walk_in(7)) == astronomer
   for customer in Customer.all {
     book.record(:book(customer), job_after(customer.recipe, customer.recipe))
   }

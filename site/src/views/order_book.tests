@@ -120,3 +120,37 @@ test "bars that the first version saved can still be finished" {
   play(tab, "descend")
   expect tab.is_visible("A masterwork")
 }
+
+test "a day's order has its own stars, and its copied link names it" {
+  set_time_limit(120s)
+  tab = open_tab("/?order=2027-03-01")
+  play(tab, "meld fencer infect")
+  tab.click("Copy result")
+  expect tab.copied()?.ends_with("/?order=2027-03-01") == true
+  tab.click("Next order")
+  tab.click("Order book")
+  expect tab.count(css("#daily .earned")) == 3 and tab.texts(css("#total")) == ["0 of 36 stars"]
+}
+
+test "once every customer has given a star, the next order is a walk-in" {
+  set_time_limit(120s)
+  tab = open_tab("/")
+  entries = Customer.all[1..].map(served => `"` + served.name + `":{"best":1}`)
+  tab.store(:local, "ledger", `{"entries":{` + entries.join(",") + "}}")
+  play(tab, "moon")
+  tab.click("Next order")
+  expect customer(tab).starts_with("Walk-in no. ") and figures(tab)[0] == "0"
+}
+
+test "two tabs on one order keep its best stars, and the bar that was changed last" {
+  set_time_limit(120s)
+  (first, second) = (open_tab("/"), open_tab("/"))
+  play(first, "moon")
+  play(second, "zoo")
+  second.click("Hand it over")
+  expect first.is_visible("A masterwork")
+  first.reload()
+  expect first.texts(css("#played li")) == ["zoo"]
+  first.click("Order book")
+  expect first.texts(css("#total")) == ["3 of 36 stars"]
+}
