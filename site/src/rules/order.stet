@@ -17,6 +17,7 @@ pub fn Order.new(recipe: [Word]) -> Order {
 
   var sample = Bar()
   for turn, word in recipe {
+    // The sample is what the words so far have made.
     invariant identical(sample, outcome(recipe[..turn]))
 
     sample = sample.after(word.text)
