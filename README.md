@@ -31,39 +31,61 @@ each day, and 9,999 walk-ins. A link such as `?order=2027-01-08` gives a friend 
 browser keeps your bars and your best stars.
 
 The list has over 19,000 words, mostly in American spelling. It was written for this game, and isn't
-a full dictionary, so some real words are refused. A refused word costs nothing. Changing nouns.txt
-or verbs.txt changes the daily and walk-in orders.
+a full dictionary, so some real words are refused. A refused word costs nothing. Add new words to
+others.txt, since the daily and walk-in orders are drawn from nouns.txt and verbs.txt.
 
 ## The rules that it keeps
 
-These are proved, for every input on which the code returns:
+These are proved, for every input on which the code returns. That it returns, without an overflow or
+an endless search for an order, is only tested.
 
-- **A segment's color depends only on the highest heat that it has reached, and never goes back.**
-  (`at_peak` in temper.stet, `Bar` in steel.stet, and `Job.play`)
-- **A repeated letter gets exactly one dose for each appearance,** and its only other heat from the
-  flame is what spills from its neighbors. (`Bar.heated`)
-- **Heat spreads and fades between turns.** A segment is left with at least a tenth of either
-  neighbor's heat, rounded down, and at most half of the hottest segment's. (`Bar.rested`)
-- **Every order is made by playing listed words, so it can be matched.** Your bar is just what your
-  words make of a fresh one, so playing the order's words matches it. (`Word`, `Order`, `Job` and
-  `recipe_matches`)
+- **A segment's color depends only on the highest heat that it has reached, and never goes back,**
+  whatever is done to a job. (`Bar.temper`, `Bar.after` and `Job`)
+- **In a turn, a repeated letter gets exactly one dose for each appearance,** and its only other
+  heat from the flame is what spills from its neighbors. (`Bar.after`, which jobs, orders and hints
+  use, and `Bar.heated`, which the gauge and the torch use)
+- **Heat spreads and fades between turns.** After each word, a segment passes a fifth of its heat to
+  each neighbor, and is left with half of what it then has, rounded down. (`Bar.after`)
+- **Every order is made by playing listed words, so it can be matched.** Playing those words on a
+  fresh bar matches it, and earns three stars. (`Word`, `Order` and `Job.after_words`)
+- A word is found exactly when it's on the list. (`find` in dictionary.stet)
+- No daily or walk-in order has gray in it, or is finished before its last word. (`Ticket.order`)
 - A bar earns two or three stars exactly when every color matches, and three exactly when it's also
-  within par and had no hints. (`Job.stars`)
-- Recording a job never lowers an order's best stars. (`Ledger.record`)
+  within par and had no hints. Short of a match, it earns one exactly when it has a color matched
+  and few enough letters off. Par is half as many words again as made the order, rounded up.
+  (`Job.stars` and `Order.par`)
+- A fresh bar has had no hint, and a bar never forgets one that's been noted. Neither a word nor
+  handing it over counts as one. (`Job` and its methods)
+- Recording a finished job sets its order's stars in the book to the better of the old and the new.
+  An unfinished job changes none, and no other order's stars or bar change. (`Ledger.record`)
+- A job that's recorded under its own ticket resumes with the same words, bar and hint, and is
+  finished exactly if it was. (`Ledger.record`)
+- The code in a link reads back as the ticket that it was made from. (`code_reads_back`)
 
-A hint never takes a letter past its ordered color. That's checked on every call, and the check is
-proved.
+A hint never takes a letter past its ordered color, or darkens one that's past it already. That's
+checked on every call, and the check is proved. The compiler checks that only `ask_for_hint` looks
+for a hint.
 
-These are only tested:
+The proofs stop at smithy.stet, which joins these rules to the page. These are only tested:
 
-- The exact amounts of heat, the heats at which colors start, par, and the one-star grade.
-- That every listed word is accepted. That the list's words are good English is only spot-checked.
-- That no order has gray in it, or is finished before its last word. That's tested for the whole
-  book, and for a sample of the other orders.
+- That the page plays each fired word once, notes each hint, and records each change under the right
+  ticket. After every event of every page test, the bar has to be for the open ticket, and a finished
+  bar's stars have to be in the book.
+- That what's recorded survives the browser's storage. Two tabs keep each other's stars, and if both
+  work on one order, the bar that was changed last is kept.
+- That a link or a saved bar goes on meeting the same pattern. ticket.tests holds fixed the whole
+  book, all 9,999 walk-ins, every day from 2027 to 2031, and the word list.
+- The heat of a dose and of a spill, the heats at which colors start, and that "few enough" letters
+  is three.
+- That the book's twelve orders have no gray, and aren't finished before their last word.
+- That every hint gets closer, and that one is refused only when no safe word would. That's compared
+  with a search of the whole list, on generated bars.
 - What the page shows and does: the bars' and the gauge's pixels, the figures, the advice, the
-  animation, links, saving, two tabs at once, and the fit on a phone.
+  animation, links, and the fit on a phone.
 
-The sound's pitches and its mute button are tested, but nobody has listened to it.
+That the list's words are good English is only spot-checked. The sound's pitches are tested, and so
+is that the mute button keeps its setting. Nothing tests that muting silences it, and nobody has
+listened to it.
 
 ## The code
 
