@@ -4,8 +4,7 @@ import router
 import storage
 import ./paint/firing { Firing }
 import ./rules/hint
-import ./rules/job { Job }
-import ./shop/ledger { Ledger }
+import ./shop/ledger { Ledger, Step }
 import ./shop/remarks
 import ./shop/ticket { Ticket }
 import ./sound
@@ -15,7 +14,10 @@ live saved = storage.slot("ledger", Ledger())
 pub live records = @saved.value
 
 pub var open_ticket = linked_ticket() else @records.latest_ticket() else Ticket.book(:astronomer)
-pub var work = @records.resume(@open_ticket)
+
+// The saved job is the only copy, so every tab shows the same bar.
+pub live work = @records.resume(@open_ticket)
+
 pub var typed = ""
 
 // Why a word or a hint was refused. It goes at the next key.
@@ -53,7 +55,7 @@ pub fn any_walk_in() -> Ticket { :walk_in(1 + Random.below(ticket.walk_in_count)
 pub fn open(slip: Ticket) {
   @open_ticket = slip
   router.replace("?order={slip.code()}")
-  put_on_bench(@records.resume(slip))
+  put_on_bench(:open)
 }
 
 pub fn open_next() {
@@ -63,19 +65,18 @@ pub fn open_next() {
   if @work.is_finished() { take_fresh_bar() }
 }
 
-pub fn take_fresh_bar() { put_on_bench(Job(@work.order)) }
+pub fn take_fresh_bar() { put_on_bench(:take_fresh_bar) }
 
-fn put_on_bench(take next: Job) {
+fn put_on_bench(step: Step) {
   stop_showing_turn()
-  @work = next
-  save()
+  apply(step)
   set_typed("")
   if not @work.is_finished() { Window.focus("word") }
 }
 
-fn save() {
-  (slip, latest) = (@open_ticket, @work)
-  @saved.change(book => book.record(slip, latest))
+fn apply(step: Step) {
+  slip = @open_ticket
+  @saved.change(book => book.apply(slip, step))
 }
 
 pub fn set_typed(text: Str) {
@@ -91,8 +92,7 @@ pub fn fire() {
   }
 
   show_turn(Firing { before: @work.bar, word: word.text })
-  @work.play(word)
-  save()
+  apply(:fire(word))
   set_typed("")
 }
 
@@ -121,8 +121,7 @@ fn stop_showing_turn() {
 
 pub fn hand_over() {
   stop_showing_turn()
-  @work.hand_over()
-  save()
+  apply(:hand_over)
 }
 
 // The hint goes in the field, so that the player sees what it would do before firing it.
@@ -132,8 +131,7 @@ pub fn ask_for_hint() {
     return
   }
 
-  @work.note_hint()
-  save()
+  apply(:note_hint)
   set_typed(word.text)
   Window.focus("word")
 }

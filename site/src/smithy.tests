@@ -1,3 +1,4 @@
+import random
 import test_tabs { BrowserTab, css, open_tab }
 import ./playing { play }
 
@@ -16,21 +17,16 @@ test "a tab that was left open doesn't erase the words fired in another" {
 }
 
 type Move = fire | hint | fresh_bar | reload
-data Turn { is_in_first: Bool, move: Move }
-type Session = List<Turn> where it.size <= 8
 
-test "whichever tab each move is made in, both show the bar that all the moves make" (
-  session: Session,
-) {
+// Opening two tabs takes seconds, so this draws one long session in place of many short ones.
+test "whichever tab each move is made in, both show the bar that all the moves make" {
   set_time_limit(120s)
   tabs = [open_tab("/?order=knight"), open_tab("/?order=knight")]
-
-  // The bar starts with a word on it, so that even a short session has something to lose.
-  play(tabs[0], "to")
-  var words: List<Text> = ["to"], was_hinted = false
-  for turn in session {
-    (tab, word) = if turn.is_in_first { (tabs[0], "to") } else { (tabs[1], "am") }
-    match turn.move {
+  for tab in tabs { tab.set_reduced_motion(true) }
+  var rng = random.new(1), words = List<Text>(), was_hinted = false
+  for _ in 0..40 {
+    (tab, word) = if rng.below(2) == 0 { (tabs[0], "to") } else { (tabs[1], "am") }
+    match Move.all[rng.below(Move.all.size)] {
       :fire => {
         play(tab, word)
         words.push(word)
@@ -61,4 +57,20 @@ test "a tab that missed another's save still adds its word to the newest bar" {
   play(tab, "lance")
   tab.reload()
   expect played(tab) == ["castle", "lance"]
+}
+
+test "a bar that can't be saved stays on the bench, and is saved once there's room" {
+  set_time_limit(120s)
+  tab = open_tab("/?order=knight")
+  play(tab, "castle")
+  tab.set_storage_full(true)
+  play(tab, "lance steed")
+  tab.hide()
+  tab.show()
+  expect played(tab) == ["castle", "lance", "steed"]
+
+  tab.set_storage_full(false)
+  play(tab, "armor")
+  tab.reload()
+  expect tab.is_visible("A masterwork")
 }

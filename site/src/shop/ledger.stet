@@ -2,7 +2,8 @@
 import json { Json }
 import ../rules/job { Job, Stars }
 import ../rules/order { Order }
-import ../words/dictionary
+import ../rules/steel { Place }
+import ../words/dictionary { Word }
 import ./customers { Customer }
 import ./ticket { Ticket }
 
@@ -68,7 +69,53 @@ pub fn Ledger.next_waiting(self, after: Ticket) -> Ticket? {
   (slips[start..] + slips[..start]).first_where(slip => slip != after and @best(slip) == 0)
 }
 
-pub fn Ledger.record(edit self, slip: Ticket, work: Job) {
+// What a player can do to an order.
+pub type Step = open | fire(Word) | note_hint | hand_over | take_fresh_bar
+
+spec fn leads_to(was: Job, step: Step, now: Job) -> Bool {
+  is_kept = step is not :take_fresh_bar
+  has_right_words = match step {
+    :take_fresh_bar => now.played.is_empty()
+    :fire(word) if not was.is_finished() => now.played == was.played + [word]
+    else => now.played == was.played
+  }
+
+  has_right_words
+    and now.was_hinted == (step is :note_hint or (is_kept and was.was_hinted))
+    and now.is_finished()
+      == (now.is_match() or step is :hand_over or (is_kept and was.is_finished()))
+}
+
+// This takes a step, and not a whole job, so a tab can't save its old bar over another's new one.
+pub fn Ledger.apply(edit self, slip: Ticket, step: Step) {
+  claim leads_to((old self).resume(slip), step, @resume(slip))
+  claim @best(slip)
+    == max(old @best(slip), if @resume(slip).is_finished() { @resume(slip).stars() } else { 0 })
+  claim @latest_ticket() == slip
+  claim every other: Ticket {
+    other == slip
+      or (@best(other) == (old self).best(other)
+        and identical(@resume(other), (old self).resume(other)))
+  }
+
+  // No saved bar loses a color, unless the player asked for a fresh one.
+  claim step is :take_fresh_bar or every place: Place {
+    Int(@resume(slip).bar.temper(place)) >= Int((old self).resume(slip).bar.temper(place))
+  }
+
+  var work = @resume(slip)
+  match step {
+    :open => {}
+    :fire(word) => work.play(word)
+    :note_hint => work.note_hint()
+    :hand_over => work.hand_over()
+    :take_fresh_bar => work = Job(work.order)
+  }
+
+  @record(slip, work)
+}
+
+fn Ledger.record(edit self, slip: Ticket, work: Job) {
   // A finished job's stars are stored if they're the best so far, and an unfinished one earns none.
   claim if work.is_finished() {
     @best(slip) == max(old @best(slip), work.stars())

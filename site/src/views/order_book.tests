@@ -142,13 +142,15 @@ test "once every customer has given a star, the next order is a walk-in" {
   expect customer(tab).starts_with("Walk-in no. ") and figures(tab)[0] == "0"
 }
 
-test "two tabs on one order keep its best stars, and the bar that was changed last" {
+test "two tabs on one order keep its best stars, and share a second try" {
   set_time_limit(120s)
   (first, second) = (open_tab("/"), open_tab("/"))
   play(first, "moon")
+  expect first.is_visible("A masterwork") and second.is_visible("A masterwork")
+  second.click("Try again")
   play(second, "zoo")
   second.click("Hand it over")
-  expect first.is_visible("A masterwork")
+  expect first.is_visible("One for the scrap bin")
   first.reload()
   expect first.texts(css("#played li")) == ["zoo"]
   first.click("Order book")
