@@ -74,3 +74,12 @@ test "a bar that can't be saved stays on the bench, and is saved once there's ro
   tab.reload()
   expect tab.is_visible("A masterwork")
 }
+
+test "a reload stays on its own order, though another tab has worked on a different one" {
+  set_time_limit(120s)
+  tab = open_tab("/")
+  play(tab, "moo")
+  play(open_tab("/?order=queen"), "to")
+  tab.reload()
+  expect played(tab) == ["moo"]
+}
