@@ -1,5 +1,5 @@
 import random
-import test_tabs { BrowserTab, css, open_tab }
+import test_tabs { BrowserTab, css, open_blank_tab, open_tab }
 import ./playing { play }
 
 with test_tabs
@@ -82,4 +82,14 @@ test "a reload stays on its own order, though another tab has worked on a differ
   play(open_tab("/?order=queen"), "to")
   tab.reload()
   expect played(tab) == ["moo"]
+}
+
+test "however a tab was opened, its address names its order after any move" {
+  set_time_limit(120s)
+  tab = open_blank_tab()
+  tab.store(:local, "ledger", `{"entries":{"3":{"played":["station"]}},"latest":"3"}`)
+  tab.visit(each("/", "/?order=plumber"))
+  tab.type("Word", "to")
+  tab.click(each("Fire", css("#hint"), "Fresh bar", "Hand it over"))
+  expect tab.address() == "/?order=3"
 }
