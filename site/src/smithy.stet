@@ -54,7 +54,6 @@ pub fn any_walk_in() -> Ticket { :walk_in(1 + Random.below(ticket.walk_in_count)
 
 pub fn open(slip: Ticket) {
   @open_ticket = slip
-  router.replace("?order={slip.code()}")
   put_on_bench(:open)
 }
 
@@ -77,6 +76,9 @@ fn put_on_bench(step: Step) {
 fn apply(step: Step) {
   slip = @open_ticket
   @saved.change(book => book.apply(slip, step))
+
+  // Without this, a reload would open whichever order any tab had last worked on.
+  router.replace("?order={slip.code()}")
 }
 
 pub fn set_typed(text: Str) {
