@@ -156,3 +156,16 @@ test "two tabs on one order keep its best stars, and share a second try" {
   first.click("Order book")
   expect first.texts(css("#total")) == ["3 of 36 stars"]
 }
+
+test "a walk-in's unfinished bar can be found again after another order" {
+  set_time_limit(120s)
+  tab = open_tab("/?order=3")
+  play(tab, "station")
+  pick(tab, "A longsword")
+  tab.click("Order book")
+  tab.click("Walk-in no. 3")
+  play(tab, "regress")
+  expect tab.is_visible("A masterwork")
+  tab.click("Order book")
+  expect tab.count(css("#unfinished")) == 0
+}
