@@ -169,3 +169,22 @@ test "a walk-in's unfinished bar can be found again after another order" {
   tab.click("Order book")
   expect tab.count(css("#unfinished")) == 0
 }
+
+test "the book leads back to an unfinished bar on every kind of order" {
+  set_time_limit(120s)
+  tab = open_blank_tab()
+
+  // These have a customer, yesterday, today, tomorrow, and the first and last walk-ins.
+  codes = ["queen", "2027-02-28", "2027-03-01", "2027-03-02", "1", "9999"]
+  entries = codes.map(code => `"` + code + `":{"played":["to"]}`)
+  tab.store(:local, "ledger", `{"entries":{` + entries.join(",") + "}}")
+  tab.visit("/")
+  tab.resize(360, 800)
+  for code in codes {
+    slip = ticket.from_code(code) else panic("that's a code")
+    tab.click("Order book")
+    expect not tab.overflows_horizontally(css("dialog"))
+    tab.click(css("dialog button", showing: slip.wording().customer))
+    expect tab.address() == "/?order={code}" and tab.texts(css("#played li")) == ["to"]
+  }
+}
