@@ -159,7 +159,7 @@ h1 {
 
 dialog h2 { margin: 0; font-size: 1.6rem }
 .order-book { width: min(62rem, 100vw - 1rem); max-width: none }
-#total { margin: 0; color: var(--faded) }
+#total, #unfinished p { margin: 0; color: var(--faded) }
 
 .orders {
   display: grid;
@@ -248,7 +248,7 @@ dialog h2 { margin: 0; font-size: 1.6rem }
   .tools { flex-direction: column }
   .tools .row { justify-content: center; gap: 0.2rem }
   .tools button { padding-inline: 0.45rem }
-  #total { width: 100% }
+  #total, #unfinished p { width: 100% }
   #daily { margin: 0 }
   .welcome { font-size: 0.95rem }
 }

@@ -41,6 +41,8 @@ fn Entry.job(self, order: Order) -> Job {
   work
 }
 
+fn Entry.is_under_way(self) -> Bool { not @played.is_empty() and not @is_finished }
+
 pub type Ledger { entries: Map<Text, Entry> = Map(), latest: Text = "" }
   // A star that's been earned is never taken away.
   claim every method {
@@ -61,6 +63,31 @@ pub fn Ledger.best(self, slip: Ticket) -> Stars { @entries.get(slip.code())?.bes
 pub fn Ledger.is_new_player(self) -> Bool { @entries.all((_, entry) => entry.best == 0) }
 
 pub fn Ledger.latest_ticket(self) -> Ticket? { ticket.from_code(@latest) }
+
+// The orders whose bars have been started and not finished.
+pub fn Ledger.unfinished(self) -> List<Ticket> {
+  // No bar that's under way is left out.
+  claim every slip: Ticket {
+    result.has(slip) or @resume(slip).played.is_empty() or @resume(slip).is_finished()
+  }
+
+  var found = List<Ticket>()
+  for code, entry in @entries {
+    invariant every seen, kept in @entries {
+      _rest.has(seen)
+        or not kept.is_under_way()
+        or if ticket.from_code(seen) is some(slip) { found.has(slip) }
+    }
+
+    if entry.is_under_way() and ticket.from_code(code) is some(slip) { found.push(slip) }
+  }
+
+  prove every slip: Ticket { ticket.from_code(slip.code()) == slip } by {
+    ticket.code_reads_back(slip)
+  }
+
+  found
+}
 
 // The next customer in the book who has given no stars yet, going round to the front if need be.
 pub fn Ledger.next_waiting(self, after: Ticket) -> Ticket? {

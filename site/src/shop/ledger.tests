@@ -1,4 +1,4 @@
-import ../rules/helpers { job_after }
+import ../rules/helpers { job_after, words }
 
 const astronomer = Ticket.book(:astronomer)
 
@@ -43,4 +43,14 @@ test "the best stars rise with a better bar, and stay after a worse one" {
   }
 
   expect bests == [0, 1, 3, 3, 3]
+}
+
+test "only a bar that's been started and not finished is listed as unfinished" {
+  var book = Ledger()
+  for number in 1..=4 { book.apply(:walk_in(number), :fire(words("station")[0])) }
+  book.apply(:walk_in(1), :take_fresh_bar)
+  book.apply(:walk_in(2), :hand_over)
+  book.apply(:walk_in(3), :fire(words("regress")[0]))
+  book.apply(:walk_in(5), :open)
+  expect book.unfinished() == [:walk_in(4)]
 }

@@ -10,6 +10,9 @@ pub view OrderBook(on.close) {
   var today = smithy.todays_ticket()
   live earned = Customer.all.sum(customer => Int(smithy.records.best(:book(customer))))
 
+  // A walk-in or another day's order has no card, so this is the only way back to its bar.
+  live unfinished = smithy.records.unfinished().filter(slip => slip is not :book(_))
+
   fn pick(slip: Ticket) {
     on.close()
     smithy.open(slip)
@@ -30,6 +33,14 @@ pub view OrderBook(on.close) {
         <li><OrderCard slip={:book(customer)} on.pick={pick(:book(customer))}/></li>
       }
     </ol>
+    if not @unfinished.is_empty() {
+      <div id="unfinished" class="row">
+        <p>"Unfinished bars"</p>
+        for slip in @unfinished key slip.code() {
+          <button on.click={pick(slip)}>{slip.wording().customer}</button>
+        }
+      </div>
+    }
   </Popup>
 }
 
