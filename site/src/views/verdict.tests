@@ -1,5 +1,5 @@
 import test_tabs { BrowserTab, css, open_tab, wait }
-import ../playing { area_of, figures, painted, play }
+import ../playing { advice, area_of, figures, painted, play }
 
 with test_tabs
 
@@ -86,4 +86,15 @@ test "a fresh bar forgets a hint, even if no word was fired" {
   tab.click("Fresh bar")
   play(tab, "moon")
   expect verdict(tab)[0] == "3 of 3 stars"
+}
+
+test "a hint doesn't tell the player to scrap a bar that can still be matched" {
+  set_time_limit(120s)
+  tab = open_tab("/?order=barber")
+  play(tab, "snips mortar")
+  tab.click(css("#hint"))
+  said = advice(tab)
+  play(tab, "rip roar")
+  expect verdict(tab)[0] == "3 of 3 stars"
+  expect said == "No one word gets closer without doing harm, but two in a row might."
 }
