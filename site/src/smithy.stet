@@ -129,7 +129,7 @@ pub fn hand_over() {
 // The hint goes in the field, so that the player sees what it would do before firing it.
 pub fn ask_for_hint() {
   word = hint.next_word(@work) else {
-    @refusal = "No one word gets closer without doing harm. Try a fresh bar."
+    @refusal = remarks.no_hint(@work)
     return
   }
 

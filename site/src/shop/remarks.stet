@@ -1,7 +1,7 @@
 // Puts bars into words, for the lines of advice and for people who can't see the canvas.
 import ../rules/bands
 import ../rules/job { Fit, Job }
-import ../rules/steel { Bar }
+import ../rules/steel { Bar, Place }
 import ../rules/temper { Temper }
 import ../words/dictionary { Word }
 
@@ -42,6 +42,17 @@ pub fn forecast(work: Job, word: Word) -> Text {
 
 fn newly(fit: Fit, now: [Fit], later: [Fit]) -> Text {
   bands.letters_with(List.filled_by(now.size, at => later[at] == fit and now[at] != fit), true)
+}
+
+// What to say when no one word helps. A word that gets no closer may still warm or cool the bar for
+// the next, so that doesn't mean that the bar is lost.
+pub fn no_hint(work: Job) -> Text {
+  // The player is told to start over only when a letter is past saving.
+  claim result.contains("fresh bar") == any place: Place {
+    Int(work.bar.temper(place)) > Int(work.order.sample.temper(place))
+  }
+
+  "No one word gets closer without doing harm. Try a fresh bar."
 }
 
 // What the customer makes of a finished bar.
