@@ -52,7 +52,11 @@ pub fn no_hint(work: Job) -> Text {
     Int(work.bar.temper(place)) > Int(work.order.sample.temper(place))
   }
 
-  "No one word gets closer without doing harm. Try a fresh bar."
+  if work.fits().has(:over) {
+    "No one word gets closer without doing harm. Try a fresh bar."
+  } else {
+    "No one word gets closer without doing harm, but two in a row might."
+  }
 }
 
 // What the customer makes of a finished bar.
