@@ -1,5 +1,5 @@
 // A canvas that stays sharp at whatever size the style sheet gives it, and is repainted only when
-// its picture or its size changes.
+// its picture, its size or the screen's density changes.
 import browser
 import ../paint/counter
 import ../paint/forge
@@ -12,6 +12,7 @@ pub type Picture = forge(forge.Scene) | counter(sample: Bar, made: Bar) | swatch
 pub view Canvas(picture: Picture, ...canvas) {
   var surface: HTMLCanvasElement? = none
   var area = Area { width: 0.0, height: 0.0 }
+  var density = 1.0
 
   fn watch_size(element: HTMLCanvasElement) {
     @surface = element
@@ -20,18 +21,24 @@ pub view Canvas(picture: Picture, ...canvas) {
     }).observe(element)
   }
 
-  task repaint {
-    restart on picture, @area
+  task watch_density {
+    loop {
+      @density = window.device_pixel_ratio
+      _ = await window.match_media("(resolution: {@density}dppx)").next_change()
+    }
+  }
 
-    if @surface is some(surface) and @area.width > 0.0 { paint(surface, @area, picture) }
+  task repaint {
+    restart on picture, @area, @density
+
+    if @surface is some(surface) and @area.width > 0.0 { paint(surface, @area, @density, picture) }
   }
 
   <canvas role="img" on.mount={watch_size(element)} ...></canvas>
 }
 
-fn paint(surface: HTMLCanvasElement, area: Area, picture: Picture) {
+fn paint(surface: HTMLCanvasElement, area: Area, density: F64, picture: Picture) {
   pen = surface.get_context("2d") else return
-  density = window.device_pixel_ratio
   surface.width = (area.width * density).round().to_int_clamped(1, 16_000)
   surface.height = (area.height * density).round().to_int_clamped(1, 16_000)
   pen.scale(density, density)
