@@ -9,9 +9,11 @@ import ../words/dictionary { Word }
 
 const candidate_count = 80
 
-// The order has no gray in it, and isn't finished before its last word.
+// The order has some color and no gray, and isn't finished before its last word.
 pub spec fn is_worth_making(made: Order) -> Bool {
-  stops_at_match(made, made.recipe) and every place: Place { made.sample.temper(place) != :gray }
+  stops_at_match(made, made.recipe)
+    and (any place: Place { made.sample.temper(place) != :bare })
+    and every place: Place { made.sample.temper(place) != :gray }
 }
 
 // The same seed always gives the same order.
@@ -48,7 +50,7 @@ fn is_fair(candidate: Order) -> Bool {
     bar = next
   }
 
-  not bar.pattern().has(:gray)
+  not candidate.recipe.is_empty() and not bar.pattern().has(:gray)
 }
 
 // Customers like many colors, and after that they like a few wide bands.

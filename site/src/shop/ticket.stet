@@ -1,7 +1,7 @@
 // A ticket names an order, in a link and in what the browser saves.
 import time
 import ../rules/order { Order }
-import ../words/dictionary
+import ../words/dictionary { Word }
 import ./customers { Customer }
 import ./invent
 
@@ -27,12 +27,19 @@ pub fn from_code(code: Str) -> Ticket? {
 // A code names just one ticket, so a link opens the order that it was made for.
 pub proof fn code_reads_back(slip: Ticket) { claim from_code(slip.code()) == slip }
 
+// These are worked out by the build, so a misspelled word stops it, and isn't quietly left out.
+const book_recipes: List<List<Word>> = Customer.all.map(recipe_of)
+
+fn recipe_of(customer: Customer) -> List<Word> {
+  customer.recipe.words().list().map(text => dictionary.find(text) else panic("it's a listed word"))
+}
+
 pub fn Ticket.order(self) -> Order {
   // The book's twelve orders are each tested for this.
   claim self is :book(_) or invent.is_worth_making(result)
 
   match self {
-    :book(customer) => Order(customer.recipe.words().list().filter_map(dictionary.find))
+    :book(customer) => Order(book_recipes[Int(customer)])
     :daily(date) => invent.order(date.day_number(), 3)
     :walk_in(number) => invent.order(-number, 2 + number % 3)
   }
