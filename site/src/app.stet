@@ -10,6 +10,8 @@ import ./views/help { Help }
 import ./views/order_book { OrderBook }
 import ./views/verdict { Verdict }
 
+with sound.Speaker = sound.WebAudio {}
+
 // No control can get a hint except from the function that charges for it.
 claim never uses hint.next_word except [smithy.ask_for_hint]
 

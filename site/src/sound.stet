@@ -21,7 +21,27 @@ pub fn toggle() {
   @muted.set(@is_on)
 }
 
-pub fn hush() {
+pub fn hush() { Speaker.hush() }
+
+pub fn ring_word(word: Str) {
+  hush()
+  if @is_on { Speaker.ring(word) }
+}
+
+// This is a port so that a test can tell when the page makes a sound.
+pub port Speaker {
+  ring(word: Str)
+  hush()
+}
+
+pub data WebAudio {}
+
+pub WebAudio is Speaker {
+  fn ring(self, word: Str) { start_tune(word) }
+  fn hush(self) { stop_tune() }
+}
+
+fn stop_tune() {
   if @tune is some(tune) {
     tune.gain.set_target_at_time(0, tune.context.current_time, 0.03)
   }
@@ -29,9 +49,7 @@ pub fn hush() {
   @tune = none
 }
 
-pub fn ring_word(word: Str) {
-  hush()
-  if not @is_on { return }
+fn start_tune(word: Str) {
   if @audio is none and window.supports("AudioContext") { @audio = AudioContext() }
   context = @audio else return
   output = GainNode(context)
