@@ -11,6 +11,19 @@ It's written in Stet, whose pages are experimental. It has been tried only in Ch
     stet test           # runs the tests, some of them in Chromium
     stet release        # writes the site to site/dist
 
+## Questions for the owner
+
+The spec doesn't settle these.
+
+- **Should a fresh bar forget a hint?** It does, so a player can read the hints or the customer's
+  words, start over, and share three stars, even on the day's order. The alternative is to cap that
+  order at two stars from then on.
+- **Should a hint look further ahead?** It looks one word ahead. Once the player has left the
+  customer's words, hints often run out on a bar that two or more words could still match. A deeper
+  search would help there, and would be slower.
+- **Should the list be a full dictionary?** It refuses some everyday words, such as COOLED, HELPFUL
+  and CONNECTION.
+
 ## How to play
 
 Type a word, and the gauge shows how hot each letter would get. Land the columns in the colored
@@ -28,11 +41,14 @@ windows, and press Enter to fire. There's no undo, but you can always take a fre
 
 The order book has twelve customers, whose notes are clues to their words. It also has an order for
 each day, and 9,999 walk-ins. A link such as `?order=2027-01-08` gives a friend the same order. The
-browser keeps your bars and your best stars.
+browser keeps your bars and your best stars, and two tabs on one order share its bar. The book lists
+any walk-in or daily order that you've left unfinished.
 
 The list has over 19,000 words, mostly in American spelling. It was written for this game, and isn't
 a full dictionary, so some real words are refused. A refused word costs nothing. Add new words to
-others.txt, since the daily and walk-in orders are drawn from nouns.txt and verbs.txt.
+others.txt, since the daily and walk-in orders are drawn from nouns.txt and verbs.txt, and update
+the last fingerprint in ticket.tests. Never remove one, even by a rollback, since a saved bar would
+lose that word.
 
 ## The rules that it keeps
 
@@ -49,7 +65,8 @@ an endless search for an order, is only tested.
 - **Every order is made by playing listed words, so it can be matched.** Playing those words on a
   fresh bar matches it, and earns three stars. (`Word`, `Order` and `Job.after_words`)
 - A word is found exactly when it's on the list. (`find` in dictionary.stet)
-- No daily or walk-in order has gray in it, or is finished before its last word. (`Ticket.order`)
+- No daily or walk-in order is blank, has gray in it, or is finished before its last word.
+  (`Ticket.order`)
 - A bar earns two or three stars exactly when every color matches, and three exactly when it's also
   within par and had no hints. Short of a match, it earns one exactly when it has a color matched
   and few enough letters off. Par is half as many words again as made the order, rounded up.
@@ -60,6 +77,12 @@ an endless search for an order, is only tested.
   An unfinished job changes none, and no other order's stars or bar change. (`Ledger.record`)
 - A job that's recorded under its own ticket resumes with the same words, bar and hint, and is
   finished exactly if it was. (`Ledger.record`)
+- Each move changes the saved bar by just that move. Only taking a fresh bar can cost it a word, a
+  color or its hint. (`Ledger.apply`)
+- Every bar that's been started and not finished is on the list of unfinished ones. That no other is
+  on it is only tested. (`Ledger.unfinished`)
+- When there's no hint to give, the reply mentions a fresh bar exactly when a letter is overheated.
+  (`no_hint` in remarks.stet)
 - The code in a link reads back as the ticket that it was made from. (`code_reads_back`)
 
 A hint never takes a letter past its ordered color, or darkens one that's past it already. That's
@@ -71,8 +94,8 @@ The proofs stop at smithy.stet, which joins these rules to the page. These are o
 - That the page plays each fired word once, notes each hint, and records each change under the right
   ticket. After every event of every page test, the bar has to be for the open ticket, and a finished
   bar's stars have to be in the book.
-- That what's recorded survives the browser's storage. Two tabs keep each other's stars, and if both
-  work on one order, the bar that was changed last is kept.
+- That what's recorded survives the browser's storage. Two tabs keep each other's stars, words and
+  hints. A browser has no lock on its storage, so one of two saves in the same instant can be lost.
 - That a link or a saved bar goes on meeting the same pattern. ticket.tests holds fixed the whole
   book, all 9,999 walk-ins, every day from 2027 to 2031, and the word list.
 - The heat of a dose and of a spill, the heats at which colors start, and that "few enough" letters
@@ -84,8 +107,8 @@ The proofs stop at smithy.stet, which joins these rules to the page. These are o
   animation, links, and the fit on a phone.
 
 That the list's words are good English is only spot-checked. The sound's pitches are tested, and so
-is that the mute button keeps its setting. Nothing tests that muting silences it, and nobody has
-listened to it.
+is that the mute button keeps its setting and silences a fake speaker. No test checks what the real
+one plays, and nobody has listened to it.
 
 ## The code
 
