@@ -20,6 +20,14 @@ pub fn advice(tab: BrowserTab) -> Text { tab.texts(css("#advice")).join("") }
 // The words played, the par, and how many letters are off.
 pub fn figures(tab: BrowserTab) -> List<Text> { tab.texts(css(".slip dd")) }
 
+// Each customer's best stars, as the order book shows them.
+pub fn stars_in_book(tab: BrowserTab) -> List<Int> {
+  tab.click("Order book")
+  stars = List.filled_by(12, i => tab.count(css(".orders li:nth-child({i + 1}) .earned")))
+  tab.click("Close")
+  stars
+}
+
 pub fn area_of(tab: BrowserTab, canvas: Str) -> Area {
   box = tab.bounding_box(css(canvas))
   Area { width: box.width, height: box.height }

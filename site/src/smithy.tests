@@ -1,6 +1,6 @@
 import random
 import test_tabs { BrowserTab, css, open_blank_tab, open_tab }
-import ./playing { play }
+import ./playing { play, stars_in_book }
 
 with test_tabs
 
@@ -92,4 +92,19 @@ test "however a tab was opened, its address names its order after any move" {
   tab.type("Word", "to")
   tab.click(each("Fire", css("#hint"), "Fresh bar", "Hand it over"))
   expect tab.address() == "/?order=3"
+}
+
+test "a damaged entry starts its own order afresh, and no other" {
+  set_time_limit(120s)
+  tab = open_blank_tab()
+  farmer = `"farmer":{"played":["feed"],"is_finished":true,"best":3}`
+  tab.store(:local, "ledger", `{"entries":{"astronomer":{"best":7},` + farmer + "}}")
+  tab.visit("/?order=farmer")
+  expect tab.is_visible("A masterwork") and played(tab) == ["feed"]
+  tab.visit("/?order=astronomer")
+  expect played(tab) == [] and stars_in_book(tab)[..2] == [0, 3]
+
+  play(tab, "moon")
+  tab.reload()
+  expect stars_in_book(tab)[..2] == [3, 3]
 }
