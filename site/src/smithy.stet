@@ -10,7 +10,7 @@ import ./shop/ticket { Ticket }
 import ./sound
 import ./words/dictionary
 
-live saved = storage.slot("ledger", Ledger())
+live saved = storage.slot("ledger", Ledger(), from_text: ledger.from_text)
 pub live records = @saved.value
 
 pub var open_ticket = linked_ticket() else @records.latest_ticket() else Ticket.book(:astronomer)

@@ -58,6 +58,8 @@ pub fn Ledger.new() -> Ledger {
   Ledger {}
 }
 
+pub fn from_text(text: Str) -> Ledger? { json.try_decode<Ledger>(text) }
+
 pub fn Ledger.best(self, slip: Ticket) -> Stars { @entries.get(slip.code())?.best else 0 }
 
 pub fn Ledger.is_new_player(self) -> Bool { @entries.all((_, entry) => entry.best == 0) }

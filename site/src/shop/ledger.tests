@@ -54,3 +54,41 @@ test "only a bar that's been started and not finished is listed as unfinished" {
   book.apply(:walk_in(5), :open)
   expect book.unfinished() == [:walk_in(4)]
 }
+
+const slips: List<Ticket> = [astronomer, :book(:farmer), :book(:banker)]
+
+// Each of those orders has three stars and a finished bar.
+fn full_book() -> Ledger {
+  var book = Ledger()
+  for slip in slips { book.apply(slip, :fire(slip.order().recipe[0])) }
+  book
+}
+
+test "whatever is saved for one order, the others are read as they were" (junk: json.Sample) {
+  (book, value) = (full_book(), json.encode(junk.tree()))
+  fields = ["played", "was_hinted", "is_finished", "best"]
+  for slip in slips {
+    (key, sound) = (json.quote(slip.code()), json.encode(book.entries[slip.code()]))
+    for entry in [value] + fields.map(field => "\{{json.quote(field)}:{value}}") {
+      var expected = copy book
+      match json.try_decode<Entry>(entry) {
+        some(readable) => expected.entries[slip.code()] = readable
+        none => _ = expected.entries.swap_remove(slip.code())
+      }
+
+      expect from_text(json.encode(book).replace("{key}:{sound}", "{key}:{entry}")) == expected
+    }
+  }
+}
+
+test "an entry that's out of range or oddly written is left out" {
+  entry = each(`{"best":7}`, `{"best":-1}`, `{"best":1,"best":2}`, `{"played":["\ud800"]}`, "null")
+  text = json.encode(full_book()).replace(`"farmer":`, `"queen":` + entry + `,"farmer":`)
+  expect from_text(text) == full_book()
+}
+
+test "whatever is saved as the latest order, no entry is lost" (junk: json.Sample) {
+  latest = `"latest":` + json.encode(junk.tree())
+  text = json.encode(full_book()).replace(`"latest":"banker"`, latest)
+  expect from_text(text)?.entries == full_book().entries
+}
