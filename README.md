@@ -42,7 +42,8 @@ windows, and press Enter to fire. There's no undo, but you can always take a fre
 The order book has twelve customers, whose notes are clues to their words. It also has an order for
 each day, and 9,999 walk-ins. A link such as `?order=2027-01-08` gives a friend the same order. The
 browser keeps your bars and your best stars, and two tabs on one order share its bar. The book lists
-any walk-in or daily order that you've left unfinished.
+any walk-in or daily order that you've left unfinished. If one order's saved entry is damaged, only
+that order starts afresh.
 
 The list has over 19,000 words, mostly in American spelling. It was written for this game, and isn't
 a full dictionary, so some real words are refused. A refused word costs nothing. Add new words to
@@ -96,6 +97,8 @@ The proofs stop at smithy.stet, which joins these rules to the page. These are o
   bar's stars have to be in the book.
 - That what's recorded survives the browser's storage. Two tabs keep each other's stars, words and
   hints. A browser has no lock on its storage, so one of two saves in the same instant can be lost.
+- That a damaged entry costs no other order anything. Text that isn't JSON at all can't be split
+  into entries, so then every order starts afresh.
 - That a link or a saved bar goes on meeting the same pattern. ticket.tests holds fixed the whole
   book, all 9,999 walk-ins, every day from 2027 to 2031, and the word list.
 - The heat of a dose and of a spill, the heats at which colors start, and that "few enough" letters

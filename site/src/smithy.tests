@@ -107,4 +107,5 @@ test "a damaged entry starts its own order afresh, and no other" {
   play(tab, "moon")
   tab.reload()
   expect stars_in_book(tab)[..2] == [3, 3]
+  expect tab.stored(:local, "ledger.replaced")?.contains(`"best":7`) == true
 }

@@ -1,5 +1,5 @@
 // What the browser remembers between visits.
-import json { Json }
+import json { Json, RawJson }
 import ../rules/job { Job, Stars }
 import ../rules/order { Order }
 import ../rules/steel { Place }
@@ -58,7 +58,27 @@ pub fn Ledger.new() -> Ledger {
   Ledger {}
 }
 
-pub fn from_text(text: Str) -> Ledger? { json.try_decode<Ledger>(text) }
+pub fn from_text(text: Str) -> Ledger? {
+  json.decode_saved<Ledger>(text) catch _ { return salvage(text) }
+}
+
+// A saved ledger whose parts are still to be read.
+data Unread is Json { entries: Map<Text, RawJson> = Map(), latest: RawJson? = none }
+
+// Each part is read by itself, so that a damaged one costs no other order its stars or its bar.
+fn salvage(text: Str) -> Ledger? {
+  parts = try json.try_decode<Unread>(text)
+  var book = Ledger()
+  for code, part in parts.entries {
+    if json.try_decode<Entry>(part.text()) is some(entry) { book.entries[code] = entry }
+  }
+
+  if parts.latest is some(part) and json.try_decode<Text>(part.text()) is some(code) {
+    book.latest = code
+  }
+
+  book
+}
 
 pub fn Ledger.best(self, slip: Ticket) -> Stars { @entries.get(slip.code())?.best else 0 }
 

@@ -82,13 +82,22 @@ test "whatever is saved for one order, the others are read as they were" (junk: 
 }
 
 test "an entry that's out of range or oddly written is left out" {
-  entry = each(`{"best":7}`, `{"best":-1}`, `{"best":1,"best":2}`, `{"played":["\ud800"]}`, "null")
+  entry = each(`{"best":7}`, `{"best":-1}`, `{"best":1,"best":2}`, `{"played":[7]}`, "null")
   text = json.encode(full_book()).replace(`"farmer":`, `"queen":` + entry + `,"farmer":`)
   expect from_text(text) == full_book()
+}
+
+test "an entry whose word isn't listed keeps its stars" {
+  book = from_text(`{"entries":{"queen":{"played":["\ud800"],"best":2},"farmer":{"best":7}}}`)
+  expect book?.best(:book(:queen)) == 2 and book?.resume(:book(:queen)).played == []
 }
 
 test "whatever is saved as the latest order, no entry is lost" (junk: json.Sample) {
   latest = `"latest":` + json.encode(junk.tree())
   text = json.encode(full_book()).replace(`"latest":"banker"`, latest)
   expect from_text(text)?.entries == full_book().entries
+}
+
+test "a sound ledger reads back whole" (book: Ledger) {
+  expect from_text(json.encode(book)) == book
 }
