@@ -109,3 +109,13 @@ test "a damaged entry starts its own order afresh, and no other" {
   expect stars_in_book(tab)[..2] == [3, 3]
   expect tab.stored(:local, "ledger.replaced")?.contains(`"best":7`) == true
 }
+
+test "a bar that was saved with ABACK comes back with it" {
+  set_time_limit(120s)
+  tab = open_blank_tab()
+  knight = `"knight":{"played":["aback"],"was_hinted":false,"is_finished":false,"best":0}`
+  tab.store(:local, "ledger", `{"entries":{` + knight + `},"latest":"knight"}`)
+  tab.visit("/")
+  expect played(tab) == ["aback"]
+  expect tab.name_of(css("#forge")).ends_with("Yours: straw C, K; bronze B; purple A.")
+}
