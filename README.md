@@ -21,8 +21,6 @@ The spec doesn't settle these.
 - **Should a hint look further ahead?** It looks one word ahead. Once the player has left the
   customer's words, hints often run out on a bar that two or more words could still match. A deeper
   search would help there, and would be slower.
-- **Should the list be a full dictionary?** It refuses some everyday words, such as COOLED, HELPFUL
-  and CONNECTION.
 
 ## How to play
 
@@ -46,10 +44,10 @@ any walk-in or daily order that you've left unfinished. If one order's saved ent
 that order starts afresh.
 
 The list has over 19,000 words, mostly in American spelling. It was written for this game, and isn't
-a full dictionary, so some real words are refused. A refused word costs nothing. Add new words to
-others.txt, since the daily and walk-in orders are drawn from nouns.txt and verbs.txt, and update
-the last fingerprint in ticket.tests. Never remove one, even by a rollback, since a saved bar would
-lose that word.
+a full dictionary, so some real words are refused. A refused word costs nothing. To add words, put
+them in a new file in words/added, with the next number, and add a row to `editions` in
+dictionary.tests. Never change an old file or an old row, which is how a lost word gets caught. Don't
+roll back a batch either, since a saved bar would lose its words.
 
 ## The rules that it keeps
 
@@ -100,7 +98,8 @@ The proofs stop at smithy.stet, which joins these rules to the page. These are o
 - That a damaged entry costs no other order anything. Text that isn't JSON at all can't be split
   into entries, so then every order starts afresh.
 - That a link or a saved bar goes on meeting the same pattern. ticket.tests holds fixed the whole
-  book, all 9,999 walk-ins, every day from 2027 to 2031, and the word list.
+  book, all 9,999 walk-ins, and every day from 2027 to 2031.
+- That no word leaves the list. dictionary.tests holds fixed each edition that the list has had.
 - The heat of a dose and of a spill, the heats at which colors start, and that "few enough" letters
   is three.
 - That the book's twelve orders have no gray, and aren't finished before their last word.

@@ -44,6 +44,13 @@ test "text that isn't a listed word is explained, kept for mending, and costs no
   expect tab.value("Word") == "mnoo" and figures(tab) == ["0", "2", "3"]
 }
 
+test "COOLED is accepted, and COOLLED isn't" {
+  tab = open_tab("/")
+  play(tab, "cooled coolled")
+  expect tab.name_of(css("#forge")).ends_with("Yours: straw C, E, L; bronze D, O.")
+  expect advice(tab) == "“coolled” isn't on the smithy's word list." and figures(tab)[0] == "1"
+}
+
 test "a typed word is forecast, and changes nothing until it's fired" {
   set_time_limit(120s)
   tab = open_tab("/")

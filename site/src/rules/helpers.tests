@@ -1,3 +1,5 @@
+import codec
+import sha256
 import ../words/dictionary { Word }
 import ./job { Job }
 import ./order { Order }
@@ -12,3 +14,5 @@ pub fn job_after(recipe: Str, played: Str) -> Job {
   for word in words(played) { job.play(word) }
   job
 }
+
+pub fn fingerprint(text: Str) -> Text { codec.hex(sha256.sha256(text)[..8]) }

@@ -1,5 +1,4 @@
-import codec
-import sha256
+import ../rules/helpers { fingerprint }
 import ../rules/job { Job }
 
 // The order is worth making, and its recipe earns three stars without finishing early.
@@ -41,7 +40,7 @@ expect from_code(each("", "plumber", "0", "10000", "2027-02-30")) is none
 
 // A link and a saved bar hold only a ticket's code, so each code has to go on naming the order that
 // it first did. If a test below fails, people's links and bars would meet another pattern. So undo
-// the change, and leave these answers alone. A new word can safely go in others.txt.
+// the change, and leave these answers alone. A new word can safely go in words/added.
 fn named_by(code: Str) -> Text {
   order = from_code(code)?.order() else return "no order"
   colors = order.sample.pattern().map(shade => "{Char(".12345"[Int(shade)])}").join("")
@@ -72,8 +71,6 @@ test named_by {
   "9999"       => "..11221.1...143....11..... tongue confine"
 }
 
-fn fingerprint(text: Str) -> Text { codec.hex(sha256.sha256(text)[..8]) }
-
 test "every walk-in keeps its order" {
   set_time_limit(120s)
   (first, expected) =
@@ -91,11 +88,4 @@ test "every day from 2027 to 2031 keeps its order" {
 test "orders are drawn from the same words of nouns.txt and verbs.txt, in the same order" {
   drawn_from = dictionary.everyday_words().map(word => word.text)
   expect (drawn_from.size, fingerprint(drawn_from.join(" "))) == (4650, "4c3c682256ee344c")
-}
-
-// A saved bar would lose a word that left the list, and that word's colors too. This is the one
-// answer here that may be updated, and only if words have been added and none removed.
-test "no word has left the list" {
-  listed = dictionary.all_words().map(word => word.text)
-  expect (listed.size, fingerprint(listed.join(" "))) == (19_809, "65fb79e12a5f81f9")
 }

@@ -7,6 +7,9 @@ const irregular_verbs: Str = embed "irregular_verbs.txt"
 const adjectives: Str = embed "adjectives.txt"
 const others: Str = embed "others.txt"
 
+// Each file here is a batch of words that was added later, with all its forms written out.
+const batches = embed "added/"
+
 // `find` searches by halves, so it relies on this order.
 type Alphabetical { texts: List<Text> }
   claim every later in 0..@texts.size {
@@ -14,9 +17,9 @@ type Alphabetical { texts: List<Text> }
   }
 
 // Every word that can be played, once each.
-const listed: Alphabetical = spell_out()
+const listed: Alphabetical = spell_out(batches)
 
-fn spell_out() -> Alphabetical {
+fn spell_out(added: [(Str, [u8])]) -> Alphabetical {
   var found = List<Text>()
   for word in others.words() { found.push(word) }
   for noun in nouns.words() { found.append([noun, with_s(noun)]) }
@@ -27,6 +30,10 @@ fn spell_out() -> Alphabetical {
 
   for plain in adjectives.words() {
     found.append([plain, with_e_ending(plain, "er"), with_e_ending(plain, "est")])
+  }
+
+  for (_, batch) in added {
+    for word in batch.words() { found.push(word.utf8() else panic("a batch is text")) }
   }
 
   found.sort()

@@ -1,3 +1,5 @@
+import ../rules/helpers { fingerprint }
+
 test "the list is in order, with no repeats and nothing but lowercase letters" {
   expect listed.texts.size > 19_000
   for i in 1..listed.texts.size { expect listed.texts[i - 1] < listed.texts[i] }
@@ -14,4 +16,26 @@ test "words are found with their endings, and misspellings aren't" {
 test "completions are longer than what was typed, and the shortest come first" {
   expect completions("quench").map(word => word.text) == ["quenched", "quenches", "quenching"]
   expect completions("zzz").is_empty()
+}
+
+test "verbs made from nouns and adjectives are listed, and so are words with a suffix" {
+  expect find(each("cools", "cooled", "cooling", "cleaned", "cleared")) is not none
+  expect find(each("hedged", "banded", "deeded", "helpful", "darkness", "movement")) is not none
+  expect find(each("connection", "appearance", "independent")) is not none
+}
+
+// The list's size and fingerprint at first, and then after each batch in added/. A new batch gets a
+// new row, and changes none of these. So never update a row: if one fails, a word may have gone,
+// and saved bars would lose it. Undo the change to the old files.
+const editions = [
+  (19_809, "65fb79e12a5f81f9"),  // The first list
+  (19_823, "4b2e4436179087f3"),  // 01-asked-for.txt
+]
+
+test "every word that has ever been listed still is" {
+  expect editions.size == batches.size + 1
+  for batch_count, edition in editions {
+    kept = spell_out(batches[..batch_count]).texts.filter(text => find(text) is not none)
+    expect (kept.size, fingerprint(kept.join(" "))) == edition
+  }
 }

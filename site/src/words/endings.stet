@@ -1,5 +1,5 @@
 // The regular endings of English, so that the word lists only need each word's plain form. A word
-// that these rules would misspell belongs in others.txt, with its forms written out.
+// that these rules would misspell is in others.txt or added/, with its forms written out.
 
 fn is_vowel(letter: u8) -> Bool { letter is 'a' | 'e' | 'i' | 'o' | 'u' }
 
