@@ -22,6 +22,8 @@ test "verbs made from nouns and adjectives are listed, and so are words with a s
   expect find(each("cools", "cooled", "cooling", "cleaned", "cleared")) is not none
   expect find(each("hedged", "banded", "deeded", "helpful", "darkness", "movement")) is not none
   expect find(each("connection", "appearance", "independent")) is not none
+  expect find(each("bluing", "calms", "clocked", "controlled", "panicking")) is not none
+  expect find(each("coolled", "controled", "panicing")) is none
 }
 
 // The list's size and fingerprint at first, and then after each batch in added/. A new batch gets a
@@ -30,6 +32,7 @@ test "verbs made from nouns and adjectives are listed, and so are words with a s
 const editions = [
   (19_809, "65fb79e12a5f81f9"),  // The first list
   (19_823, "4b2e4436179087f3"),  // 01-asked-for.txt
+  (21_494, "54ff996957bf98a4"),  // 02-verb-forms.txt
 ]
 
 test "every word that has ever been listed still is" {
