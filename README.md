@@ -43,7 +43,7 @@ browser keeps your bars and your best stars, and two tabs on one order share its
 any walk-in or daily order that you've left unfinished. If one order's saved entry is damaged, only
 that order starts afresh.
 
-The list has over 19,000 words, mostly in American spelling. It was written for this game, and isn't
+The list has over 22,000 words, mostly in American spelling. It was written for this game, and isn't
 a full dictionary, so some real words are refused. A refused word costs nothing. To add words, put
 them in a new file in words/added, with the next number, and add a row to `editions` in
 dictionary.tests. Never change an old file or an old row, which is how a lost word gets caught. Don't

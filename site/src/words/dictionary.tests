@@ -23,6 +23,7 @@ test "verbs made from nouns and adjectives are listed, and so are words with a s
   expect find(each("hedged", "banded", "deeded", "helpful", "darkness", "movement")) is not none
   expect find(each("connection", "appearance", "independent")) is not none
   expect find(each("bluing", "calms", "clocked", "controlled", "panicking")) is not none
+  expect find(each("colorful", "hardness", "equipment", "inventions")) is not none
   expect find(each("coolled", "controled", "panicing")) is none
 }
 
@@ -33,6 +34,7 @@ const editions = [
   (19_809, "65fb79e12a5f81f9"),  // The first list
   (19_823, "4b2e4436179087f3"),  // 01-asked-for.txt
   (21_494, "54ff996957bf98a4"),  // 02-verb-forms.txt
+  (22_551, "4d0748457e5a094a"),  // 03-suffixes.txt
 ]
 
 test "every word that has ever been listed still is" {
