@@ -1,5 +1,5 @@
 import test_tabs { BrowserTab, css, open_tab, wait }
-import ../playing { advice, area_of, figures, painted, play }
+import ../playing { advice, area_of, figures, painted, play, stars_in_book }
 
 with test_tabs
 
@@ -78,14 +78,46 @@ test "the copied result has the player's bar and a link, and none of the words" 
   expect lines.size == 4 and lines[3].ends_with("/?order=astronomer")
 }
 
-test "a fresh bar forgets a hint, even if no word was fired" {
+test "a hint stays with its order through a fresh bar and a reload, and touches no other" {
   set_time_limit(120s)
   tab = open_tab("/")
   expect tab.is_disabled("Fresh bar")
   tab.click(css("#hint"))
   tab.click("Fresh bar")
+  tab.reload()
   play(tab, "moon")
+  expect verdict(tab)[0] == "2 of 3 stars"
+  tab.click("Copy result")
+  expect tab.copied()?.starts_with("Tempering the Alphabet ★★☆") == true
+
+  tab.click("Next order")
+  play(tab, "feed")
+  expect verdict(tab)[0] == "3 of 3 stars" and stars_in_book(tab)[..2] == [2, 3]
+}
+
+test "opening the customer's words costs a later bar its third star, in any tab" {
+  set_time_limit(120s)
+  (opens_words, stars) = each((true, "2 of 3 stars"), (false, "3 of 3 stars"))
+  tab = open_tab("/?order=2027-01-08")
+  play(tab, "cell")
+  tab.click("Hand it over")
+  if opens_words { tab.click("How the customer's bar was made") }
+  tab.click("Try again")
+  second = open_tab("/?order=2027-01-08")
+  play(second, "cell crust descend")
+  expect verdict(second)[0] == stars
+}
+
+test "the bar that was finished before the customer's words were opened keeps its grade" {
+  set_time_limit(120s)
+  tab = open_tab("/?order=farmer")
+  play(tab, "feed")
+  tab.click("How the customer's bar was made")
+  tab.reload()
   expect verdict(tab)[0] == "3 of 3 stars"
+  tab.click("Try again")
+  play(tab, "feed")
+  expect verdict(tab)[0] == "2 of 3 stars" and stars_in_book(tab)[..2] == [0, 3]
 }
 
 test "a hint doesn't tell the player to scrap a bar that can still be matched" {
