@@ -119,7 +119,7 @@ pub fn Ledger.next_waiting(self, after: Ticket) -> Ticket? {
 }
 
 // What a player can do to an order.
-pub type Step = open | fire(Word) | note_hint | hand_over | take_fresh_bar
+pub type Step = open | fire(Word) | note_hint | hand_over | open_recipe | take_fresh_bar
 
 spec fn leads_to(was: Job, step: Step, now: Job) -> Bool {
   is_kept = step is not :take_fresh_bar
@@ -152,9 +152,18 @@ pub fn Ledger.apply(edit self, slip: Ticket, step: Step) {
     Int(@resume(slip).bar.temper(place)) >= Int((old self).resume(slip).bar.temper(place))
   }
 
+  // Help is never forgotten, and no bar that's finished after it earns three stars.
+  spec was = (old self).resume(slip)
+  claim if was.was_hinted or step is :note_hint | :open_recipe { @resume(slip).was_hinted }
+  claim if was.is_finished() and step is not :take_fresh_bar {
+    @resume(slip).stars() == was.stars()
+  } else {
+    @resume(slip).stars() < 3 or not @resume(slip).was_hinted
+  }
+
   var work = @resume(slip)
   match step {
-    :open => {}
+    :open | :open_recipe => {}
     :fire(word) => work.play(word)
     :note_hint => work.note_hint()
     :hand_over => work.hand_over()

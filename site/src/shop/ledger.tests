@@ -101,3 +101,41 @@ test "whatever is saved as the latest order, no entry is lost" (junk: json.Sampl
 test "a sound ledger reads back whole" (book: Ledger) {
   expect from_text(json.encode(book)) == book
 }
+
+type Move = fire_answer | hint | hand_over | open_recipe | take_fresh_bar
+
+data Modeled { has_had_help: Bool = false, grade: Int? = none, best: Int = 0 }
+
+test "every grade agrees with a plain model of help" (moves: List<(Bool, Move)>) {
+  var book = Ledger(), models = [Modeled {}, Modeled {}]
+  for (is_farmer, move) in moves {
+    at = if is_farmer { 1 } else { 0 }
+    book.apply(slips[at], match move {
+      :fire_answer => :fire(slips[at].order().recipe[0])
+      :hint => :note_hint
+      :hand_over => :hand_over
+      :open_recipe => :open_recipe
+      :take_fresh_bar => :take_fresh_bar
+    })
+
+    edit model = models[at]
+    is_open = model.grade is none
+    match move {
+      :fire_answer => if is_open {
+        model.grade = if model.has_had_help { 2 } else { 3 }
+      }
+      :hint => if is_open { model.has_had_help = true }
+      :hand_over => if is_open { model.grade = 0 }
+      :open_recipe => model.has_had_help = true
+      :take_fresh_bar => model.grade = none
+    }
+
+    model.best = max(model.best, model.grade else 0)
+    book = from_text(json.encode(book)) else panic("it reads back")
+    for i, expected in models {
+      work = book.resume(slips[i])
+      expect (if work.is_finished() { some(Int(work.stars())) } else { none }) == expected.grade
+      expect book.best(slips[i]) == expected.best
+    }
+  }
+}
