@@ -15,9 +15,6 @@ It's written in Stet, whose pages are experimental. It has been tried only in Ch
 
 The spec doesn't settle these.
 
-- **Should a fresh bar forget a hint?** It does, so a player can read the hints or the customer's
-  words, start over, and share three stars, even on the day's order. The alternative is to cap that
-  order at two stars from then on.
 - **Should a hint look further ahead?** It looks one word ahead. Once the player has left the
   customer's words, hints often run out on a bar that two or more words could still match. A deeper
   search would help there, and would be slower.
@@ -32,10 +29,11 @@ windows, and press Enter to fire. There's no undo, but you can always take a fre
   fades.
 - Straw starts at 25, bronze at 45, purple at 65 and blue at 85. At 115 the steel turns gray, which
   nobody orders.
-- A perfect match earns two stars, or three if it's within par and had no hints. A bar that's handed
+- A perfect match earns two stars, or three if it's within par and had no help. A bar that's handed
   over with a color matched and at most three letters off earns one.
-- Each bar is graded by itself. A fresh one forgets your hints, and whether you looked at the
-  customer's words.
+- Help stays with the order. Once a hint has offered a word, or you've opened the customer's words,
+  every bar that you go on to finish there earns two stars at most. A bar that was already finished
+  keeps its grade, and the book keeps your best.
 
 The order book has twelve customers, whose notes are clues to their words. It also has an order for
 each day, and 9,999 walk-ins. A link such as `?order=2027-01-08` gives a friend the same order. The
@@ -67,17 +65,18 @@ an endless search for an order, is only tested.
 - No daily or walk-in order is blank, has gray in it, or is finished before its last word.
   (`Ticket.order`)
 - A bar earns two or three stars exactly when every color matches, and three exactly when it's also
-  within par and had no hints. Short of a match, it earns one exactly when it has a color matched
-  and few enough letters off. Par is half as many words again as made the order, rounded up.
-  (`Job.stars` and `Order.par`)
-- A fresh bar has had no hint, and a bar never forgets one that's been noted. Neither a word nor
-  handing it over counts as one. (`Job` and its methods)
+  within par and had no help before it was finished. Short of a match, it earns one exactly when it
+  has a color matched and few enough letters off. Par is half as many words again as made the order,
+  rounded up. (`Job.stars` and `Order.par`)
+- **No bar that's finished after help on its order earns three stars.** An order counts as helped
+  exactly from its first hint or its first opening of the customer's words, and no move undoes that.
+  A finished bar keeps its grade. (`Ledger.apply`)
 - Recording a finished job sets its order's stars in the book to the better of the old and the new.
   An unfinished job changes none, and no other order's stars or bar change. (`Ledger.record`)
-- A job that's recorded under its own ticket resumes with the same words, bar and hint, and is
+- A job that's recorded under its own ticket resumes with the same words, bar and help, and is
   finished exactly if it was. (`Ledger.record`)
-- Each move changes the saved bar by just that move. Only taking a fresh bar can cost it a word, a
-  color or its hint. (`Ledger.apply`)
+- Each move changes the saved bar by just that move. Only taking a fresh bar can cost it a word or a
+  color. (`Ledger.apply`)
 - Every bar that's been started and not finished is on the list of unfinished ones. That no other is
   on it is only tested. (`Ledger.unfinished`)
 - When there's no hint to give, the reply mentions a fresh bar exactly when a letter is overheated.
@@ -90,11 +89,11 @@ for a hint.
 
 The proofs stop at smithy.stet, which joins these rules to the page. These are only tested:
 
-- That the page plays each fired word once, notes each hint, and records each change under the right
-  ticket. After every event of every page test, the bar has to be for the open ticket, and a finished
-  bar's stars have to be in the book.
+- That the page plays each fired word once, notes each hint and each opening of the customer's
+  words, and records each change under the right ticket. After every event of every page test, the
+  bar has to be for the open ticket, and a finished bar's stars have to be in the book.
 - That what's recorded survives the browser's storage. Two tabs keep each other's stars, words and
-  hints. A browser has no lock on its storage, so one of two saves in the same instant can be lost.
+  help. A browser has no lock on its storage, so one of two saves in the same instant can be lost.
 - That a damaged entry costs no other order anything. Text that isn't JSON at all can't be split
   into entries, so then every order starts afresh.
 - That a link or a saved bar goes on meeting the same pattern. ticket.tests holds fixed the whole

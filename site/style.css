@@ -134,6 +134,8 @@ h1 {
   gap: 0.5rem;
 }
 
+.price, .verdict .price { margin: 0; color: var(--faded); font-size: 0.9rem; text-align: center }
+
 .welcome {
   max-width: 42rem;
   margin: 0 auto;
@@ -207,6 +209,7 @@ dialog h2 { margin: 0; font-size: 1.6rem }
 .verdict .stars { font-size: 2.2rem; line-height: 1.2 }
 .verdict .row, .verdict .words { justify-content: center }
 .verdict details { justify-self: center; border: 0; color: var(--faded) }
+#recipe-price { margin-top: -0.9rem }
 
 .stars { color: #51463d; white-space: nowrap }
 .stars span { display: inline-block }

@@ -126,6 +126,8 @@ pub fn hand_over() {
   apply(:hand_over)
 }
 
+pub fn open_recipe() { apply(:open_recipe) }
+
 // The hint goes in the field, so that the player sees what it would do before firing it.
 pub fn ask_for_hint() {
   word = hint.next_word(@work) else {

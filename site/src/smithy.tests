@@ -38,7 +38,6 @@ test "whichever tab each move is made in, both show the bar that all the moves m
       :fresh_bar => {
         if was_hinted or not words.is_empty() { tab.click("Fresh bar") }
         words.clear()
-        was_hinted = false
       }
       :reload => tab.reload()
     }
@@ -46,6 +45,7 @@ test "whichever tab each move is made in, both show the bar that all the moves m
     for shown in tabs {
       expect played(shown) == words
       expect shown.is_visible("(costs the third star)") == not was_hinted
+      expect shown.is_visible(css("#helped")) == was_hinted
     }
   }
 }
@@ -118,4 +118,26 @@ test "a bar that was saved with ABACK comes back with it" {
   tab.visit("/")
   expect played(tab) == ["aback"]
   expect tab.name_of(css("#forge")).ends_with("Yours: straw C, K; bronze B; purple A.")
+}
+
+test "a bar that the last version saved with a hint counts as help on its order" {
+  set_time_limit(120s)
+  tab = open_blank_tab()
+  entry = `{"played":["no"],"was_hinted":true,"is_finished":false,"best":0}`
+  tab.store(:local, "ledger", `{"entries":{"astronomer":` + entry + "}}")
+  tab.visit("/")
+  tab.click("Fresh bar")
+  play(tab, "moon")
+  expect stars_in_book(tab)[0] == 2
+}
+
+test "the customer's words, opened in a tab that missed a fresh bar, count against that bar" {
+  set_time_limit(120s)
+  tab = open_tab("/?order=tailor")
+  play(tab, "to")
+  tab.click("Hand it over")
+  tab.store(:local, "ledger", `{"entries":{"tailor":{"played":["cotton"]}}}`, is_heard: false)
+  tab.click("How the customer's bar was made")
+  play(tab, "button")
+  expect tab.is_visible("A perfect match")
 }

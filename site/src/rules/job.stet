@@ -33,36 +33,51 @@ pub spec fn stops_at_match(order: Order, words: [Word]) -> Bool {
   }
 }
 
+// Whether the order has had a hint, or had the customer's words opened, and if so, whether that was
+// before or after this bar was finished.
+pub type Help = unused | before_finish | after_finish
+
 pub type Job {
   pub readonly order: Order,
   pub readonly played: List<Word> = [],
   pub readonly bar: Bar,
-  pub readonly was_hinted: Bool = false,
+  pub readonly help: Help,
   is_handed_over: Bool = false,
 }
   // Nothing but the played words ever touches the bar.
   claim identical(@bar, outcome(@played))
   // No word is played after a match.
   claim stops_at_match(@order, @played)
-  // Whatever is done to a job, it keeps its order, its words, its hint and its colors.
+  // Help counts against any bar that isn't finished yet.
+  claim @help != :after_finish
+    or @is_handed_over
+    or every place: Place { @bar.temper(place) == @order.sample.temper(place) }
+  // Whatever is done to a job, it keeps its order, its words, its help and its colors.
   claim every method {
     identical(@order, old @order) and @played.starts_with(old @played)
   }
-  claim every method { @was_hinted or not old @was_hinted }
+  claim every method { old @help == :unused or @help == old @help }
   claim every method {
     every place: Place { Int(@bar.temper(place)) >= Int((old @bar).temper(place)) }
   }
-  // A finished job stays finished, and takes no more words.
+  // A finished job stays finished, takes no more words, and isn't marked down for later help.
   claim every method {
-    if old @is_finished() { @is_finished() and @played == old @played }
+    if old @is_finished() {
+      @is_finished()
+        and @played == old @played
+        and (@help == :before_finish) == (old @help == :before_finish)
+    }
   }
 
-pub fn Job.new(take order: Order) -> Job {
-  claim identical(result.order, order) and result.played.is_empty()
-  claim not result.was_hinted and not result.is_handed_over
+pub fn Job.new(take order: Order, is_helped: Bool = false) -> Job {
+  claim identical(result.order, order) and result.played.is_empty() and not result.is_handed_over
+  claim result.help == if is_helped { Help.before_finish } else { Help.unused }
 
-  Job { order, bar: Bar() }
+  Job { order, bar: Bar(), help: if is_helped { :before_finish } else { :unused } }
 }
+
+// Whether the order has had help, which every later bar on it starts with.
+pub fn Job.has_had_help(self) -> Bool { @help != :unused }
 
 pub fn Job.fits(self) -> List<Fit> { fits(@bar, @order.sample) }
 
@@ -91,7 +106,7 @@ pub fn Job.is_finished(self) -> Bool {
 }
 
 pub fn Job.play(edit self, word: Word) {
-  claim @was_hinted == old @was_hinted and @is_handed_over == old @is_handed_over
+  claim @help == old @help and @is_handed_over == old @is_handed_over
   claim if old @is_finished() { identical(self, old self) } else { @played == old @played + [word] }
 
   if @is_finished() { return }
@@ -100,17 +115,19 @@ pub fn Job.play(edit self, word: Word) {
 }
 
 // A new job, once these words have been tried on it, one after another.
-pub fn Job.after_words(order: Order, words: [Word]) -> Job {
-  claim identical(result.order, order) and not result.was_hinted and not result.is_handed_over
+pub fn Job.after_words(order: Order, words: [Word], is_helped: Bool = false) -> Job {
+  claim identical(result.order, order) and not result.is_handed_over
+  claim result.help == if is_helped { Help.before_finish } else { Help.unused }
   claim words.starts_with(result.played) and (result.is_match() or result.played == words)
   claim if stops_at_match(order, words) { result.played == words }
 
   // Every order can be matched by the steps that a player has, and can earn all three stars.
-  claim if words == order.recipe { result.is_match() and result.stars() == 3 }
+  claim if words == order.recipe { result.is_match() and (is_helped or result.stars() == 3) }
 
-  var job = Job(order)
+  var job = Job(order, is_helped: is_helped)
   for turn, word in words {
-    invariant identical(job.order, order) and not job.was_hinted and not job.is_handed_over
+    invariant identical(job.order, order) and not job.is_handed_over
+    invariant job.help == if is_helped { Help.before_finish } else { Help.unused }
     invariant words.starts_with(job.played) and (job.is_match() or job.played.size == turn)
 
     job.play(word)
@@ -119,16 +136,17 @@ pub fn Job.after_words(order: Order, words: [Word]) -> Job {
   job
 }
 
-pub fn Job.note_hint(edit self) {
-  claim @was_hinted
-  claim identical(@played, old @played) and @is_handed_over == old @is_handed_over
+pub fn Job.note_help(edit self) {
+  claim @has_had_help()
+  claim identical(@played, old @played) and @is_finished() == old @is_finished()
 
-  @was_hinted = true
+  if @has_had_help() { return }
+  @help = if @is_finished() { :after_finish } else { :before_finish }
 }
 
 pub fn Job.hand_over(edit self) {
   claim @is_handed_over
-  claim identical(@played, old @played) and @was_hinted == old @was_hinted
+  claim identical(@played, old @played) and @help == old @help
 
   @is_handed_over = true
 }
@@ -145,7 +163,7 @@ fn Job.has_matched_color(self) -> Bool {
 
 pub fn Job.stars(self) -> Stars {
   claim (result >= 2) == @is_match()
-  claim (result == 3) == (@is_match() and @played.size <= @order.par() and not @was_hinted)
+  claim (result == 3) == (@is_match() and @played.size <= @order.par() and @help != :before_finish)
   claim (result == 1)
     == (1 <= @letters_off() <= near_miss and any place: Place {
       @bar.temper(place) != :bare and @bar.temper(place) == @order.sample.temper(place)
@@ -155,7 +173,7 @@ pub fn Job.stars(self) -> Stars {
   claim if @played.is_empty() and not @is_match() { result == 0 }
 
   if @is_match() {
-    return if @played.size <= @order.par() and not @was_hinted { 3 } else { 2 }
+    return if @played.size <= @order.par() and @help != :before_finish { 3 } else { 2 }
   }
 
   if segment_count - @matched_count() <= near_miss and @has_matched_color() { 1 } else { 0 }

@@ -27,8 +27,9 @@ test "par is half as many words again as the recipe, rounded up" {
 test "three stars need a match within par, by any words, with no hint" {
   expect job_after("moon", "mono").stars() == 3
 
-  var hinted = job_after("moon", "moon")
-  hinted.note_hint()
+  var hinted = job_after("moon", "")
+  hinted.note_help()
+  hinted.play(words("moon")[0])
   expect hinted.stars() == 2
 }
 
@@ -45,7 +46,7 @@ test "three wrong letters earn a star, but four don't, and nor does a blank bar"
 
 test "a hint still costs the third star after later words, and after handing over" {
   var job = job_after("myself", "")
-  job.note_hint()
+  job.note_help()
   for word in words("my self") { job.play(word) }
   expect job.stars() == 2
   job.hand_over()

@@ -9,17 +9,20 @@ import ./ticket { Ticket }
 
 // Only the words are kept, and the bar is made again from them, so no saved text can give a bar
 // that the rules couldn't.
-data Entry is Json {
+data Entry {
   played: List<Text> = [],
-  was_hinted: Bool = false,
+  was_helped: Bool = false,
   is_finished: Bool = false,
   best: Stars = 0,
+  was_helped_later: Bool = false,
 }
+
+Entry is Json { was_helped as "was_hinted" }
 
 spec fn is_as_left(resumed: Job, left: Job) -> Bool {
   identical(resumed.order, left.order)
     and resumed.played == left.played
-    and resumed.was_hinted == left.was_hinted
+    and resumed.help == left.help
     and resumed.is_finished() == left.is_finished()
 }
 
@@ -28,16 +31,18 @@ fn Entry.of(work: Job, best: Stars) -> Entry {
 
   Entry {
     played: work.played.map(word => word.text),
-    was_hinted: work.was_hinted,
+    was_helped: work.help == :before_finish,
+    was_helped_later: work.help == :after_finish,
     is_finished: work.is_finished(),
     best,
   }
 }
 
 fn Entry.job(self, order: Order) -> Job {
-  var work = Job.after_words(order, @played.filter_map(text => dictionary.find(text)))
-  if @was_hinted { work.note_hint() }
+  played = @played.filter_map(text => dictionary.find(text))
+  var work = Job.after_words(order, played, is_helped: @was_helped)
   if @is_finished { work.hand_over() }
+  if @was_helped_later { work.note_help() }
   work
 }
 
@@ -130,7 +135,7 @@ spec fn leads_to(was: Job, step: Step, now: Job) -> Bool {
   }
 
   has_right_words
-    and now.was_hinted == (step is :note_hint or (is_kept and was.was_hinted))
+    and now.has_had_help() == (was.has_had_help() or step is :note_hint | :open_recipe)
     and now.is_finished()
       == (now.is_match() or step is :hand_over or (is_kept and was.is_finished()))
 }
@@ -152,22 +157,21 @@ pub fn Ledger.apply(edit self, slip: Ticket, step: Step) {
     Int(@resume(slip).bar.temper(place)) >= Int((old self).resume(slip).bar.temper(place))
   }
 
-  // Help is never forgotten, and no bar that's finished after it earns three stars.
+  // A finished bar keeps its grade, and no other earns three stars once its order has had help.
   spec was = (old self).resume(slip)
-  claim if was.was_hinted or step is :note_hint | :open_recipe { @resume(slip).was_hinted }
   claim if was.is_finished() and step is not :take_fresh_bar {
     @resume(slip).stars() == was.stars()
   } else {
-    @resume(slip).stars() < 3 or not @resume(slip).was_hinted
+    @resume(slip).stars() < 3 or not @resume(slip).has_had_help()
   }
 
   var work = @resume(slip)
   match step {
-    :open | :open_recipe => {}
+    :open => {}
     :fire(word) => work.play(word)
-    :note_hint => work.note_hint()
+    :note_hint | :open_recipe => work.note_help()
     :hand_over => work.hand_over()
-    :take_fresh_bar => work = Job(work.order)
+    :take_fresh_bar => work = Job(work.order, is_helped: work.has_had_help())
   }
 
   @record(slip, work)

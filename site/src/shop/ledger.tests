@@ -13,10 +13,15 @@ test "only a finished job earns stars, and a fresh bar keeps them" {
   expect book.best(astronomer) == 1 and book.best(:book(:farmer)) == 0
 }
 
-test "a job resumes as it was left" (was_hinted: Bool, was_handed_over: Bool) {
+test "a job resumes as it was left" (
+  was_hinted: Bool,
+  was_handed_over: Bool,
+  was_helped_later: Bool,
+) {
   var book = Ledger(), work = job_after("moon", "no mom")
-  if was_hinted { work.note_hint() }
+  if was_hinted { work.note_help() }
   if was_handed_over { work.hand_over() }
+  if was_helped_later { work.note_help() }
   book.record(astronomer, work)
   expect json.decode<Ledger>(json.encode(book)).resume(astronomer) == work
 }
@@ -66,7 +71,7 @@ fn full_book() -> Ledger {
 
 test "whatever is saved for one order, the others are read as they were" (junk: json.Sample) {
   (book, value) = (full_book(), json.encode(junk.tree()))
-  fields = ["played", "was_hinted", "is_finished", "best"]
+  fields = ["played", "was_hinted", "is_finished", "best", "was_helped_later"]
   for slip in slips {
     (key, sound) = (json.quote(slip.code()), json.encode(book.entries[slip.code()]))
     for entry in [value] + fields.map(field => "\{{json.quote(field)}:{value}}") {
@@ -124,9 +129,8 @@ test "every grade agrees with a plain model of help" (moves: List<(Bool, Move)>)
       :fire_answer => if is_open {
         model.grade = if model.has_had_help { 2 } else { 3 }
       }
-      :hint => if is_open { model.has_had_help = true }
       :hand_over => if is_open { model.grade = 0 }
-      :open_recipe => model.has_had_help = true
+      :hint | :open_recipe => model.has_had_help = true
       :take_fresh_bar => model.grade = none
     }
 

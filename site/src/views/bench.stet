@@ -18,6 +18,9 @@ pub view Bench() {
   <Advice/>
   <WordForm/>
   <Tools/>
+  if smithy.work.help == :before_finish {
+    <p id="helped" class="price">{remarks.third_star_gone}</p>
+  }
 }
 
 view Welcome() {
@@ -69,7 +72,7 @@ view WordForm() {
 
 view Tools() {
   live is_untouched = smithy.work.played.is_empty()
-  live is_fresh = @is_untouched and not smithy.work.was_hinted
+  live is_fresh = @is_untouched and not smithy.work.has_had_help()
 
   <div class="tools">
     <WordList id="played" aria-label="Words played" words={smithy.work.played}/>
@@ -81,7 +84,7 @@ view Tools() {
         on.click={smithy.ask_for_hint()}
       >
         "Hint"
-        if not smithy.work.was_hinted { <small>"(costs the third star)"</small> }
+        if not smithy.work.has_had_help() { <small>"(costs the third star)"</small> }
       </button>
       <button class="ghost" disabled={@is_fresh} on.click={smithy.take_fresh_bar()}>
         "Fresh bar"

@@ -33,8 +33,12 @@ pub view Help(on.close) {
         <strong>"Look before you fire. "</strong>
         "As you type, the gauge shows where the heat would reach. Land each column in its colored window. A red one is too hot."
       </li>
+      <li>
+        <strong>"Help stays with the order. "</strong>
+        "Once a hint has offered a word, or you've opened the customer's words, every bar that you go on to finish on that order earns two stars at most, even a fresh one."
+      </li>
     </ul>
-    <p><StarRow earned={3}/>" A perfect match, in par or fewer words, with no hints"</p>
+    <p><StarRow earned={3}/>" A perfect match, in par or fewer words, with no help"</p>
     <p><StarRow earned={2}/>" Any perfect match"</p>
     <p><StarRow earned={1}/>" A color matched, and at most {near_miss} letters off"</p>
   </Popup>

@@ -51,9 +51,17 @@ pub view Verdict() {
       <button on.click={copy_result()}>"Copy result"</button>
       <button class="primary" on.click={smithy.open_next()}>"Next order"</button>
     </div>
-    <details>
-      <summary>"How the customer's bar was made"</summary>
-      <WordList id="recipe" words={@work.order.recipe}/>
+    <details on.toggle={smithy.open_recipe()}>
+      <summary aria-describedby="recipe-price">"How the customer's bar was made"</summary>
+      // The words aren't on the page at all until they've been paid for.
+      if @work.has_had_help() { <WordList id="recipe" words={@work.order.recipe}/> }
     </details>
+    <p id="recipe-price" class="price">
+      if @work.has_had_help() {
+        "This order has had help, so later bars on it earn two stars at most."
+      } else {
+        "If you look, later bars on this order earn two stars at most."
+      }
+    </p>
   </section>
 }

@@ -52,7 +52,7 @@ test "a hint fills the field, and costs the third star even after a reload" {
   expect verdict(tab) == [
     "2 of 3 stars",
     "A perfect match",
-    "Every color matches, in 1 word. The third star takes 2 or fewer, with no hints.",
+    "Every color matches, in 1 word. The third star is gone, since this order has had help.",
   ]
 }
 
@@ -129,4 +129,19 @@ test "a hint doesn't tell the player to scrap a bar that can still be matched" {
   play(tab, "rip roar")
   expect verdict(tab)[0] == "3 of 3 stars"
   expect said == "No one word gets closer without doing harm, but two in a row might."
+}
+
+test "the price of the customer's words is given first, and the lost star shows while playing" {
+  tab = open_tab("/")
+  gone = "The third star is gone, since this order has had help."
+  play(tab, "no")
+  expect not tab.is_visible(gone)
+  tab.click("Hand it over")
+  expect tab.is_visible("If you look, later bars on this order earn two stars at most.")
+  tab.click("How the customer's bar was made")
+  expect tab.is_visible("This order has had help, so later bars on it earn two stars at most.")
+  tab.click("Try again")
+  expect tab.is_visible(gone) and not tab.is_visible("(costs the third star)")
+  tab.click("How to play")
+  expect tab.has_text(css("dialog"), "earns two stars at most, even a fresh one.")
 }
