@@ -120,15 +120,38 @@ test "the bar that was finished before the customer's words were opened keeps it
   expect verdict(tab)[0] == "2 of 3 stars" and stars_in_book(tab)[..2] == [0, 3]
 }
 
-test "a hint doesn't tell the player to scrap a bar that can still be matched" {
+test "hints alone finish a bar that has left the customer's words, even with reloads" {
   set_time_limit(120s)
-  tab = open_tab("/?order=barber")
-  play(tab, "snips mortar")
+  (code, start) = each(("clockmaker", "colon"), ("barber", "snips mortar"))
+  tab = open_tab("/?order={code}")
+  play(tab, start)
+  while tab.is_visible(css("#hint")) {
+    tab.click(css("#hint"))
+    offered = tab.value("Word")
+    expect offered != ""
+    tab.reload()
+    play(tab, offered)
+  }
+
+  expect verdict(tab)[..2] == ["2 of 3 stars", "A perfect match"]
+}
+
+test "a hint with no way to a match offers nothing and is free, and says why" {
+  set_time_limit(120s)
+  tab = open_tab("/")
+  play(tab, "no")
   tab.click(css("#hint"))
-  said = advice(tab)
-  play(tab, "rip roar")
+  expect tab.value("Word") == ""
+  expect advice(tab) == "No way to a perfect match was found. Asking cost nothing."
+  tab.click("Fresh bar")
+  play(tab, "zoo")
+  tab.click(css("#hint"))
+  expect tab.value("Word") == ""
+  expect advice(tab)
+    == "No way to a perfect match was found: a letter is overheated. Try a fresh bar."
+  tab.click("Fresh bar")
+  play(tab, "moon")
   expect verdict(tab)[0] == "3 of 3 stars"
-  expect said == "No one word gets closer without doing harm, but two in a row might."
 }
 
 test "the price of the customer's words is given first, and the lost star shows while playing" {
