@@ -16,6 +16,19 @@ pub fn next_word(work: Job) -> Word? {
   // A hint never takes a letter past its ordered color, or darkens one that's past it already.
   claim if result is some(word) { does_no_harm(work, word) }
 
+  // A hint is the first step of a way to a perfect match, and there's one if two words would do.
+  claim if result is some(word) {
+    any rest: List<Word> { work.order.is_made_by(work.played + [word] + rest) }
+  }
+
+  claim every first: Word {
+    every second: Word {
+      result is not none
+        or work.is_finished()
+        or not work.order.is_made_by(work.played + [first, second])
+    }
+  }
+
   if from_recipe(work) is some(word) and is_safe(work, word) { return word }
 
   // One dose is enough to color steel, so the letters that were ordered bare are left out. One

@@ -65,3 +65,16 @@ test "every hint helps, and they end only when no word on the whole list would" 
 
   expect listed.first_where(word => would_help(work, word)) is none
 }
+
+test "once a hint has offered a word, hints alone end in a perfect match" (
+  customer: Customer,
+  pick: u16,
+) {
+  set_time_limit(120s)
+  var work = job_after(customer.recipe, "")
+  harmless = dictionary.all_words().filter(word => is_safe(work, word))
+  work.play(harmless[Int(pick) * 7919 % harmless.size])
+  was_offered = next_word(work) is not none
+  while next_word(work) is some(word) { work.play(word) }
+  expect work.is_match() or not was_offered
+}

@@ -1,6 +1,6 @@
 // A customer's order, which is a pattern of colors that real words are known to make.
 import ../words/dictionary { Word }
-import ./steel { Bar }
+import ./steel { Bar, Place }
 
 // What a fresh bar becomes when these words are played on it, one after another.
 pub spec fn outcome(words: [Word]) -> Bar {
@@ -24,6 +24,11 @@ pub fn Order.new(recipe: [Word]) -> Order {
   }
 
   Order { recipe, sample }
+}
+
+// These words, played on a fresh bar, give every letter its ordered color.
+pub spec fn Order.is_made_by(self, words: [Word]) -> Bool {
+  every place: Place { outcome(words).temper(place) == @sample.temper(place) }
 }
 
 // Finding the very words of the recipe would be too much to ask, so par allows half as many again.
