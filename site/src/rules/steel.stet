@@ -18,6 +18,11 @@ pub fn doses(word: Str, place: Int) -> Int {
   word.bytes.count(letter => Int(letter) == 'a' + place)
 }
 
+// The heat that a word's flame adds at `place`.
+pub fn gain(word: Str, place: Place) -> Int {
+  dose_heat * doses(word, place) + spill_heat * (doses(word, place - 1) + doses(word, place + 1))
+}
+
 pub data Segment { heat: Int = 0, peak: Int = 0 }
 
 pub type Bar { pub readonly segments: List<Segment> }
@@ -66,9 +71,7 @@ pub fn Bar.heated(self, word: Str) -> Bar {
 
   Bar {
     segments: List.filled_by(segment_count, place => {
-      spills = doses(word, place - 1) + doses(word, place + 1)
-      gain = dose_heat * doses(word, place) + spill_heat * spills
-      @segments[place].at_heat(@segments[place].heat + gain)
+      @segments[place].at_heat(@segments[place].heat + gain(word, place))
     }),
   }
 }

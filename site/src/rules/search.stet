@@ -1,0 +1,243 @@
+// Looks for words that would give a bar the wanted colors.
+import ../words/dictionary { Word }
+import ./steel { Bar, Place, segment_count }
+import ./temper { Temper }
+
+// The long search looks this many words ahead. After each, it follows up only the best few bars,
+// and fewer still where there are many words to try on each, so that it always answers soon.
+const most_words = 10
+const most_trials = 100
+const most_tries_per_turn = 50_000
+
+const all_places: List<Place> = List.filled_by(segment_count, place => place)
+
+pub type Pattern = List<Temper> where it.size == segment_count
+
+pub spec fn finishes(bar: Bar, wanted: Pattern, word: Word) -> Bool {
+  bar.after(word.text) returns _
+    and every place: Place { bar.after(word.text).temper(place) == wanted[place] }
+}
+
+pub spec fn finish_together(bar: Bar, wanted: Pattern, first: Word, second: Word) -> Bool {
+  bar.after(first.text) returns _ and finishes(bar.after(first.text), wanted, second)
+}
+
+pub fn find_way(bar: Bar, wanted: Pattern) -> List<Word>? {
+  // It never misses a way of one word or two.
+  claim if result is none {
+    every first: Word {
+      not finishes(bar, wanted, first)
+        and every second: Word { not finish_together(bar, wanted, first, second) }
+    }
+  }
+
+  if is_spoiled(bar, wanted) { return none }
+  flames = usable_flames(wanted)
+  proof only_usable_words_finish(bar, wanted)
+  short_way(bar, wanted, flames) else long_way(bar, wanted, flames)
+}
+
+fn is_spoiled(bar: Bar, wanted: Pattern) -> Bool {
+  claim result == any place: Place { Int(bar.temper(place)) > Int(wanted[place]) }
+
+  for place, shade in wanted {
+    if Int(bar.temper(place)) > Int(shade) { return true }
+  }
+
+  false
+}
+
+// A word, and the heat that it adds to each letter, which is the same on any bar.
+type Flame { word: Word, gains: List<Int> }
+  claim @gains.size == segment_count
+  claim every place: Place { @gains[place] == steel.gain(@word.text, place) }
+
+fn Flame.new(word: Word) -> Flame {
+  claim result.word == word
+
+  Flame { word, gains: List.filled_by(segment_count, place => steel.gain(word.text, place)) }
+}
+
+// A word that would overheat a cold bar is no use on any.
+fn is_usable(word: Word, wanted: Pattern) -> Bool {
+  claim result == every place: Place {
+    Int(temper.at_peak(steel.gain(word.text, place))) <= Int(wanted[place])
+  }
+
+  for place, shade in wanted {
+    if Int(temper.at_peak(steel.gain(word.text, place))) > Int(shade) { return false }
+  }
+
+  true
+}
+
+proof fn only_usable_words_finish(bar: Bar, wanted: Pattern) {
+  claim every word: Word {
+    if finishes(bar, wanted, word) { is_usable(word, wanted) }
+  }
+
+  claim every first: Word {
+    every second: Word {
+      if finish_together(bar, wanted, first, second) {
+        is_usable(first, wanted) and is_usable(second, wanted)
+      }
+    }
+  }
+}
+
+fn usable_flames(wanted: Pattern) -> List<Flame> {
+  claim every word: Word {
+    not is_usable(word, wanted) or any flame in result { flame.word == word }
+  }
+
+  dictionary.all_words().filter(word => is_usable(word, wanted)).map(word => Flame(word))
+}
+
+// The heat that a flame adds to one letter and to its neighbors. An end is its own neighbor.
+data Nearby { left: Int, own: Int, right: Int }
+
+fn Flame.near(self, place: Place) -> Nearby {
+  (left, right) = (max(place - 1, 0), min(place + 1, segment_count - 1))
+  Nearby { left: @gains[left], own: @gains[place], right: @gains[right] }
+}
+
+// One letter's color after a turn, which is far cheaper to find than the whole next bar.
+fn color_after(bar: Bar, place: Place, gain: Nearby) -> Temper {
+  claim every flame: Flame {
+    if flame.near(place) == gain and bar.after(flame.word.text) returns _ {
+      result == bar.after(flame.word.text).temper(place)
+    }
+  }
+
+  (left, right) = (max(place - 1, 0), min(place + 1, segment_count - 1))
+  own = bar.segments[place].heat + gain.own
+  beside = bar.segments[left].heat + gain.left + bar.segments[right].heat + gain.right
+  temper.at_peak(max(bar.segments[place].peak, max(own, (3 * own + beside) / 10)))
+}
+
+// Tries every word, and then every pair of words.
+fn short_way(bar: Bar, wanted: Pattern, flames: [Flame]) -> List<Word>? {
+  claim if result is none {
+    none_finishes(bar, wanted, flames)
+      and every first in flames { none_finishes(bar.after(first.word.text), wanted, flames) }
+  }
+
+  sieve = Sieve(bar, wanted, flames)
+  if sieve.last_word(bar, wanted) is some(word) { return [word] }
+  for first in flames {
+    if sieve.last_word(bar.after(first.word.text), wanted) is some(word) {
+      return [first.word, word]
+    }
+  }
+
+  none
+}
+
+spec fn none_finishes(bar: Bar, wanted: Pattern, flames: [Flame]) -> Bool {
+  every flame in flames { not finishes(bar, wanted, flame.word) }
+}
+
+// There can be tens of millions of pairs, and nearly all miss the letter that's hardest to color.
+// So the flames are grouped by what they do to that letter, and a whole group is ruled out at once.
+type Sieve { flames: [Flame], hardest_first: List<Place>, groups: Map<Nearby, List<Flame>> }
+  claim @hardest_first.size == segment_count
+  claim every flame in @flames { @groups.has(flame.near(@hardest_first[0])) }
+  claim every gain, group in @groups {
+    every flame in @flames { flame.near(@hardest_first[0]) != gain or group.has(flame) }
+  }
+
+fn Sieve.new(bar: Bar, wanted: Pattern, flames: [Flame]) -> Sieve {
+  claim identical(result.flames, flames)
+
+  hardest_first = all_places.sorted_by(
+    place => flames.count(flame => color_after(bar, place, flame.near(place)) == wanted[place])
+  )
+  groups = flames.group_by(flame => flame.near(hardest_first[0]))
+  Sieve { flames, hardest_first, groups }
+}
+
+// A word that would finish the bar.
+fn Sieve.last_word(self, bar: Bar, wanted: Pattern) -> Word? {
+  claim if result is none { none_finishes(bar, wanted, @flames) }
+
+  if is_spoiled(bar, wanted) { return none }
+  hardest = @hardest_first[0]
+  for gain, group in @groups {
+    invariant every flame in @flames {
+      _rest.has(flame.near(hardest)) or not finishes(bar, wanted, flame.word)
+    }
+
+    if color_after(bar, hardest, gain) != wanted[hardest] { continue }
+    for flame in group {
+      if flame.gives_colors(bar, wanted, @hardest_first) { return flame.word }
+    }
+
+    prove none_finishes(bar, wanted, group)
+    prove every flame in @flames { flame.near(hardest) != gain or group.has(flame) }
+    prove every flame in @flames {
+      flame.near(hardest) != gain or not finishes(bar, wanted, flame.word)
+    }
+  }
+
+  none
+}
+
+fn Flame.gives_colors(self, bar: Bar, wanted: Pattern, places: [Place]) -> Bool {
+  claim result or not finishes(bar, wanted, @word)
+
+  for place in places {
+    if color_after(bar, place, @near(place)) != wanted[place] { return false }
+  }
+
+  true
+}
+
+// Some words, and the bar that they'd leave.
+data Trial { words: List<Word>, bar: Bar }
+
+// A beam search, which may miss a way.
+fn long_way(bar: Bar, wanted: Pattern, flames: [Flame]) -> List<Word>? {
+  var trials: List<Trial> = [Trial { words: [], bar }]
+  for _ in 0..most_words {
+    trials = best_next(trials, wanted, flames)
+    for trial in trials {
+      if trial.bar.pattern() == wanted { return trial.words }
+    }
+  }
+
+  none
+}
+
+data Move { trial_index: Int, flame_index: Int, shortfall: Int }
+
+fn best_next(trials: [Trial], wanted: Pattern, flames: [Flame]) -> List<Trial> {
+  var moves = List<Move>()
+  for trial_index, trial in trials {
+    if trial_index * flames.size >= most_tries_per_turn { break }
+    for flame_index, flame in flames {
+      shortfall = flame.shortfall(trial.bar, wanted) else continue
+      moves.push(Move { trial_index, flame_index, shortfall })
+    }
+  }
+
+  moves.sort_by(move => move.shortfall)
+  moves.truncate(most_trials)
+  moves.map(move => {
+    (trial, word) = (trials[move.trial_index], flames[move.flame_index].word)
+    Trial { words: trial.words + [word], bar: trial.bar.after(word.text) }
+  })
+}
+
+// How far from a match this word would leave the bar, or none if it would overheat a letter. A pale
+// letter counts for less as it warms, but for at least its color's heat until it has that color.
+fn Flame.shortfall(self, bar: Bar, wanted: Pattern) -> Int? {
+  var total = 0
+  for place, segment in bar.segments {
+    heat = segment.heat + @gains[place]
+    shade = temper.at_peak(max(heat, segment.peak))
+    if Int(shade) > Int(wanted[place]) { return none }
+    if shade != wanted[place] { total += 2 * wanted[place].starts_at - heat }
+  }
+
+  total
+}

@@ -1,0 +1,52 @@
+import random
+import time
+import ../shop/customers { Customer }
+import ../shop/ticket { Ticket }
+import ./helpers { job_after }
+import ./job { Job }
+
+fn way_for(work: Job) -> List<Word>? { find_way(work.bar, work.order.sample.pattern()) }
+
+fn is_match_after(take work: Job, way: [Word]) -> Bool {
+  for word in way { work.play(word) }
+  work.is_match()
+}
+
+test "there's no way past an overheated letter, or where no words would do" {
+  expect way_for(job_after("moon", each("moons", "zoo", "no"))) is none
+}
+
+test "a way has one word or two if it can, and otherwise more" {
+  (recipe, played, size) =
+    each(("myself", "self", 1), ("soap trim mirror", "snips mortar", 2), ("clock noon", "colon", 3))
+  work = job_after(recipe, played)
+  way = way_for(work) else panic("there's a way")
+  expect way.size == size and is_match_after(work, way)
+}
+
+test "any order's last two words can be made up for in two" (first: u16, second: u16, third: u16) {
+  set_time_limit(120s)
+  listed = dictionary.all_words()
+  recipe = [first, second, third].map(pick => listed[Int(pick) * 7919 % listed.size].text)
+  work = job_after(recipe.join(" "), recipe[0])
+  way = way_for(work) else panic("there's a way")
+  expect way.size <= 2 and is_match_after(work, way)
+}
+
+// README.md gives this figure.
+test "after one harmless word, nearly every daily order of 2027 has a way" {
+  set_time_limit(120s)
+  first = time.Date { year: 2027, month: 1, day: 1 }
+  var rng = random.new(1), found = 0
+  for day in first.through(time.Date { year: 2027, month: 12, day: 31 }) {
+    var work = Job(Ticket.daily(day).order())
+    harmless = usable_flames(work.order.sample.pattern())
+    work.play(harmless[rng.below(harmless.size)].word)
+    expect not work.fits().has(:over)
+    way = way_for(work) else continue
+    expect is_match_after(work, way)
+    found += 1
+  }
+
+  expect found == 360
+}
