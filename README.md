@@ -11,14 +11,6 @@ It's written in Stet, whose pages are experimental. It has been tried only in Ch
     stet test           # runs the tests, some of them in Chromium
     stet release        # writes the site to site/dist
 
-## Questions for the owner
-
-The spec doesn't settle these.
-
-- **Should a hint look further ahead?** It looks one word ahead. Once the player has left the
-  customer's words, hints often run out on a bar that two or more words could still match. A deeper
-  search would help there, and would be slower.
-
 ## How to play
 
 Type a word, and the gauge shows how hot each letter would get. Land the columns in the colored
@@ -34,6 +26,13 @@ windows, and press Enter to fire. There's no undo, but you can always take a fre
 - Help stays with the order. Once a hint has offered a word, or you've opened the customer's words,
   every bar that you go on to finish there earns two stars at most. A bar that was already finished
   keeps its grade, and the book keeps your best.
+
+Hint offers a word only as the first step of a way to a perfect match. The way is saved with the bar,
+so later hints keep to it. Hint follows the customer's words for as long as you have. Otherwise it
+tries every word and every pair of words, and then looks up to ten words ahead, along at most the 100
+most promising bars at each step. After one random harmless word, it found a way on 360 of the 365
+daily orders of 2027. When it finds none, it says so and costs nothing. It took under 0.3 seconds in
+Chromium on the slowest of 9,999 half-done bars, one for each walk-in.
 
 The order book has twelve customers, whose notes are clues to their words. It also has an order for
 each day, and 9,999 walk-ins. A link such as `?order=2027-01-08` gives a friend the same order. The
@@ -69,31 +68,37 @@ an endless search for an order, is only tested.
   has a color matched and few enough letters off. Par is half as many words again as made the order,
   rounded up. (`Job.stars` and `Order.par`)
 - **No bar that's finished after help on its order earns three stars.** An order counts as helped
-  exactly from its first hint or its first opening of the customer's words, and no move undoes that.
-  A finished bar keeps its grade. (`Ledger.apply`)
+  exactly from when a hint first offers a word or the customer's words are first opened, and no move
+  undoes that. A finished bar keeps its grade. (`Ledger.apply`)
 - Recording a finished job sets its order's stars in the book to the better of the old and the new.
   An unfinished job changes none, and no other order's stars or bar change. (`Ledger.record`)
-- A job that's recorded under its own ticket resumes with the same words, bar and help, and is
+- A job that's recorded under its own ticket resumes with the same words, bar, help and way, and is
   finished exactly if it was. (`Ledger.record`)
 - Each move changes the saved bar by just that move. Only taking a fresh bar can cost it a word or a
   color. (`Ledger.apply`)
 - Every bar that's been started and not finished is on the list of unfinished ones. That no other is
   on it is only tested. (`Ledger.unfinished`)
+- **Once Hint has offered a word, firing it and then only hints ends in a perfect match.** Each such
+  word finishes the saved bar or shortens its saved way, and none overheats a letter. (`Job`,
+  `Ledger.apply` and `does_no_harm`)
+- Hint always finds a way where one or two words would do, or where the words fired so far begin the
+  customer's. It finds none past an overheated letter. A way always counts as help, and finding none
+  changes nothing. (`give` and `does_no_harm` in hint.stet, and `Job`)
 - When there's no hint to give, the reply mentions a fresh bar exactly when a letter is overheated.
   (`no_hint` in remarks.stet)
 - The code in a link reads back as the ticket that it was made from. (`code_reads_back`)
 
-A hint never takes a letter past its ordered color, or darkens one that's past it already. That's
-checked on every call, and the check is proved. The compiler checks that only `ask_for_hint` looks
-for a hint.
+The compiler checks that only `give` runs the search for a way.
 
 The proofs stop at smithy.stet, which joins these rules to the page. These are only tested:
 
-- That the page plays each fired word once, notes each hint and each opening of the customer's
-  words, and records each change under the right ticket. After every event of every page test, the
-  bar has to be for the open ticket, and a finished bar's stars have to be in the book.
+- That the page plays each fired word once, offers the first word of the saved way, notes each
+  opening of the customer's words, and records each change under the right ticket. After every event
+  of every page test, the bar has to be for the open ticket, and a finished bar's stars have to be in
+  the book.
 - That what's recorded survives the browser's storage. Two tabs keep each other's stars, words and
   help. A browser has no lock on its storage, so one of two saves in the same instant can be lost.
+  Help is known only to the browser that saved it, so another browser starts with none.
 - That a damaged entry costs no other order anything. Text that isn't JSON at all can't be split
   into entries, so then every order starts afresh.
 - That a link or a saved bar goes on meeting the same pattern. ticket.tests holds fixed the whole
@@ -102,8 +107,7 @@ The proofs stop at smithy.stet, which joins these rules to the page. These are o
 - The heat of a dose and of a spill, the heats at which colors start, and that "few enough" letters
   is three.
 - That the book's twelve orders have no gray, and aren't finished before their last word.
-- That every hint gets closer, and that one is refused only when no safe word would. That's compared
-  with a search of the whole list, on generated bars.
+- How often Hint finds a way of three words or more. Its speed was only measured by hand.
 - What the page shows and does: the bars' and the gauge's pixels, the figures, the advice, the
   animation, links, and the fit on a phone.
 

@@ -2,6 +2,7 @@
 import icons { Icon }
 import widgets/toasts { ToastList }
 import ./rules/hint
+import ./rules/search
 import ./rules/steel { segment_count }
 import ./smithy
 import ./sound
@@ -13,7 +14,7 @@ import ./views/verdict { Verdict }
 with sound.Speaker = sound.WebAudio {}
 
 // No control can get a hint except from the function that charges for it.
-claim never uses hint.next_word except [smithy.ask_for_hint]
+claim never uses search.find_way except [hint.give]
 
 view Page() {
   var shows_book = false

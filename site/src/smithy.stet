@@ -3,7 +3,6 @@ import locale
 import router
 import storage
 import ./paint/firing { Firing }
-import ./rules/hint
 import ./shop/ledger { Ledger, Step }
 import ./shop/remarks
 import ./shop/ticket { Ticket }
@@ -130,12 +129,12 @@ pub fn open_recipe() { apply(:open_recipe) }
 
 // The hint goes in the field, so that the player sees what it would do before firing it.
 pub fn ask_for_hint() {
-  word = hint.next_word(@work) else {
+  apply(:ask_for_hint)
+  word = @work.way.first() else {
     @refusal = remarks.no_hint(@work)
     return
   }
 
-  apply(:note_hint)
   set_typed(word.text)
   Window.focus("word")
 }

@@ -141,3 +141,11 @@ test "the customer's words, opened in a tab that missed a fresh bar, count again
   play(tab, "button")
   expect tab.is_visible("A perfect match")
 }
+
+test "a tab that missed another's save gets its hint for the newest bar" {
+  set_time_limit(120s)
+  tab = open_tab("/?order=knight")
+  tab.store(:local, "ledger", `{"entries":{"knight":{"played":["castle"]}}}`, is_heard: false)
+  tab.click(css("#hint"))
+  expect tab.value("Word") == "lance"
+}

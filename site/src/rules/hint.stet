@@ -1,83 +1,51 @@
-// Finds a good next word.
+// Gives a hint, which is the first word of a way to a perfect match.
 import ../words/dictionary { Word }
 import ./job { Job }
-import ./steel { Bar, Place, segment_count }
+import ./order { outcome }
+import ./search
+import ./steel { Place }
 
-spec fn does_no_harm(work: Job, word: Word) -> Bool {
-  every place: Place {
-    Int(work.bar.after(word.text).temper(place))
-      <= max(Int(work.bar.temper(place)), Int(work.order.sample.temper(place)))
+// The job gets a way if one can be found. The next word of that way is the hint.
+pub fn give(edit work: Job) {
+  claim identical(work.order, old work.order) and identical(work.played, old work.played)
+  claim work.is_finished() == old work.is_finished()
+
+  // A way that's been offered is kept to, and a hint that offers nothing costs nothing.
+  claim if work.way.is_empty() or not old work.way.is_empty() { identical(work, old work) }
+
+  // There's always a hint along the customer's words, or where one or two words would do.
+  claim if work.way.is_empty() and not work.is_finished() {
+    not work.order.recipe.starts_with(work.played)
+      and not search.has_short_way(work.bar, work.order.sample.pattern())
+  }
+
+  if work.is_finished() or not work.way.is_empty() { return }
+  if work.order.recipe.starts_with(work.played) {
+    rest: List<Word> = work.order.recipe[work.played.size..]
+    work.note_way(rest)
+  } else if search.find_way(work.bar, work.order.sample.pattern()) is some(way) {
+    work.note_way(way)
   }
 }
 
-// The recipe's next word if the player has followed it so far, and otherwise a safe word that gets
-// closer to the order. It's none if no safe word gets any closer.
-pub fn next_word(work: Job) -> Word? {
-  // A hint never takes a letter past its ordered color, or darkens one that's past it already.
-  claim if result is some(word) { does_no_harm(work, word) }
+// No word of a hint's way overheats a letter, and there's no way where one is overheated already.
+pub proof fn does_no_harm(work: Job, place: Place, taken: Size) {
+  require not work.way.is_empty() and taken <= work.way.size
+  require never_overflows(work.played + work.way)
+  claim Int(outcome(work.played + work.way[..taken]).temper(place))
+    <= Int(work.order.sample.temper(place))
 
-  // A hint is the first step of a way to a perfect match, and there's one if two words would do.
-  claim if result is some(word) {
-    any rest: List<Word> { work.order.is_made_by(work.played + [word] + rest) }
-  }
-
-  claim every first: Word {
-    every second: Word {
-      result is not none
-        or work.is_finished()
-        or not work.order.is_made_by(work.played + [first, second])
-    }
-  }
-
-  if from_recipe(work) is some(word) and is_safe(work, word) { return word }
-
-  // One dose is enough to color steel, so the letters that were ordered bare are left out. One
-  // that's overheated already may stand another dose, but that's a longer search, so it comes last.
-  (wanted, made) = (work.order.sample.pattern(), work.bar.pattern())
-  is_ordered = wanted.map(shade => shade != :bare)
-  may_heat = List.filled_by(segment_count, place => is_ordered[place] or made[place] != :bare)
-  best_of(work, words_within(is_ordered)) else best_of(work, words_within(may_heat))
+  colors_stay(work.played + work.way, work.played.size + taken, place)
+  prove (work.played + work.way)[..work.played.size + taken] == work.played + work.way[..taken]
 }
 
-fn best_of(work: Job, words: [Word]) -> Word? {
-  claim if result is some(word) { does_no_harm(work, word) }
-
-  closest = try words
-    .filter(word => is_safe(work, word))
-    .min_by(word => (shortfall(work, work.bar.after(word.text)), word.text.size))
-  if shortfall(work, work.bar.after(closest.text)) < shortfall(work, work.bar) {
-    closest
-  } else {
-    none
-  }
+spec fn never_overflows(words: [Word]) -> Bool {
+  every turn in 0..words.size { outcome(words[..turn]).after(words[turn].text) returns _ }
 }
 
-fn from_recipe(work: Job) -> Word? {
-  next = try work.order.recipe.get(work.played.size)
-  if work.order.recipe[..work.played.size] == work.played { next } else { none }
-}
+proof fn colors_stay(words: [Word], turn: Int, place: Place) {
+  require 0 <= turn <= words.size and never_overflows(words)
+  claim Int(outcome(words[..turn]).temper(place)) <= Int(outcome(words).temper(place))
 
-// The words that have only the allowed letters.
-fn words_within(is_allowed: [Bool]) -> List<Word> {
-  dictionary.all_words().filter(word => word.text.bytes.all(letter => is_allowed[letter - 'a']))
-}
-
-fn is_safe(work: Job, word: Word) -> Bool {
-  later = work.bar.after(word.text)
-  for place in 0..segment_count {
-    limit = max(Int(work.bar.temper(place)), Int(work.order.sample.temper(place)))
-    if Int(later.temper(place)) > limit { return false }
-  }
-
-  true
-}
-
-// How far a bar's peaks are, in all, from reaching the ordered colors.
-fn shortfall(work: Job, bar: Bar) -> Int {
-  var total = 0
-  for place, segment in bar.segments {
-    total += max(work.order.sample.temper(place).starts_at - segment.peak, 0)
-  }
-
-  total
+  if turn < words.size { colors_stay(words, turn + 1, place) }
 }

@@ -1,69 +1,31 @@
 import ../shop/customers { Customer }
-import ./helpers { job_after, words }
+import ./helpers { job_after }
+
+fn way_given(recipe: Str, played: Str) -> Text {
+  var work = job_after(recipe, played)
+  give(edit work)
+  expect work.has_had_help() == not work.way.is_empty()
+  work.way.map(word => word.text).join(" ")
+}
 
 test "hints follow the recipe for as long as the player does" {
-  expect next_word(job_after("hedge leek onion", ""))?.text == "hedge"
-  expect next_word(job_after("hedge leek onion", "hedge leek"))?.text == "onion"
-}
-
-test "off the recipe, the hint is the shortest word that gets closest" {
-  // Only M and Y still need heat.
-  expect next_word(job_after("myself", "self"))?.text == "my"
-}
-
-test "there's no hint when no word can help" {
-  expect next_word(job_after("moon", "moons")) is none
-}
-
-test "there's no hint when some words are safe, but none gets closer" {
-  // A is already overheated, and M, N and O have their colors.
-  work = job_after("moon", "hay moon hay hay")
-  expect not work.fits().has(:under) and is_safe(work, words("on")[0])
-  expect next_word(work) is none
-}
-
-test "a hint may use a letter that's already overheated, if it makes that no worse" {
-  // A and B were ordered bare, and have cooled since BANANA.
-  expect next_word(job_after("jig", "banana go"))?.text == "jab"
+  expect way_given("hedge leek onion", "") == "hedge leek onion"
+  expect way_given("hedge leek onion", "hedge leek") == "onion"
 }
 
 test "a player who has left the recipe isn't given its next word" {
-  expect next_word(job_after("my us", "us"))?.text == "my"
+  expect way_given("myself", "self") == "my"
+  expect way_given("my us", "us") == "my"
 }
 
-test "a hint stays off the overheated letters when it can" {
-  // EX would get as close.
-  expect next_word(job_after("box", "eerie bob"))?.text == "ox"
+test "there's no hint where no words would do, or on a finished bar" {
+  expect way_given("moon", each("no", "moon")) == ""
 }
 
-// The word spoils nothing, and takes some letter that's still too pale to a new high.
-fn would_help(work: Job, word: Word) -> Bool {
-  later = work.bar.after(word.text)
-  var gets_closer = false
-  for place, fit in work.fits() {
-    (shade, wanted) = (later.temper(place), work.order.sample.temper(place))
-    if Int(shade) > Int(wanted) and shade != work.bar.temper(place) { return false }
-    if fit == :under and later.segments[place].peak > work.bar.segments[place].peak {
-      gets_closer = true
-    }
-  }
-
-  gets_closer
-}
-
-test "every hint helps, and they end only when no word on the whole list would" (
-  customer: Customer,
-  pick: u16,
-) {
-  set_time_limit(120s)
-  listed = dictionary.all_words()
-  var work = job_after(customer.recipe, listed[Int(pick) * 7919 % listed.size].text)
-  while next_word(work) is some(word) {
-    expect would_help(work, word)
-    work.play(word)
-  }
-
-  expect listed.first_where(word => would_help(work, word)) is none
+test "there's no hint once a letter is overheated, though some word would get closer" {
+  expect way_given("moon", each("moons", "hay moon hay hay")) == ""
+  expect way_given("jig", "banana go") == ""
+  expect way_given("box", "eerie bob") == ""
 }
 
 test "once a hint has offered a word, hints alone end in a perfect match" (
@@ -72,9 +34,15 @@ test "once a hint has offered a word, hints alone end in a perfect match" (
 ) {
   set_time_limit(120s)
   var work = job_after(customer.recipe, "")
-  harmless = dictionary.all_words().filter(word => is_safe(work, word))
+  harmless = dictionary.all_words()
+    .filter(word => not job.fits(work.bar.after(word.text), work.order.sample).has(:over))
   work.play(harmless[Int(pick) * 7919 % harmless.size])
-  was_offered = next_word(work) is not none
-  while next_word(work) is some(word) { work.play(word) }
+  give(edit work)
+  was_offered = not work.way.is_empty()
+  while work.way.first() is some(word) {
+    work.play(copy word)
+    give(edit work)
+  }
+
   expect work.is_match() or not was_offered
 }

@@ -42,6 +42,8 @@ pub type Job {
   pub readonly played: List<Word> = [],
   pub readonly bar: Bar,
   pub readonly help: Help,
+  // What's left of the way that a hint began. Searching afresh at each step might lose it.
+  pub readonly way: List<Word> = [],
   is_handed_over: Bool = false,
 }
   // Nothing but the played words ever touches the bar.
@@ -52,6 +54,10 @@ pub type Job {
   claim @help != :after_finish
     or @is_handed_over
     or every place: Place { @bar.temper(place) == @order.sample.temper(place) }
+  // A hint's way ends in a perfect match, and has been paid for.
+  claim @way.is_empty() or (@order.is_made_by(@played + @way) and @help == :before_finish)
+  // A finished job has none.
+  claim @way.is_empty() or not (@is_handed_over or @order.is_made_by(@played))
   // Whatever is done to a job, it keeps its order, its words, its help and its colors.
   claim every method {
     identical(@order, old @order) and @played.starts_with(old @played)
@@ -72,6 +78,7 @@ pub type Job {
 pub fn Job.new(take order: Order, is_helped: Bool = false) -> Job {
   claim identical(result.order, order) and result.played.is_empty() and not result.is_handed_over
   claim result.help == if is_helped { Help.before_finish } else { Help.unused }
+  claim result.way.is_empty()
 
   Job { order, bar: Bar(), help: if is_helped { :before_finish } else { :unused } }
 }
@@ -109,14 +116,21 @@ pub fn Job.play(edit self, word: Word) {
   claim @help == old @help and @is_handed_over == old @is_handed_over
   claim if old @is_finished() { identical(self, old self) } else { @played == old @played + [word] }
 
+  // A hint's word finishes the bar, or leaves a shorter way to go.
+  claim if old @way.first() == word {
+    @is_match() or (@way == (old @way)[1..] and not @way.is_empty())
+  }
+
   if @is_finished() { return }
   @bar = @bar.after(word.text)
   @played.push(word)
+  is_on_way = @way.first() == word and @bar.pattern() != @order.sample.pattern()
+  if is_on_way { _ = @way.remove(0) } else { @way.clear() }
 }
 
 // A new job, once these words have been tried on it, one after another.
 pub fn Job.after_words(order: Order, words: [Word], is_helped: Bool = false) -> Job {
-  claim identical(result.order, order) and not result.is_handed_over
+  claim identical(result.order, order) and not result.is_handed_over and result.way.is_empty()
   claim result.help == if is_helped { Help.before_finish } else { Help.unused }
   claim words.starts_with(result.played) and (result.is_match() or result.played == words)
   claim if stops_at_match(order, words) { result.played == words }
@@ -126,7 +140,7 @@ pub fn Job.after_words(order: Order, words: [Word], is_helped: Bool = false) -> 
 
   var job = Job(order, is_helped: is_helped)
   for turn, word in words {
-    invariant identical(job.order, order) and not job.is_handed_over
+    invariant identical(job.order, order) and not job.is_handed_over and job.way.is_empty()
     invariant job.help == if is_helped { Help.before_finish } else { Help.unused }
     invariant words.starts_with(job.played) and (job.is_match() or job.played.size == turn)
 
@@ -144,11 +158,26 @@ pub fn Job.note_help(edit self) {
   @help = if @is_finished() { :after_finish } else { :before_finish }
 }
 
+// Takes a hint's way, from a search or from saved text, if it does finish the bar.
+pub fn Job.note_way(edit self, way: [Word]) {
+  claim if not old @is_finished() and @order.is_made_by(@played + way) {
+    identical(self, Job { ..old self, way, help: :before_finish }) and not way.is_empty()
+  } else {
+    identical(self, old self)
+  }
+
+  if way.is_empty() or @is_finished() { return }
+  if Order(@played + way).sample.pattern() != @order.sample.pattern() { return }
+  @note_help()
+  @way = way
+}
+
 pub fn Job.hand_over(edit self) {
   claim @is_handed_over
   claim identical(@played, old @played) and @help == old @help
 
   @is_handed_over = true
+  @way.clear()
 }
 
 // Whether some colored stretch of the order has been made. A blank bar is only a few letters away

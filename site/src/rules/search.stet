@@ -13,23 +13,29 @@ const all_places: List<Place> = List.filled_by(segment_count, place => place)
 
 pub type Pattern = List<Temper> where it.size == segment_count
 
-pub spec fn finishes(bar: Bar, wanted: Pattern, word: Word) -> Bool {
+spec fn finishes(bar: Bar, wanted: Pattern, word: Word) -> Bool {
   bar.after(word.text) returns _
     and every place: Place { bar.after(word.text).temper(place) == wanted[place] }
 }
 
-pub spec fn finish_together(bar: Bar, wanted: Pattern, first: Word, second: Word) -> Bool {
+spec fn finish_together(bar: Bar, wanted: Pattern, first: Word, second: Word) -> Bool {
   bar.after(first.text) returns _ and finishes(bar.after(first.text), wanted, second)
+}
+
+pub spec fn has_short_way(bar: Bar, wanted: Pattern) -> Bool {
+  any first: Word {
+    finishes(bar, wanted, first) or any second: Word { finish_together(bar, wanted, first, second) }
+  }
+}
+
+spec fn is_short_way(bar: Bar, wanted: Pattern, way: [Word]) -> Bool {
+  (way.size == 1 and finishes(bar, wanted, way[0]))
+    or (way.size == 2 and finish_together(bar, wanted, way[0], way[1]))
 }
 
 pub fn find_way(bar: Bar, wanted: Pattern) -> List<Word>? {
   // It never misses a way of one word or two.
-  claim if result is none {
-    every first: Word {
-      not finishes(bar, wanted, first)
-        and every second: Word { not finish_together(bar, wanted, first, second) }
-    }
-  }
+  claim if has_short_way(bar, wanted) { result is some(way) and is_short_way(bar, wanted, way) }
 
   if is_spoiled(bar, wanted) { return none }
   flames = usable_flames(wanted)
@@ -117,6 +123,7 @@ fn color_after(bar: Bar, place: Place, gain: Nearby) -> Temper {
 
 // Tries every word, and then every pair of words.
 fn short_way(bar: Bar, wanted: Pattern, flames: [Flame]) -> List<Word>? {
+  claim if result is some(way) { is_short_way(bar, wanted, way) }
   claim if result is none {
     none_finishes(bar, wanted, flames)
       and every first in flames { none_finishes(bar.after(first.word.text), wanted, flames) }
@@ -158,7 +165,11 @@ fn Sieve.new(bar: Bar, wanted: Pattern, flames: [Flame]) -> Sieve {
 
 // A word that would finish the bar.
 fn Sieve.last_word(self, bar: Bar, wanted: Pattern) -> Word? {
-  claim if result is none { none_finishes(bar, wanted, @flames) }
+  claim if result is some(word) {
+    finishes(bar, wanted, word)
+  } else {
+    none_finishes(bar, wanted, @flames)
+  }
 
   if is_spoiled(bar, wanted) { return none }
   hardest = @hardest_first[0]
@@ -183,13 +194,14 @@ fn Sieve.last_word(self, bar: Bar, wanted: Pattern) -> Word? {
 }
 
 fn Flame.gives_colors(self, bar: Bar, wanted: Pattern, places: [Place]) -> Bool {
-  claim result or not finishes(bar, wanted, @word)
+  claim result == finishes(bar, wanted, @word)
 
   for place in places {
     if color_after(bar, place, @near(place)) != wanted[place] { return false }
   }
 
-  true
+  // Few words get this far, so the whole turn can confirm it.
+  bar.after(@word.text).pattern() == wanted
 }
 
 // Some words, and the bar that they'd leave.

@@ -1,6 +1,5 @@
 import random
 import time
-import ../shop/customers { Customer }
 import ../shop/ticket { Ticket }
 import ./helpers { job_after }
 import ./job { Job }

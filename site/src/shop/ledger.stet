@@ -1,5 +1,6 @@
 // What the browser remembers between visits.
 import json { Json, RawJson }
+import ../rules/hint
 import ../rules/job { Job, Stars }
 import ../rules/order { Order }
 import ../rules/steel { Place }
@@ -15,6 +16,7 @@ data Entry {
   is_finished: Bool = false,
   best: Stars = 0,
   was_helped_later: Bool = false,
+  way: List<Text> = [],
 }
 
 Entry is Json { was_helped as "was_hinted" }
@@ -22,25 +24,35 @@ Entry is Json { was_helped as "was_hinted" }
 spec fn is_as_left(resumed: Job, left: Job) -> Bool {
   identical(resumed.order, left.order)
     and resumed.played == left.played
+    and resumed.way == left.way
     and resumed.help == left.help
     and resumed.is_finished() == left.is_finished()
+}
+
+fn words_of(texts: [Text]) -> List<Word> { texts.filter_map(text => dictionary.find(text)) }
+
+fn texts_of(words: [Word]) -> List<Text> {
+  claim words_of(result) == words
+
+  words.map(word => word.text)
 }
 
 fn Entry.of(work: Job, best: Stars) -> Entry {
   claim result.best == best and is_as_left(result.job(work.order), work)
 
   Entry {
-    played: work.played.map(word => word.text),
+    played: texts_of(work.played),
     was_helped: work.help == :before_finish,
     was_helped_later: work.help == :after_finish,
     is_finished: work.is_finished(),
     best,
+    way: texts_of(work.way),
   }
 }
 
 fn Entry.job(self, order: Order) -> Job {
-  played = @played.filter_map(text => dictionary.find(text))
-  var work = Job.after_words(order, played, is_helped: @was_helped)
+  var work = Job.after_words(order, words_of(@played), is_helped: @was_helped)
+  work.note_way(words_of(@way))
   if @is_finished { work.hand_over() }
   if @was_helped_later { work.note_help() }
   work
@@ -124,7 +136,7 @@ pub fn Ledger.next_waiting(self, after: Ticket) -> Ticket? {
 }
 
 // What a player can do to an order.
-pub type Step = open | fire(Word) | note_hint | hand_over | open_recipe | take_fresh_bar
+pub type Step = open | fire(Word) | ask_for_hint | hand_over | open_recipe | take_fresh_bar
 
 spec fn leads_to(was: Job, step: Step, now: Job) -> Bool {
   is_kept = step is not :take_fresh_bar
@@ -135,7 +147,10 @@ spec fn leads_to(was: Job, step: Step, now: Job) -> Bool {
   }
 
   has_right_words
-    and now.has_had_help() == (was.has_had_help() or step is :note_hint | :open_recipe)
+    and now.has_had_help()
+      == (was.has_had_help()
+        or step is :open_recipe
+        or (step is :ask_for_hint and not now.way.is_empty()))
     and now.is_finished()
       == (now.is_match() or step is :hand_over or (is_kept and was.is_finished()))
 }
@@ -165,11 +180,23 @@ pub fn Ledger.apply(edit self, slip: Ticket, step: Step) {
     @resume(slip).stars() < 3 or not @resume(slip).has_had_help()
   }
 
+  // Once a hint has offered a word, hints keep to its way, which gets shorter until the bar
+  // matches.
+  claim if was.way.first() is some(offered) {
+    match step {
+      :open | :ask_for_hint => @resume(slip).way == was.way
+      :fire(word) if word == offered =>
+        @resume(slip).is_match() or (was.way.size > 1 and @resume(slip).way == was.way[1..])
+      else => true
+    }
+  }
+
   var work = @resume(slip)
   match step {
     :open => {}
     :fire(word) => work.play(word)
-    :note_hint | :open_recipe => work.note_help()
+    :ask_for_hint => hint.give(edit work)
+    :open_recipe => work.note_help()
     :hand_over => work.hand_over()
     :take_fresh_bar => work = Job(work.order, is_helped: work.has_had_help())
   }

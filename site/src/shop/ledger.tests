@@ -1,4 +1,5 @@
 import ../rules/helpers { job_after, words }
+import ../rules/steel { Bar }
 
 const astronomer = Ticket.book(:astronomer)
 
@@ -71,7 +72,7 @@ fn full_book() -> Ledger {
 
 test "whatever is saved for one order, the others are read as they were" (junk: json.Sample) {
   (book, value) = (full_book(), json.encode(junk.tree()))
-  fields = ["played", "was_hinted", "is_finished", "best", "was_helped_later"]
+  fields = ["played", "was_hinted", "is_finished", "best", "was_helped_later", "way"]
   for slip in slips {
     (key, sound) = (json.quote(slip.code()), json.encode(book.entries[slip.code()]))
     for entry in [value] + fields.map(field => "\{{json.quote(field)}:{value}}") {
@@ -117,7 +118,7 @@ test "every grade agrees with a plain model of help" (moves: List<(Bool, Move)>)
     at = if is_farmer { 1 } else { 0 }
     book.apply(slips[at], match move {
       :fire_answer => :fire(slips[at].order().recipe[0])
-      :hint => :note_hint
+      :hint => :ask_for_hint
       :hand_over => :hand_over
       :open_recipe => :open_recipe
       :take_fresh_bar => :take_fresh_bar
@@ -130,7 +131,8 @@ test "every grade agrees with a plain model of help" (moves: List<(Bool, Move)>)
         model.grade = if model.has_had_help { 2 } else { 3 }
       }
       :hand_over => if is_open { model.grade = 0 }
-      :hint | :open_recipe => model.has_had_help = true
+      :hint => if is_open { model.has_had_help = true }
+      :open_recipe => model.has_had_help = true
       :take_fresh_bar => model.grade = none
     }
 
@@ -142,4 +144,39 @@ test "every grade agrees with a plain model of help" (moves: List<(Bool, Move)>)
       expect book.best(slips[i]) == expected.best
     }
   }
+}
+
+test "once a hint has offered a word, hints alone end in a match, with a reload at each step" (
+  slip: Ticket,
+  pick: u16,
+) {
+  set_time_limit(120s)
+  (order, listed) = (slip.order(), dictionary.all_words())
+  start = Int(pick) * 7919 % listed.size
+  harmless = (listed[start..] + listed[..start]).first_where(
+    word => not job.fits(Bar().after(word.text), order.sample).has(:over)
+  )
+  var book = Ledger()
+  book.apply(slip, :fire(harmless else panic("the recipe's first word is harmless")))
+  book.apply(slip, :ask_for_hint)
+  promised = book.resume(slip).way.size
+  for _ in 0..promised {
+    book.apply(slip, :fire(book.resume(slip).way[0]))
+    book = from_text(json.encode(book)) else panic("it reads back")
+    book.apply(slip, :ask_for_hint)
+  }
+
+  if promised > 0 {
+    expect book.resume(slip).stars() == 2
+  } else {
+    expect not book.resume(slip).has_had_help()
+  }
+}
+
+test "a saved way is kept to if it finishes the bar, and is otherwise replaced" {
+  (saved, offered) = each(("mono", "mono"), ("zoo", "moon"), ("mnoo", "moon"))
+  var book = from_text(json.fill(`{"entries":{"astronomer":{"was_hinted":true,"way":[?]}}}`, saved))
+    else panic("that's a ledger")
+  book.apply(astronomer, :ask_for_hint)
+  expect book.resume(astronomer).way == words(offered)
 }

@@ -44,8 +44,7 @@ fn newly(fit: Fit, now: [Fit], later: [Fit]) -> Text {
   bands.letters_with(List.filled_by(now.size, at => later[at] == fit and now[at] != fit), true)
 }
 
-// What to say when no one word helps. A word that gets no closer may still warm or cool the bar for
-// the next, so that doesn't mean that the bar is lost.
+// The search can miss a long way, so finding none doesn't mean that the bar is lost.
 pub fn no_hint(work: Job) -> Text {
   // The player is told to start over only when a letter is past saving.
   claim result.contains("fresh bar") == any place: Place {
@@ -53,9 +52,9 @@ pub fn no_hint(work: Job) -> Text {
   }
 
   if work.fits().has(:over) {
-    "No one word gets closer without doing harm. Try a fresh bar."
+    "No way to a perfect match was found: a letter is overheated. Try a fresh bar."
   } else {
-    "No one word gets closer without doing harm, but two in a row might."
+    "No way to a perfect match was found. Asking cost nothing."
   }
 }
 

@@ -60,7 +60,9 @@ test "a hint that can't be given is free" {
   tab = open_tab("/")
   play(tab, "moons")
   tab.click(css("#hint"))
-  expect tab.is_visible("No one word gets closer without doing harm. Try a fresh bar.")
+  expect tab.is_visible(
+    "No way to a perfect match was found: a letter is overheated. Try a fresh bar."
+  )
   expect tab.is_visible("(costs the third star)")
 }
 
