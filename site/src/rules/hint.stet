@@ -36,7 +36,6 @@ pub proof fn does_no_harm(work: Job, place: Place, taken: Size) {
     <= Int(work.order.sample.temper(place))
 
   colors_stay(work.played + work.way, work.played.size + taken, place)
-  prove (work.played + work.way)[..work.played.size + taken] == work.played + work.way[..taken]
 }
 
 spec fn never_overflows(words: [Word]) -> Bool {

@@ -185,9 +185,6 @@ fn Sieve.last_word(self, bar: Bar, wanted: Pattern) -> Word? {
 
     prove none_finishes(bar, wanted, group)
     prove every flame in @flames { flame.near(hardest) != gain or group.has(flame) }
-    prove every flame in @flames {
-      flame.near(hardest) != gain or not finishes(bar, wanted, flame.word)
-    }
   }
 
   none
