@@ -18,9 +18,6 @@ pub view Bench() {
   <Advice/>
   <WordForm/>
   <Tools/>
-  if smithy.work.help == :before_finish {
-    <p id="helped" class="price">{remarks.third_star_gone}</p>
-  }
 }
 
 view Welcome() {
@@ -76,6 +73,9 @@ view Tools() {
 
   <div class="tools">
     <WordList id="played" aria-label="Words played" words={smithy.work.played}/>
+    if smithy.work.help == :before_finish {
+      <p id="helped" class="price">{remarks.third_star_gone}</p>
+    }
     <div class="row">
       <button
         id="hint"

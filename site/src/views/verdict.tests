@@ -167,6 +167,8 @@ test "the price of the customer's words is given first, and the lost star shows 
   expect tab.is_visible("This order has had help, so later bars on it earn two stars at most.")
   tab.click("Try again")
   expect tab.is_visible(gone) and not tab.is_visible("(costs the third star)")
+  notice = tab.bounding_box(css("#helped"))
+  expect notice.y + notice.height <= 800.0  // It's in view without scrolling.
   tab.click("How to play")
   expect tab.has_text(css("dialog"), "earns two stars at most, even a fresh one.")
 }
