@@ -83,7 +83,7 @@ an endless search for an order, is only tested.
   `Ledger.apply` and `does_no_harm`)
 - Hint always finds a way where one or two words would do, or where the words fired so far begin the
   customer's. It finds none past an overheated letter. A way always counts as help, and finding none
-  changes nothing. (`give` and `does_no_harm` in hint.stet, and `Job`)
+  changes nothing. (`Ledger.apply`, `Job`, and `give` and `does_no_harm` in hint.stet)
 - When there's no hint to give, the reply mentions a fresh bar exactly when a letter is overheated.
   (`no_hint` in remarks.stet)
 - The code in a link reads back as the ticket that it was made from. (`code_reads_back`)

@@ -5,6 +5,13 @@ import ./order { outcome }
 import ./search
 import ./steel { Place }
 
+// An unfinished job is owed a hint if it's along the customer's words, or one or two would do.
+pub spec fn is_owed(work: Job) -> Bool {
+  not work.is_finished()
+    and (work.order.recipe.starts_with(work.played)
+      or search.has_short_way(work.bar, work.order.sample.pattern()))
+}
+
 // The job gets a way if one can be found. The next word of that way is the hint.
 pub fn give(edit work: Job) {
   claim identical(work.order, old work.order) and identical(work.played, old work.played)
@@ -12,12 +19,7 @@ pub fn give(edit work: Job) {
 
   // A way that's been offered is kept to, and a hint that offers nothing costs nothing.
   claim if work.way.is_empty() or not old work.way.is_empty() { identical(work, old work) }
-
-  // There's always a hint along the customer's words, or where one or two words would do.
-  claim if work.way.is_empty() and not work.is_finished() {
-    not work.order.recipe.starts_with(work.played)
-      and not search.has_short_way(work.bar, work.order.sample.pattern())
-  }
+  claim if is_owed(old work) { not work.way.is_empty() }
 
   if work.is_finished() or not work.way.is_empty() { return }
   if work.order.recipe.starts_with(work.played) {

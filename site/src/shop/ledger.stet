@@ -180,6 +180,8 @@ pub fn Ledger.apply(edit self, slip: Ticket, step: Step) {
     @resume(slip).stars() < 3 or not @resume(slip).has_had_help()
   }
 
+  claim if step is :ask_for_hint and hint.is_owed(was) { not @resume(slip).way.is_empty() }
+
   // Once a hint has offered a word, hints keep to its way, which gets shorter until the bar
   // matches.
   claim if was.way.first() is some(offered) {
