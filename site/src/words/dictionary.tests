@@ -19,11 +19,12 @@ test "completions are longer than what was typed, and the shortest come first" {
 }
 
 test "verbs made from nouns and adjectives are listed, and so are words with a suffix" {
-  expect find(each("cools", "cooled", "cooling", "cleaned", "cleared")) is not none
-  expect find(each("hedged", "banded", "deeded", "helpful", "darkness", "movement")) is not none
-  expect find(each("connection", "appearance", "independent")) is not none
-  expect find(each("bluing", "calms", "clocked", "controlled", "panicking")) is not none
-  expect find(each("colorful", "hardness", "equipment", "inventions")) is not none
+  wanted = """
+    cools cooled cooling cleaned cleared hedged banded deeded helpful darkness movement connection
+    appearance independent bluing calms clocked controlled panicking colorful hardness equipment
+    inventions
+    """
+  for text in wanted.words() { expect find(text)?.text == text }
   expect find(each("coolled", "controled", "panicing")) is none
 }
 
