@@ -27,12 +27,12 @@ windows, and press Enter to fire. There's no undo, but you can always take a fre
   every bar that you go on to finish there earns two stars at most. A bar that was already finished
   keeps its grade, and the book keeps your best.
 
-Hint offers a word only as the first step of a way to a perfect match. The way is saved with the bar,
-so later hints keep to it. Hint follows the customer's words for as long as you have. Otherwise it
-tries every word and every pair of words, and then looks up to ten words ahead, along at most the 100
-most promising bars at each step. After one random harmless word, it found a way on 360 of the 365
-daily orders of 2027. When it finds none, it says so and costs nothing. It took under 0.3 seconds in
-Chromium on the slowest of 9,999 half-done bars, one for each walk-in.
+Hint offers a word only as the first step of a way to a perfect match. The way is saved with the
+bar, so later hints keep to it. Hint follows the customer's words for as long as you have. Otherwise
+it tries every word and every pair of words, and then looks up to ten words ahead, along at most the
+100 most promising bars at each step. After one random harmless word, it found a way on 360 of the
+365 daily orders of 2027. When it finds none, it says so and costs nothing. It took under 0.3
+seconds in Chromium on the slowest of 9,999 half-done bars, one for each walk-in.
 
 The order book has twelve customers, whose notes are clues to their words. It also has an order for
 each day, and 9,999 walk-ins. A link such as `?order=2027-01-08` gives a friend the same order. The
@@ -43,8 +43,8 @@ that order starts afresh.
 The list has over 22,000 words, mostly in American spelling. It was written for this game, and isn't
 a full dictionary, so some real words are refused. A refused word costs nothing. To add words, put
 them in a new file in words/added, with the next number, and add a row to `editions` in
-dictionary.tests. Never change an old file or an old row, which is how a lost word gets caught. Don't
-roll back a batch either, since a saved bar would lose its words.
+dictionary.tests. Never change an old file or an old row, which is how a lost word gets caught.
+Don't roll back a batch either, since a saved bar would lose its words.
 
 ## The rules that it keeps
 
@@ -59,7 +59,8 @@ an endless search for an order, is only tested.
 - **Heat spreads and fades between turns.** After each word, a segment passes a fifth of its heat to
   each neighbor, and is left with half of what it then has, rounded down. (`Bar.after`)
 - **Every order is made by playing listed words, so it can be matched.** Playing those words on a
-  fresh bar matches it, and earns three stars. (`Word`, `Order` and `Job.after_words`)
+  fresh bar matches it, and earns three stars if the order has had no help. (`Word`, `Order` and
+  `Job.after_words`)
 - A word is found exactly when it's on the list. (`find` in dictionary.stet)
 - No daily or walk-in order is blank, has gray in it, or is finished before its last word.
   (`Ticket.order`)
@@ -94,8 +95,8 @@ The proofs stop at smithy.stet, which joins these rules to the page. These are o
 
 - That the page plays each fired word once, offers the first word of the saved way, notes each
   opening of the customer's words, and records each change under the right ticket. After every event
-  of every page test, the bar has to be for the open ticket, and a finished bar's stars have to be in
-  the book.
+  of every page test, the bar has to be for the open ticket, and a finished bar's stars have to be
+  in the book.
 - That what's recorded survives the browser's storage. Two tabs keep each other's stars, words and
   help. A browser has no lock on its storage, so one of two saves in the same instant can be lost.
   Help is known only to the browser that saved it, so another browser starts with none.
