@@ -26,6 +26,16 @@ windows, and press Enter to fire. There's no undo, but you can always take a fre
 - Help stays with the order. Once a hint has offered a word, or you've opened the customer's words,
   every bar that you go on to finish there earns two stars at most. A bar that was already finished
   keeps its grade, and the book keeps your best.
+- Between words, a wet rag can wipe one to five neighboring letters. Their heat drops to 0, they keep
+  their colors, and no time passes. Each bar has three wipes. A wipe isn't a word, and isn't help.
+  It's refused, at no cost, if the stretch is too long or has no heat, if no wipes are left, or if
+  the bar is finished.
+
+To wipe, first mark a stretch, from either end. The gauge and the advice then show what the typed
+word would do after that wipe. Wipe carries out the mark. Fire wipes and then fires, or does neither
+if either is refused. Wipes are saved in their places among the words, and a saved bar with a wipe
+that the rules refuse counts as damaged. A hint's way may use the wipes that are left, and Hint then
+marks the stretch to wipe before its word.
 
 Hint offers a word only as the first step of a way to a perfect match. The way is saved with the
 bar, so later hints keep to it. Hint follows the customer's words for as long as you have. Otherwise
