@@ -1,5 +1,5 @@
 // The stretches of a bar whose letters have something in common, such as their color.
-import ./steel { Place, letter_at }
+import ./steel { Place, Stretch }
 
 pub data Band<T> { value: T, first: Place, last: Place }
 
@@ -21,12 +21,8 @@ pub fn of<T: Equal + Copy + Owned>(values: [T]) -> List<Band<T>> {
 pub fn letters_with<T: Equal + Copy + Owned>(values: [T], wanted: T) -> Text {
   of(values)
     .filter(band => band.value == wanted)
-    .map(band => span(band.first, band.last))
+    .map(band => Stretch.between(band.first, band.last).letters())
     .join(", ")
-}
-
-fn span(first: Place, last: Place) -> Text {
-  if first == last { "{letter_at(first)}" } else { "{letter_at(first)}–{letter_at(last)}" }
 }
 
 expect letters_with([1, 0, 0, 1, 1, 1, 2], 1) == "A, D–F"

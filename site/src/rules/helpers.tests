@@ -3,9 +3,20 @@ import sha256
 import ../words/dictionary { Word }
 import ./job { Job }
 import ./order { Order }
+import ./steel { Bar, Stretch }
 
 pub fn words(text: Str) -> List<Word> {
   text.words().list().map(part => dictionary.find(part) else panic("that isn't a listed word"))
+}
+
+// Reads a stretch such as "M-P" or "P".
+pub fn stretch_of(text: Str) -> Stretch {
+  Stretch.between(text[0] - 'A', text[text.size - 1] - 'A')
+}
+
+pub fn heats_at(bar: Bar, letters: Str) -> List<Int> {
+  stretch = stretch_of(letters)
+  bar.segments[stretch.first..=stretch.last].map(segment => segment.heat)
 }
 
 // A job on the order that `recipe` makes, once the words of `played` have been tried on it.

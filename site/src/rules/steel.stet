@@ -12,6 +12,20 @@ pub type Place = Int where 0 <= it < segment_count
 
 pub fn letter_at(place: Place) -> Char { Char(u8(place) + 'A') }
 
+// Neighboring letters, from `first` to `last`. It can't go round from Z to A.
+pub data Stretch { first: Place, last: Place } where first <= last
+
+pub fn Stretch.between(one: Place, other: Place) -> Stretch {
+  Stretch { first: min(one, other), last: max(one, other) }
+}
+
+pub fn Stretch.length(self) -> Int { @last - @first + 1 }
+pub fn Stretch.has(self, place: Int) -> Bool { @first <= place <= @last }
+
+pub fn Stretch.letters(self) -> Text {
+  if @first == @last { "{letter_at(@first)}" } else { "{letter_at(@first)}–{letter_at(@last)}" }
+}
+
 // How many times the letter at `place` appears in a lowercase word.
 pub fn doses(word: Str, place: Int) -> Int {
   if not 0 <= place < segment_count { return 0 }
@@ -155,4 +169,24 @@ pub fn Bar.after(self, word: Str) -> Bar {
   claim every place: Place { Int(result.temper(place)) >= Int(@temper(place)) }
 
   @heated(word).rested()
+}
+
+// The bar once a wet rag has been over the stretch. No time passes.
+pub fn Bar.wiped(self, stretch: Stretch) -> Bar {
+  // The stretch goes cold, and no other letter's heat changes.
+  claim every place: Place {
+    result.segments[place].heat
+      == if stretch.first <= place <= stretch.last { 0 } else { @segments[place].heat }
+  }
+
+  // No letter's highest heat or color changes.
+  claim every place: Place {
+    result.segments[place].peak == @segments[place].peak and result.temper(place) == @temper(place)
+  }
+
+  Bar {
+    segments: List.filled_by(segment_count, place => {
+      if stretch.has(place) { Segment { ..@segments[place], heat: 0 } } else { @segments[place] }
+    }),
+  }
 }

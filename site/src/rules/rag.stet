@@ -1,0 +1,27 @@
+// When the wet rag may be used.
+import ./steel { Bar, Place, Stretch }
+
+pub const wipes_per_bar = 3
+pub const longest_wipe = 5
+
+pub type Refusal = finished | none_left | too_long | cold
+
+// A wipe takes one of those that are left, covers at most five letters, and has some heat to cool.
+pub spec fn allows(bar: Bar, wipes_left: Int, stretch: Stretch) -> Bool {
+  wipes_left > 0 and stretch.last - stretch.first < 5 and any place: Place {
+    stretch.first <= place <= stretch.last and bar.segments[place].heat > 0
+  }
+}
+
+// Why an unfinished bar can't take this wipe, or none if it can.
+pub fn refusal(bar: Bar, wipes_left: Int, stretch: Stretch) -> Refusal? {
+  claim (result is none) == allows(bar, wipes_left, stretch)
+
+  if wipes_left <= 0 { return :none_left }
+  if stretch.length() > longest_wipe { return :too_long }
+  for place in stretch.first..=stretch.last {
+    if bar.segments[place].heat > 0 { return none }
+  }
+
+  :cold
+}
