@@ -8,6 +8,7 @@
   --chalk: #f0e8da;
   --faded: #b5a999;
   --straw: #e8c86c;
+  --water: #8fd3e8;
   --seam: #3a312b;
 }
 
@@ -155,6 +156,16 @@ h1 {
   font: bold 0.9rem var(--serif);
   letter-spacing: 0.1em;
   text-transform: uppercase;
+}
+
+.words .wipe {
+  display: flex;
+  align-items: center;
+  gap: 0.15rem;
+  padding-inline: 0.3rem 0.4rem;
+  color: var(--water);
+  letter-spacing: 0;
+  text-transform: none;
 }
 
 /* The order book */

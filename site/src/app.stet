@@ -62,7 +62,7 @@ view OrderSlip() {
       <p><q>{@wording.note}</q>" "<span class="customer">"— {@wording.customer}"</span></p>
     </div>
     <dl>
-      <div><dt>"Words"</dt><dd>"{smithy.work.played.size}"</dd></div>
+      <div><dt>"Words"</dt><dd>"{smithy.work.word_count()}"</dd></div>
       <div><dt>"Par"</dt><dd>"{smithy.work.order.par()}"</dd></div>
       <div><dt>"Letters off"</dt><dd>"{segment_count - smithy.work.matched_count()}"</dd></div>
     </dl>

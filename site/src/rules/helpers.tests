@@ -4,6 +4,7 @@ import ../words/dictionary { Word }
 import ./job { Job }
 import ./order { Order }
 import ./steel { Bar, Stretch }
+import ./stroke { Stroke }
 
 pub fn words(text: Str) -> List<Word> {
   text.words().list().map(part => dictionary.find(part) else panic("that isn't a listed word"))
@@ -19,10 +20,17 @@ pub fn heats_at(bar: Bar, letters: Str) -> List<Int> {
   bar.segments[stretch.first..=stretch.last].map(segment => segment.heat)
 }
 
-// A job on the order that `recipe` makes, once the words of `played` have been tried on it.
+// Reads words and wipes, as in "no M-P moon".
+pub fn strokes(text: Str) -> List<Stroke> {
+  text.words().list().map(part => {
+    if part[0] is 'A'..='Z' { Stroke.wipe(stretch_of(part)) } else { Stroke.word(words(part)[0]) }
+  })
+}
+
+// A job on the order that `recipe` makes, once the strokes of `played` have been tried on it.
 pub fn job_after(recipe: Str, played: Str) -> Job {
   var job = Job(Order(words(recipe)))
-  for word in words(played) { job.play(word) }
+  for made in strokes(played) { job.play(made) }
   job
 }
 

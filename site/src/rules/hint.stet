@@ -1,14 +1,14 @@
 // Gives a hint, which is the first word of a way to a perfect match.
 import ../words/dictionary { Word }
 import ./job { Job }
-import ./order { outcome }
 import ./search
 import ./steel { Place }
+import ./stroke { Stroke, worked }
 
 // An unfinished job is owed a hint if it's along the customer's words, or one or two would do.
 pub spec fn is_owed(work: Job) -> Bool {
   not work.is_finished()
-    and (work.order.recipe.starts_with(work.played)
+    and (stroke.of_words(work.order.recipe).starts_with(work.played)
       or search.has_short_way(work.bar, work.order.sample.pattern()))
 }
 
@@ -22,7 +22,7 @@ pub fn give(edit work: Job) {
   claim if is_owed(old work) { not work.way.is_empty() }
 
   if work.is_finished() or not work.way.is_empty() { return }
-  if work.order.recipe.starts_with(work.played) {
+  if stroke.of_words(work.order.recipe).starts_with(work.played) {
     rest: List<Word> = work.order.recipe[work.played.size..]
     work.note_way(rest)
   } else if search.find_way(work.bar, work.order.sample.pattern()) is some(way) {
@@ -33,20 +33,20 @@ pub fn give(edit work: Job) {
 // No word of a hint's way overheats a letter, and there's no way where one is overheated already.
 pub proof fn does_no_harm(work: Job, place: Place, taken: Size) {
   require not work.way.is_empty() and taken <= work.way.size
-  require never_overflows(work.played + work.way)
-  claim Int(outcome(work.played + work.way[..taken]).temper(place))
+  require never_overflows(work.played + stroke.of_words(work.way))
+  claim Int(worked(work.played + stroke.of_words(work.way[..taken])).temper(place))
     <= Int(work.order.sample.temper(place))
 
-  colors_stay(work.played + work.way, work.played.size + taken, place)
+  colors_stay(work.played + stroke.of_words(work.way), work.played.size + taken, place)
 }
 
-spec fn never_overflows(words: [Word]) -> Bool {
-  every turn in 0..words.size { outcome(words[..turn]).after(words[turn].text) returns _ }
+spec fn never_overflows(strokes: [Stroke]) -> Bool {
+  every turn in 0..strokes.size { strokes[turn].made_on(worked(strokes[..turn])) returns _ }
 }
 
-proof fn colors_stay(words: [Word], turn: Int, place: Place) {
-  require 0 <= turn <= words.size and never_overflows(words)
-  claim Int(outcome(words[..turn]).temper(place)) <= Int(outcome(words).temper(place))
+proof fn colors_stay(strokes: [Stroke], turn: Int, place: Place) {
+  require 0 <= turn <= strokes.size and never_overflows(strokes)
+  claim Int(worked(strokes[..turn]).temper(place)) <= Int(worked(strokes).temper(place))
 
-  if turn < words.size { colors_stay(words, turn + 1, place) }
+  if turn < strokes.size { colors_stay(strokes, turn + 1, place) }
 }

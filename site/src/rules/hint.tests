@@ -36,11 +36,11 @@ test "once a hint has offered a word, hints alone end in a perfect match" (
   var work = job_after(customer.recipe, "")
   harmless = dictionary.all_words()
     .filter(word => not job.fits(work.bar.after(word.text), work.order.sample).has(:over))
-  work.play(harmless[Int(pick) * 7919 % harmless.size])
+  work.play(:word(harmless[Int(pick) * 7919 % harmless.size]))
   give(edit work)
   was_offered = not work.way.is_empty()
   while work.way.first() is some(word) {
-    work.play(copy word)
+    work.play(:word(word))
     give(edit work)
   }
 

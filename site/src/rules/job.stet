@@ -1,7 +1,9 @@
-// One attempt at an order: the words played so far, the bar that they've made, and its grade.
+// One attempt at an order: the words and wipes so far, the bar that they've made, and its grade.
 import ../words/dictionary { Word }
-import ./order { Order, outcome }
-import ./steel { Bar, Place, segment_count }
+import ./order { Order }
+import ./rag { Refusal, wipes_per_bar }
+import ./steel { Bar, Place, Stretch, segment_count }
+import ./stroke { Stroke, can_be_played, fills, worked }
 
 // A bar with no more than this many wrong letters still earns a star.
 pub const near_miss = 3
@@ -24,41 +26,35 @@ pub fn fits(bar: Bar, sample: Bar) -> List<Fit> {
   })
 }
 
-// The order isn't matched until the last of these words, if it's matched at all.
-pub spec fn stops_at_match(order: Order, words: [Word]) -> Bool {
-  every turn in 0..words.size {
-    any place: Place {
-      outcome(words[..turn]).temper(place) != order.sample.temper(place)
-    }
-  }
-}
-
 // Whether the order has had a hint, or had the customer's words opened, and if so, whether that was
 // before or after this bar was finished.
 pub type Help = unused | before_finish | after_finish
 
 pub type Job {
   pub readonly order: Order,
-  pub readonly played: List<Word> = [],
+  pub readonly played: List<Stroke> = [],
   pub readonly bar: Bar,
   pub readonly help: Help,
   // What's left of the way that a hint began. Searching afresh at each step might lose it.
   pub readonly way: List<Word> = [],
   is_handed_over: Bool = false,
 }
-  // Nothing but the played words ever touches the bar.
-  claim identical(@bar, outcome(@played))
-  // No word is played after a match.
-  claim stops_at_match(@order, @played)
+  // Nothing but the played words and wipes ever touches the bar.
+  claim identical(@bar, worked(@played))
+  // Nothing is played after a match, and nor is a wipe that the rag refuses.
+  claim can_be_played(@order, @played)
+  // No bar ever has more than three wipes.
+  claim @played.count(made => made is :wipe(_)) <= 3
   // Help counts against any bar that isn't finished yet.
   claim @help != :after_finish
     or @is_handed_over
     or every place: Place { @bar.temper(place) == @order.sample.temper(place) }
   // A hint's way ends in a perfect match, and has been paid for.
-  claim @way.is_empty() or (@order.is_made_by(@played + @way) and @help == :before_finish)
+  claim @way.is_empty()
+    or (fills(@order, @played + stroke.of_words(@way)) and @help == :before_finish)
   // A finished job has none.
-  claim @way.is_empty() or not (@is_handed_over or @order.is_made_by(@played))
-  // Whatever is done to a job, it keeps its order, its words, its help and its colors.
+  claim @way.is_empty() or not (@is_handed_over or fills(@order, @played))
+  // Whatever is done to a job, it keeps its order, its strokes, its help and its colors.
   claim every method {
     identical(@order, old @order) and @played.starts_with(old @played)
   }
@@ -66,7 +62,7 @@ pub type Job {
   claim every method {
     every place: Place { Int(@bar.temper(place)) >= Int((old @bar).temper(place)) }
   }
-  // A finished job stays finished, takes no more words, and isn't marked down for later help.
+  // A finished job stays finished, takes no more strokes, and isn't marked down for later help.
   claim every method {
     if old @is_finished() {
       @is_finished()
@@ -85,6 +81,10 @@ pub fn Job.new(take order: Order, is_helped: Bool = false) -> Job {
 
 // Whether the order has had help, which every later bar on it starts with.
 pub fn Job.has_had_help(self) -> Bool { @help != :unused }
+
+pub fn Job.word_count(self) -> Int { @played.count(made => made is :word(_)) }
+pub fn Job.wipe_count(self) -> Int { stroke.wipe_count(@played) }
+pub fn Job.wipes_left(self) -> Int { wipes_per_bar - @wipe_count() }
 
 pub fn Job.fits(self) -> List<Fit> { fits(@bar, @order.sample) }
 
@@ -112,39 +112,58 @@ pub fn Job.is_finished(self) -> Bool {
   @is_handed_over or @is_match()
 }
 
-pub fn Job.play(edit self, word: Word) {
+// Why this wipe can't be done now, or none if it can.
+pub fn Job.refusal(self, stretch: Stretch) -> Refusal? {
+  claim (result is none) == (not @is_finished() and rag.allows(@bar, @wipes_left(), stretch))
+
+  if @is_finished() { :finished } else { rag.refusal(@bar, @wipes_left(), stretch) }
+}
+
+pub fn Job.takes(self, made: Stroke) -> Bool {
+  match made {
+    :word(_) => not @is_finished()
+    :wipe(stretch) => @refusal(stretch) is none
+  }
+}
+
+pub fn Job.play(edit self, made: Stroke) {
   claim @help == old @help and @is_handed_over == old @is_handed_over
-  claim if old @is_finished() { identical(self, old self) } else { @played == old @played + [word] }
+  claim if old @takes(made) { @played == old @played + [made] } else { identical(self, old self) }
 
   // A hint's word finishes the bar, or leaves a shorter way to go.
-  claim if old @way.first() == word {
+  claim if made is :word(word) and (old @way).first() == word {
     @is_match() or (@way == (old @way)[1..] and not @way.is_empty())
   }
 
-  if @is_finished() { return }
-  @bar = @bar.after(word.text)
-  @played.push(word)
-  is_on_way = @way.first() == word and @bar.pattern() != @order.sample.pattern()
+  if not @takes(made) { return }
+  @bar = made.made_on(@bar)
+  @played.push(made)
+  is_on_way =
+    made is :word(word) and @way.first() == word and @bar.pattern() != @order.sample.pattern()
   if is_on_way { _ = @way.remove(0) } else { @way.clear() }
 }
 
-// A new job, once these words have been tried on it, one after another.
-pub fn Job.after_words(order: Order, words: [Word], is_helped: Bool = false) -> Job {
+// A new job, once these strokes have been played on it, up to the first that it doesn't take.
+pub fn Job.after_strokes(order: Order, strokes: [Stroke], is_helped: Bool = false) -> Job {
   claim identical(result.order, order) and not result.is_handed_over and result.way.is_empty()
   claim result.help == if is_helped { Help.before_finish } else { Help.unused }
-  claim words.starts_with(result.played) and (result.is_match() or result.played == words)
-  claim if stops_at_match(order, words) { result.played == words }
+  claim strokes.starts_with(result.played)
+  claim result.played == strokes or not result.takes(strokes[result.played.size])
+  claim if can_be_played(order, strokes) { result.played == strokes }
 
   // Every order can be matched by the steps that a player has, and can earn all three stars.
-  claim if words == order.recipe { result.is_match() and (is_helped or result.stars() == 3) }
+  claim if strokes == stroke.of_words(order.recipe) {
+    result.is_match() and (is_helped or result.stars() == 3)
+  }
 
   var job = Job(order, is_helped: is_helped)
-  for turn, word in words {
+  for at, made in strokes {
     invariant identical(job.order, order) and not job.is_handed_over and job.way.is_empty()
     invariant job.help == if is_helped { Help.before_finish } else { Help.unused }
-    invariant words.starts_with(job.played) and (job.is_match() or job.played.size == turn)
+    invariant job.played == strokes[..at]
 
-    job.play(word)
+    if not job.takes(made) { break }
+    job.play(made)
   }
 
   job
@@ -160,14 +179,14 @@ pub fn Job.note_help(edit self) {
 
 // Takes a hint's way, from a search or from saved text, if it does finish the bar.
 pub fn Job.note_way(edit self, way: [Word]) {
-  claim if not old @is_finished() and @order.is_made_by(@played + way) {
+  claim if not old @is_finished() and fills(@order, @played + stroke.of_words(way)) {
     identical(self, Job { ..old self, way, help: :before_finish }) and not way.is_empty()
   } else {
     identical(self, old self)
   }
 
   if way.is_empty() or @is_finished() { return }
-  if Order(@played + way).sample.pattern() != @order.sample.pattern() { return }
+  if stroke.try_out(@played + stroke.of_words(way))?.pattern() != @order.sample.pattern() { return }
   @note_help()
   @way = way
 }
@@ -192,7 +211,7 @@ fn Job.has_matched_color(self) -> Bool {
 
 pub fn Job.stars(self) -> Stars {
   claim (result >= 2) == @is_match()
-  claim (result == 3) == (@is_match() and @played.size <= @order.par() and @help != :before_finish)
+  claim (result == 3) == (@is_match() and @word_count() <= @order.par() and @help != :before_finish)
   claim (result == 1)
     == (1 <= @letters_off() <= near_miss and any place: Place {
       @bar.temper(place) != :bare and @bar.temper(place) == @order.sample.temper(place)
@@ -202,7 +221,7 @@ pub fn Job.stars(self) -> Stars {
   claim if @played.is_empty() and not @is_match() { result == 0 }
 
   if @is_match() {
-    return if @played.size <= @order.par() and @help != :before_finish { 3 } else { 2 }
+    return if @word_count() <= @order.par() and @help != :before_finish { 3 } else { 2 }
   }
 
   if segment_count - @matched_count() <= near_miss and @has_matched_color() { 1 } else { 0 }
@@ -210,5 +229,5 @@ pub fn Job.stars(self) -> Stars {
 
 // Every order can be matched, by playing its recipe.
 pub proof fn recipe_matches(job: Job) {
-  claim if identical(job.played, job.order.recipe) { job.is_match() }
+  claim if identical(job.played, stroke.of_words(job.order.recipe)) { job.is_match() }
 }

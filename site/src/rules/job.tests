@@ -1,4 +1,4 @@
-import ./helpers { job_after, words }
+import ./helpers { heats_at, job_after, stretch_of, strokes, words }
 
 test "each segment is under, over or matched" {
   // MOON orders M straw, N bronze and O purple. MOM makes M bronze, and N and O straw.
@@ -9,14 +9,14 @@ test "each segment is under, over or matched" {
 
 test "a perfect match ends the job, and later words are ignored" {
   job = job_after("moon", "moon zebra")
-  expect job.is_finished() and job.played == words("moon")
+  expect job.is_finished() and job.played == strokes("moon")
 }
 
 test "a bar that's been handed over takes no more words" {
   var job = job_after("moon", "on")
   job.hand_over()
-  job.play(words("moon")[0])
-  expect job.is_finished() and job.played == words("on")
+  job.play(strokes("moon")[0])
+  expect job.is_finished() and job.played == strokes("on")
 }
 
 test "par is half as many words again as the recipe, rounded up" {
@@ -29,7 +29,7 @@ test "three stars need a match within par, by any words, with no hint" {
 
   var hinted = job_after("moon", "")
   hinted.note_help()
-  hinted.play(words("moon")[0])
+  hinted.play(strokes("moon")[0])
   expect hinted.stars() == 2
 }
 
@@ -47,8 +47,42 @@ test "three wrong letters earn a star, but four don't, and nor does a blank bar"
 test "a hint still costs the third star after later words, and after handing over" {
   var job = job_after("myself", "")
   job.note_help()
-  for word in words("my self") { job.play(word) }
+  for made in strokes("my self") { job.play(made) }
   expect job.stars() == 2
   job.hand_over()
   expect job.stars() == 2
+}
+
+test "wipes aren't words or help, so three in a row cost no star" {
+  job = job_after("moon", "no M N O-P moon")
+  expect (job.word_count(), job.wipe_count(), job.stars()) == (2, 3, 3)
+}
+
+test "a refused wipe costs nothing" {
+  (played, letters, reason) = each(
+    ("", "A-E", Refusal.cold),
+    ("no M-P", "N", Refusal.cold),
+    ("no", "L-Q", Refusal.too_long),
+    ("no L Q N", "O", Refusal.none_left),
+    ("moon", "O", Refusal.finished),
+  )
+  expect job_after("moon", played).refusal(stretch_of(letters)) == reason
+  expect job_after("moon", "{played} {letters}") == job_after("moon", played)
+}
+
+test "a bar that's been handed over takes no wipe" {
+  var job = job_after("moon", "no")
+  job.hand_over()
+  expect job.refusal(stretch_of("N")) == Refusal.finished
+}
+
+test "a wipe can't mend an overheated letter" {
+  job = job_after("moon", "no M-O moon P")
+  expect heats_at(job.bar, "P") == [0] and job.fits()[15] == :over and job.matched_count() == 25
+}
+
+test "no time passes in a wipe, so the rest of the bar doesn't cool" {
+  expect job_after("clock noon", "clock A-E noon").stars() == 3
+  cooled = job_after("clock noon", "clock N-O noon")
+  expect cooled.bar.pattern()[13..15] == [:purple, :purple] and cooled.matched_count() == 24
 }

@@ -26,9 +26,13 @@ pub fn Order.new(recipe: [Word]) -> Order {
   Order { recipe, sample }
 }
 
-// These words, played on a fresh bar, give every letter its ordered color.
-pub spec fn Order.is_made_by(self, words: [Word]) -> Bool {
-  every place: Place { outcome(words).temper(place) == @sample.temper(place) }
+// The order isn't matched until the last of these words, if it's matched at all.
+pub spec fn stops_at_match(order: Order, words: [Word]) -> Bool {
+  every turn in 0..words.size {
+    any place: Place {
+      outcome(words[..turn]).temper(place) != order.sample.temper(place)
+    }
+  }
 }
 
 // Finding the very words of the recipe would be too much to ask, so par allows half as many again.

@@ -7,7 +7,7 @@ import ./job { Job }
 fn way_for(work: Job) -> List<Word>? { find_way(work.bar, work.order.sample.pattern()) }
 
 fn is_match_after(take work: Job, way: [Word]) -> Bool {
-  for word in way { work.play(word) }
+  for word in way { work.play(:word(word)) }
   work.is_match()
 }
 
@@ -40,7 +40,7 @@ test "after one harmless word, nearly every daily order of 2027 has a way" {
   for day in first.through(time.Date { year: 2027, month: 12, day: 31 }) {
     var work = Job(Ticket.daily(day).order())
     harmless = usable_flames(work.order.sample.pattern())
-    work.play(harmless[rng.below(harmless.size)].word)
+    work.play(:word(harmless[rng.below(harmless.size)].word))
     expect not work.fits().has(:over)
     way = way_for(work) else continue
     expect is_match_after(work, way)

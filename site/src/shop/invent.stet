@@ -1,8 +1,7 @@
 // Makes up orders, by playing random words and keeping the handsomest bar.
 import random
 import ../rules/bands
-import ../rules/job { stops_at_match }
-import ../rules/order { Order, outcome }
+import ../rules/order { Order, outcome, stops_at_match }
 import ../rules/steel { Bar, Place }
 import ../rules/temper { Temper }
 import ../words/dictionary { Word }

@@ -6,9 +6,11 @@ import ../rules/order { Order }
 import ../rules/steel { Place }
 import ../words/dictionary { Word }
 import ./customers { Customer }
+import ./notation { strokes_of, texts_of }
 import ./ticket { Ticket }
+import ../rules/stroke { Stroke }
 
-// Only the words are kept, and the bar is made again from them, so no saved text can give a bar
+// Only the strokes are kept, and the bar is made again from them, so no saved text can give a bar
 // that the rules couldn't.
 data Entry {
   played: List<Text> = [],
@@ -29,14 +31,6 @@ spec fn is_as_left(resumed: Job, left: Job) -> Bool {
     and resumed.is_finished() == left.is_finished()
 }
 
-fn words_of(texts: [Text]) -> List<Word> { texts.filter_map(text => dictionary.find(text)) }
-
-fn texts_of(words: [Word]) -> List<Text> {
-  claim words_of(result) == words
-
-  words.map(word => word.text)
-}
-
 fn Entry.of(work: Job, best: Stars) -> Entry {
   claim result.best == best and is_as_left(result.job(work.order), work)
 
@@ -46,13 +40,13 @@ fn Entry.of(work: Job, best: Stars) -> Entry {
     was_helped_later: work.help == :after_finish,
     is_finished: work.is_finished(),
     best,
-    way: texts_of(work.way),
+    way: work.way.map(word => word.text),
   }
 }
 
 fn Entry.job(self, order: Order) -> Job {
-  var work = Job.after_words(order, words_of(@played), is_helped: @was_helped)
-  work.note_way(words_of(@way))
+  var work = Job.after_strokes(order, strokes_of(@played), is_helped: @was_helped)
+  work.note_way(@way.filter_map(text => dictionary.find(text)))
   if @is_finished { work.hand_over() }
   if @was_helped_later { work.note_help() }
   work
@@ -142,7 +136,7 @@ spec fn leads_to(was: Job, step: Step, now: Job) -> Bool {
   is_kept = step is not :take_fresh_bar
   has_right_words = match step {
     :take_fresh_bar => now.played.is_empty()
-    :fire(word) if not was.is_finished() => now.played == was.played + [word]
+    :fire(word) if not was.is_finished() => now.played == was.played + [Stroke.word(word)]
     else => now.played == was.played
   }
 
@@ -196,7 +190,7 @@ pub fn Ledger.apply(edit self, slip: Ticket, step: Step) {
   var work = @resume(slip)
   match step {
     :open => {}
-    :fire(word) => work.play(word)
+    :fire(word) => work.play(:word(word))
     :ask_for_hint => hint.give(edit work)
     :open_recipe => work.note_help()
     :hand_over => work.hand_over()

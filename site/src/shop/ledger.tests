@@ -19,7 +19,7 @@ test "a job resumes as it was left" (
   was_handed_over: Bool,
   was_helped_later: Bool,
 ) {
-  var book = Ledger(), work = job_after("moon", "no mom")
+  var book = Ledger(), work = job_after("moon", each("no mom", "no M-P L mom N"))
   if was_hinted { work.note_help() }
   if was_handed_over { work.hand_over() }
   if was_helped_later { work.note_help() }
@@ -179,4 +179,10 @@ test "a saved way is kept to if it finishes the bar, and is otherwise replaced" 
     else panic("that's a ledger")
   book.apply(astronomer, :ask_for_hint)
   expect book.resume(astronomer).way == words(offered)
+}
+
+test "wipes are saved in their places among the words" {
+  var book = Ledger()
+  book.record(astronomer, job_after("moon", "zebra A V-Z no M-P"))
+  expect json.encode(book).contains(`"played":["zebra","wipe A-A","wipe V-Z","no","wipe M-P"]`)
 }

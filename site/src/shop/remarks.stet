@@ -63,7 +63,7 @@ pub const third_star_gone = "The third star is gone, since this order has had he
 // What the customer makes of a finished bar.
 pub fn appraisal(work: Job) -> Text {
   if not work.is_match() { return faults(work) }
-  praise = "Every color matches, in {work.played.size.with_noun("word", "words")}."
+  praise = "Every color matches, in {work.word_count().with_noun("word", "words")}."
   if work.stars() == 3 { return praise }
   if work.help == :before_finish { return "{praise} {third_star_gone}" }
   "{praise} The third star takes {work.order.par()} or fewer, with no help."

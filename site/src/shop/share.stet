@@ -16,7 +16,7 @@ pub fn message(work: Job, link: Str) -> Text {
   stars = "★".repeat(work.stars()) + "☆".repeat(3 - work.stars())
   squares = work.bar.pattern().map(shade => Text(square(shade)))
   [
-    "Tempering the Alphabet {stars} {work.played.size.with_noun("word", "words")}, par {work.order.par()}",
+    "Tempering the Alphabet {stars} {work.word_count().with_noun("word", "words")}, par {work.order.par()}",
     squares[..13].join(""),
     squares[13..].join(""),
     "{link}",

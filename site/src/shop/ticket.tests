@@ -7,7 +7,7 @@ fn expect_fair(order: Order) {
   var job = Job(order)
   for word in order.recipe {
     expect not job.is_finished()
-    job.play(word)
+    job.play(:word(word))
   }
 
   expect job.stars() == 3

@@ -6,7 +6,7 @@ import ../shop/remarks
 import ../smithy
 import ../words/dictionary
 import ./canvas { Canvas }
-import ./parts { WordList }
+import ./parts { StrokeList }
 
 pub view Bench() {
   live sample = smithy.work.order.sample
@@ -72,7 +72,7 @@ view Tools() {
   live is_fresh = @is_untouched and not smithy.work.has_had_help()
 
   <div class="tools">
-    <WordList id="played" aria-label="Words played" words={smithy.work.played}/>
+    <StrokeList id="played" aria-label="Words played" strokes={smithy.work.played}/>
     if smithy.work.help == :before_finish {
       <p id="helped" class="price">{remarks.third_star_gone}</p>
     }

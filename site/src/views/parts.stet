@@ -2,11 +2,18 @@
 import icons { Icon }
 import widgets/dialog { Dialog }
 import ../rules/job { Stars }
-import ../words/dictionary { Word }
+import ../rules/stroke { Stroke }
 
-pub view WordList(words: [Word], ...ol) {
+pub view StrokeList(strokes: [Stroke], ...ol) {
   <ol class="words" ...>
-    for turn, word in words key turn { <li>{word.text}</li> }
+    for turn, made in strokes key turn {
+      match made {
+        :word(word) => <li>{word.text}</li>
+        :wipe(stretch) => <li class="wipe">
+          <Icon name={icons.droplet}/><span class="sr-only">"wipe "</span>{stretch.letters()}
+        </li>
+      }
+    }
   </ol>
 }
 

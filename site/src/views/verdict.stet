@@ -2,11 +2,12 @@
 import browser
 import widgets/toasts
 import ../rules/job { Stars }
+import ../rules/stroke
 import ../shop/remarks
 import ../shop/share
 import ../smithy
 import ./canvas { Canvas }
-import ./parts { StarRow, WordList }
+import ./parts { StarRow, StrokeList }
 
 table headline(stars: Stars) -> Str {
   3    => "A masterwork"
@@ -44,7 +45,7 @@ pub view Verdict() {
         aria-label={remarks.both_bars(@work)}
       />
       <p>"Your bar"</p>
-      <WordList id="played" aria-label="Words played" words={@work.played}/>
+      <StrokeList id="played" aria-label="Words played" strokes={@work.played}/>
     </div>
     <div class="row">
       <button on.click={smithy.take_fresh_bar()}>"Try again"</button>
@@ -54,7 +55,9 @@ pub view Verdict() {
     <details on.toggle={smithy.open_recipe()}>
       <summary aria-describedby="recipe-price">"How the customer's bar was made"</summary>
       // The words aren't on the page at all until they've been paid for.
-      if @work.has_had_help() { <WordList id="recipe" words={@work.order.recipe}/> }
+      if @work.has_had_help() {
+        <StrokeList id="recipe" strokes={stroke.of_words(@work.order.recipe)}/>
+      }
     </details>
     <p id="recipe-price" class="price">
       if @work.has_had_help() {
