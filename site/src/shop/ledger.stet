@@ -52,6 +52,13 @@ fn Entry.job(self, order: Order) -> Job {
   work
 }
 
+// Whether it has a wipe that the rules refuse. Telling that takes its order, which is slow to make,
+// so it's asked only as an entry is used, and not of every entry as the ledger is read.
+fn Entry.is_damaged(self, slip: Ticket) -> Bool {
+  written = notation.wipe_count(@played)
+  written > 0 and @job(slip.order()).wipe_count() < written
+}
+
 fn Entry.is_under_way(self) -> Bool { not @played.is_empty() and not @is_finished }
 
 pub type Ledger { entries: Map<Text, Entry> = Map(), latest: Text = "" }
@@ -91,9 +98,19 @@ fn salvage(text: Str) -> Ledger? {
   book
 }
 
-pub fn Ledger.best(self, slip: Ticket) -> Stars { @entries.get(slip.code())?.best else 0 }
+// A damaged entry counts as none, so its order starts afresh.
+fn Ledger.entry(self, slip: Ticket) -> read Entry? {
+  found = try @entries.get(slip.code())
+  if found.is_damaged(slip) { none } else { found }
+}
 
-pub fn Ledger.is_new_player(self) -> Bool { @entries.all((_, entry) => entry.best == 0) }
+pub fn Ledger.best(self, slip: Ticket) -> Stars { @entry(slip)?.best else 0 }
+
+pub fn Ledger.is_new_player(self) -> Bool {
+  @entries.all((code, entry) => {
+    entry.best == 0 or (ticket.from_code(code) is some(slip) and entry.is_damaged(slip))
+  })
+}
 
 pub fn Ledger.latest_ticket(self) -> Ticket? { ticket.from_code(@latest) }
 
@@ -109,10 +126,14 @@ pub fn Ledger.unfinished(self) -> List<Ticket> {
     invariant every seen, kept in @entries {
       _rest.has(seen)
         or not kept.is_under_way()
-        or if ticket.from_code(seen) is some(slip) { found.has(slip) }
+        or if ticket.from_code(seen) is some(slip) { found.has(slip) or kept.is_damaged(slip) }
     }
 
-    if entry.is_under_way() and ticket.from_code(code) is some(slip) { found.push(slip) }
+    if entry.is_under_way()
+        and ticket.from_code(code) is some(slip)
+        and not entry.is_damaged(slip) {
+      found.push(slip)
+    }
   }
 
   prove every slip: Ticket { ticket.from_code(slip.code()) == slip } by {
@@ -201,6 +222,8 @@ pub fn Ledger.apply(edit self, slip: Ticket, step: Step) {
 }
 
 fn Ledger.record(edit self, slip: Ticket, work: Job) {
+  proved require identical(work.order, slip.order())
+
   // A finished job's stars are stored if they're the best so far, and an unfinished one earns none.
   claim if work.is_finished() {
     @best(slip) == max(old @best(slip), work.stars())
@@ -212,13 +235,15 @@ fn Ledger.record(edit self, slip: Ticket, work: Job) {
 
   // The next visit opens this order, and finds its job as it was left.
   claim @latest_ticket() == slip
-  claim if identical(work.order, slip.order()) { is_as_left(@resume(slip), work) }
+  claim is_as_left(@resume(slip), work)
   claim every other: Ticket {
     other == slip or identical(@resume(other), (old self).resume(other))
   }
 
   // Stars are kept even under a code that names no ticket in this version of the game.
-  claim every code, entry in old @entries { (@entries.get(code)?.best else 0) >= entry.best }
+  claim every code, entry in old @entries {
+    code == slip.code() or (@entries.get(code)?.best else 0) >= entry.best
+  }
 
   earned = if work.is_finished() { work.stars() } else { 0 }
   @latest = slip.code()
@@ -229,6 +254,6 @@ fn Ledger.record(edit self, slip: Ticket, work: Job) {
 pub fn Ledger.resume(self, slip: Ticket) -> Job {
   claim identical(result.order, slip.order())
 
-  entry = @entries.get(slip.code()) else return Job(slip.order())
+  entry = @entry(slip) else return Job(slip.order())
   entry.job(slip.order())
 }

@@ -186,3 +186,28 @@ test "wipes are saved in their places among the words" {
   book.record(astronomer, job_after("moon", "zebra A V-Z no M-P"))
   expect json.encode(book).contains(`"played":["zebra","wipe A-A","wipe V-Z","no","wipe M-P"]`)
 }
+
+test "an entry with a wipe that the rules refuse starts its own order afresh, and no other" {
+  played = each(
+    `["wipe A-E"]`,
+    `["no","wipe M-P","wipe N-N","moon"]`,
+    `["no","wipe L-Q"]`,
+    `["no","wipe L-L","wipe M-M","wipe N-N","wipe O-O"]`,
+    `["moon","wipe O-O"]`,
+    `["zebra","wipe Z-A"]`,
+    `["zebra","wipe Z-["]`,
+    `["no","wipe "]`,
+  )
+  damaged = `{"entries":{"astronomer":{"best":2,"was_hinted":true,"played":` + played + "}"
+  expect from_text(damaged + "}}")?.is_new_player() == true
+
+  var book = from_text(damaged + `,"farmer":{"played":["fed","wipe C-G"],"best":3}}}`)
+    else panic("that's a ledger")
+  expect book.resume(astronomer) == job_after("moon", "") and book.best(astronomer) == 0
+  expect book.unfinished() == [:book(:farmer)]
+
+  book.apply(astronomer, :fire(words("no")[0]))
+  expect book.resume(astronomer) == job_after("moon", "no") and book.best(astronomer) == 0
+  expect book.resume(:book(:farmer)) == job_after("feed", "fed C-G")
+    and book.best(:book(:farmer)) == 3
+}

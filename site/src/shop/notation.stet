@@ -25,7 +25,10 @@ fn stroke_of(text: Str) -> Stroke? {
 pub fn strokes_of(texts: [Text]) -> List<Stroke> { texts.filter_map(text => stroke_of(text)) }
 
 pub fn texts_of(strokes: [Stroke]) -> List<Text> {
-  claim strokes_of(result) == strokes
+  claim strokes_of(result) == strokes and wipe_count(result) == stroke.wipe_count(strokes)
 
   strokes.map(text_of)
 }
+
+// How many wipes are written here, even if they name no stretch.
+pub fn wipe_count(texts: [Text]) -> Int { texts.count(text => text.starts_with(wipe_prefix)) }
