@@ -3,6 +3,7 @@ import locale
 import router
 import storage
 import ./paint/firing { Firing }
+import ./rules/rag { Refusal }
 import ./shop/ledger { Ledger, Step }
 import ./shop/remarks
 import ./shop/ticket { Ticket }
@@ -72,12 +73,13 @@ fn put_on_bench(step: Step) {
   if not @work.is_finished() { Window.focus("word") }
 }
 
-fn apply(step: Step) {
+fn apply(step: Step) -> ignorable Refusal? {
   slip = @open_ticket
-  @saved.change(book => book.apply(slip, step))
+  reason = @saved.change(book => book.apply(slip, step))
 
   // Without this, a reload would open whichever order any tab had last worked on.
   router.replace("?order={slip.code()}")
+  reason
 }
 
 pub fn set_typed(text: Str) {

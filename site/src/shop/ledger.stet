@@ -3,7 +3,8 @@ import json { Json, RawJson }
 import ../rules/hint
 import ../rules/job { Job, Stars }
 import ../rules/order { Order }
-import ../rules/steel { Place }
+import ../rules/rag { Refusal }
+import ../rules/steel { Place, Stretch }
 import ../words/dictionary { Word }
 import ./customers { Customer }
 import ./notation { strokes_of, texts_of }
@@ -151,17 +152,40 @@ pub fn Ledger.next_waiting(self, after: Ticket) -> Ticket? {
 }
 
 // What a player can do to an order.
-pub type Step = open | fire(Word) | ask_for_hint | hand_over | open_recipe | take_fresh_bar
+pub type Step =
+  | open
+  | fire(Word)
+  | wipe(Stretch)
+  | wipe_and_fire(Stretch, Word)
+  | ask_for_hint
+  | hand_over
+  | open_recipe
+  | take_fresh_bar
+
+fn Step.stretch(self) -> Stretch? {
+  match self {
+    :wipe(stretch) | :wipe_and_fire(stretch, _) => stretch
+    else => none
+  }
+}
+
+spec fn can_wipe(work: Job, stretch: Stretch) -> Bool {
+  not work.is_finished()
+    and rag.allows(work.bar, 3 - work.played.count(made => made is :wipe(_)), stretch)
+}
 
 spec fn leads_to(was: Job, step: Step, now: Job) -> Bool {
   is_kept = step is not :take_fresh_bar
-  has_right_words = match step {
+  has_right_strokes = match step {
     :take_fresh_bar => now.played.is_empty()
     :fire(word) if not was.is_finished() => now.played == was.played + [Stroke.word(word)]
+    :wipe(stretch) if can_wipe(was, stretch) => now.played == was.played + [Stroke.wipe(stretch)]
+    :wipe_and_fire(stretch, word) if can_wipe(was, stretch) =>
+      now.played == was.played + [Stroke.wipe(stretch), Stroke.word(word)]
     else => now.played == was.played
   }
 
-  has_right_words
+  has_right_strokes
     and now.has_had_help()
       == (was.has_had_help()
         or step is :open_recipe
@@ -171,7 +195,8 @@ spec fn leads_to(was: Job, step: Step, now: Job) -> Bool {
 }
 
 // This takes a step, and not a whole job, so a tab can't save its old bar over another's new one.
-pub fn Ledger.apply(edit self, slip: Ticket, step: Step) {
+// If the step has a wipe that's refused, it returns why.
+pub fn Ledger.apply(edit self, slip: Ticket, step: Step) -> ignorable Refusal? {
   claim leads_to((old self).resume(slip), step, @resume(slip))
   claim @best(slip)
     == max(old @best(slip), if @resume(slip).is_finished() { @resume(slip).stars() } else { 0 })
@@ -195,6 +220,19 @@ pub fn Ledger.apply(edit self, slip: Ticket, step: Step) {
     @resume(slip).stars() < 3 or not @resume(slip).has_had_help()
   }
 
+  // A refusal is reported, and costs nothing.
+  claim (result is not none) == (step.stretch() is some(stretch) and not can_wipe(was, stretch))
+  claim result is none or is_as_left(@resume(slip), was)
+
+  // A wipe changes only the heat of its own stretch, and no letter's highest heat.
+  claim if step is :wipe(stretch) and result is none {
+    every place: Place {
+      (earlier, later) = (was.bar.segments[place], @resume(slip).bar.segments[place])
+      later.peak == earlier.peak
+        and later.heat == if stretch.first <= place <= stretch.last { 0 } else { earlier.heat }
+    }
+  }
+
   claim if step is :ask_for_hint and hint.is_owed(was) { not @resume(slip).way.is_empty() }
 
   // Once a hint has offered a word, hints keep to its way, which gets shorter until the bar
@@ -209,9 +247,15 @@ pub fn Ledger.apply(edit self, slip: Ticket, step: Step) {
   }
 
   var work = @resume(slip)
+  refusal = if step.stretch() is some(stretch) { work.refusal(stretch) } else { none }
   match step {
     :open => {}
     :fire(word) => work.play(:word(word))
+    :wipe(stretch) => work.play(:wipe(stretch))
+    :wipe_and_fire(stretch, word) => if refusal is none {
+      work.play(:wipe(stretch))
+      work.play(:word(word))
+    }
     :ask_for_hint => hint.give(edit work)
     :open_recipe => work.note_help()
     :hand_over => work.hand_over()
@@ -219,6 +263,7 @@ pub fn Ledger.apply(edit self, slip: Ticket, step: Step) {
   }
 
   @record(slip, work)
+  refusal
 }
 
 fn Ledger.record(edit self, slip: Ticket, work: Job) {

@@ -1,4 +1,4 @@
-import ../rules/helpers { job_after, words }
+import ../rules/helpers { job_after, stretch_of, words }
 import ../rules/steel { Bar }
 
 const astronomer = Ticket.book(:astronomer)
@@ -210,4 +210,88 @@ test "an entry with a wipe that the rules refuse starts its own order afresh, an
   expect book.resume(astronomer) == job_after("moon", "no") and book.best(astronomer) == 0
   expect book.resume(:book(:farmer)) == job_after("feed", "fed C-G")
     and book.best(:book(:farmer)) == 3
+}
+
+test "a word isn't fired if the wipe before it is refused" {
+  var book = Ledger()
+  book.apply(astronomer, :fire(words("no")[0]))
+  expect book.apply(astronomer, :wipe_and_fire(stretch_of("A"), words("moon")[0])) == Refusal.cold
+  expect book.resume(astronomer) == job_after("moon", "no")
+  expect book.apply(astronomer, :wipe_and_fire(stretch_of("M-P"), words("moon")[0])) is none
+  expect book.best(astronomer) == 3
+}
+
+type Reach = Int where 0 <= it <= 6
+type RagMove = fire(u8) | wipe(Place, Reach, then_fire: u8?) | take_fresh_bar
+
+// The ticket's rules, on plain numbers.
+data PlainBar {
+  heat: List<Int> = List.filled(26, 0),
+  peak: List<Int> = List.filled(26, 0),
+  words: Int = 0,
+  wipes_left: Int = 3,
+}
+
+fn PlainBar.fire(edit self, word: Str) {
+  for letter in word.bytes {
+    place = Int(letter - 'a')
+    for near in max(place - 1, 0)..=min(place + 1, 25) {
+      @heat[near] += if near == place { 30 } else { 10 }
+    }
+  }
+
+  hot = copy @heat
+  for place in 0..26 {
+    @heat[place] = (hot[max(place - 1, 0)] + 3 * hot[place] + hot[min(place + 1, 25)]) / 10
+    @peak[place] = max(@peak[place], max(hot[place], @heat[place]))
+  }
+
+  @words += 1
+}
+
+fn PlainBar.wipe(edit self, first: Int, last: Int) -> Bool {
+  if last - first + 1 > 5 or @heat[first..=last].sum() == 0 or @wipes_left == 0 { return false }
+  @heat[first..=last].fill(0)
+  @wipes_left -= 1
+  true
+}
+
+test "words, wipes and fresh bars agree with a plain model, with a reload at each step" (
+  moves: List<RagMove>,
+) {
+  // None of these can finish the knight's order.
+  (knight, listed) = (Ticket.book(:knight), words("castle zebra monsoon jug"))
+  var book = Ledger(), model = PlainBar {}
+  for move in moves {
+    match move {
+      :fire(pick) => {
+        book.apply(knight, :fire(listed[pick % 4]))
+        model.fire(listed[pick % 4].text)
+      }
+      :wipe(first, reach, then_fire) => {
+        stretch = Stretch { first, last: min(first + reach, 25) }
+        is_wiped = model.wipe(first, stretch.last)
+        var step = Step.wipe(stretch)
+        if then_fire is some(pick) {
+          step = :wipe_and_fire(stretch, listed[pick % 4])
+          if is_wiped { model.fire(listed[pick % 4].text) }
+        }
+
+        expect (book.apply(knight, step) is none) == is_wiped
+      }
+      :take_fresh_bar => {
+        book.apply(knight, :take_fresh_bar)
+        model = PlainBar {}
+      }
+    }
+
+    book = from_text(json.encode(book)) else panic("it reads back")
+    work = book.resume(knight)
+    expect model == PlainBar {
+      heat: work.bar.segments.map(segment => segment.heat),
+      peak: work.bar.segments.map(segment => segment.peak),
+      words: work.word_count(),
+      wipes_left: work.wipes_left(),
+    }
+  }
 }
