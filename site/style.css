@@ -88,13 +88,16 @@ h1 {
 
 #advice { margin: 0; min-height: 1.5em; text-align: center; font-size: 1rem }
 
+.controls { display: flex; align-items: center; justify-content: center; gap: 0.4rem 1.5rem }
+
 .word-form {
   display: flex;
   flex-flow: row;
   align-items: stretch;
   gap: 0.5rem;
   width: min(100%, 30rem);
-  margin: 0 auto;
+  min-width: 0;
+  margin: 0;
 }
 
 .word-form > button { height: 3rem; padding-inline: 1.4rem; font-size: 1.05rem }
@@ -126,6 +129,12 @@ h1 {
   padding: 0.3rem 0.6rem;
   font: 1.05rem var(--serif);
 }
+
+.rag { display: flex; flex: none; align-items: center; gap: 0.3rem; max-width: 100% }
+.rag :is(select, button) { height: 2.75rem }
+.rag select { width: 4.75rem; min-width: 0; padding-inline: 0.5rem 1.6rem }
+.rag button:not(.icon) { color: var(--water) }
+#wipes-left { width: 4.5rem; color: var(--water); line-height: 1.1 }
 
 .tools {
   display: flex;
@@ -255,7 +264,14 @@ dialog h2 { margin: 0; font-size: 1.6rem }
   .slip dl { justify-content: space-between; padding-top: 0.3rem; border-top: 1px dashed #a8936c }
   .slip dl div { display: flex; align-items: baseline; gap: 0.4rem; padding: 0; border: 0 }
   .slip dd { font-size: 1.2rem }
-  #forge { height: 17rem }
+
+  /* The rag needs a row of its own here, so the forge and the gaps give up as much height. */
+  .controls { flex-direction: column }
+  main { gap: 0.35rem }
+  .masthead { margin-bottom: 0.35rem }
+  #forge { height: 15.5rem }
+  #word, .word-form > button { height: 2.75rem }
+
   #counter { height: 10rem }
   .cloth { outline: none }
   #advice { min-height: 3em }

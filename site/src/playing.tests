@@ -15,6 +15,26 @@ pub fn play(tab: BrowserTab, words: Str) {
   wait(4s)
 }
 
+// Marks a stretch such as "M-P" or "P".
+pub fn mark(tab: BrowserTab, letters: Str) {
+  (from, to) = letters.cut('-')
+  tab.type("Mark from", from)
+  tab.type("Mark to", to else "To")
+}
+
+pub fn wipe(tab: BrowserTab, letters: Str) {
+  mark(tab, letters)
+  tab.click("Wipe")
+}
+
+pub fn is_marked(tab: BrowserTab) -> Bool {
+  tab.value("Mark from") != "" or tab.value("Mark to") != ""
+}
+
+pub fn wipes_left(tab: BrowserTab) -> Text { tab.texts(css("#wipes-left")).join("") }
+
+pub fn played(tab: BrowserTab) -> List<Text> { tab.texts(css("#played li")) }
+
 pub fn advice(tab: BrowserTab) -> Text { tab.texts(css("#advice")).join("") }
 
 // The words played, the par, and how many letters are off.

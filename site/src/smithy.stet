@@ -3,7 +3,7 @@ import locale
 import router
 import storage
 import ./paint/firing { Firing }
-import ./rules/rag { Refusal }
+import ./rules/rag { Mark, Refusal }
 import ./shop/ledger { Ledger, Step }
 import ./shop/remarks
 import ./shop/ticket { Ticket }
@@ -19,8 +19,9 @@ pub var open_ticket = linked_ticket() else @records.latest_ticket() else Ticket.
 pub live work = @records.resume(@open_ticket)
 
 pub var typed = ""
+pub var mark = Mark {}
 
-// Why a word or a hint was refused. It goes at the next key.
+// Why a word, a wipe or a hint was refused. It goes at the next key or mark.
 pub var refusal: Text? = none
 
 // The latest turn, for as long as it's being shown.
@@ -30,8 +31,17 @@ pub live shows_verdict = @work.is_finished() and @replay is none
 pub live spelling = @typed.trim().lower_ascii()
 live typed_word = dictionary.find(@spelling)
 
+// The bar that the typed word would meet, once any mark has been wiped.
+pub live ready_bar = if @mark.stretch() is some(stretch) and @work.refusal(stretch) is none {
+  @work.bar.wiped(stretch)
+} else {
+  @work.bar
+}
+
 pub live advice: Text = if @refusal is some(reason) {
   reason
+} else if @mark.stretch() is some(stretch) and not @work.is_finished() {
+  remarks.on_mark(@work, stretch, @typed_word)
 } else if @typed_word is some(word) and not @work.is_finished() {
   remarks.forecast(@work, word)
 } else {
@@ -70,6 +80,7 @@ fn put_on_bench(step: Step) {
   stop_showing_turn()
   apply(step)
   set_typed("")
+  clear_mark()
   if not @work.is_finished() { Window.focus("word") }
 }
 
@@ -87,6 +98,42 @@ pub fn set_typed(text: Str) {
   @refusal = none
 }
 
+pub fn set_mark(ends: Mark) {
+  @mark = ends
+  @refusal = none
+}
+
+pub fn clear_mark() { set_mark(Mark {}) }
+
+// The fresh bar may have been taken in another tab.
+task clear_mark_for_fresh_bar {
+  run while @work.played.is_empty()
+
+  @mark = Mark {}
+}
+
+// The saved bar has the last say on a wipe, since another tab may have changed it.
+fn carry_out(step: Step) -> Bool {
+  if apply(step) is some(reason) and @mark.stretch() is some(stretch) {
+    @refusal = remarks.no_wipe(reason, stretch)
+    return false
+  }
+
+  clear_mark()
+  true
+}
+
+pub fn wipe() {
+  stretch = @mark.stretch() else {
+    @refusal = remarks.no_mark(@work)
+    return
+  }
+
+  if not carry_out(:wipe(stretch)) { return }
+  stop_showing_turn()
+  Window.focus("word")
+}
+
 pub fn fire() {
   if @work.is_finished() { return }
   word = @typed_word else {
@@ -94,8 +141,14 @@ pub fn fire() {
     return
   }
 
-  show_turn(Firing { before: @work.bar, word: word.text })
-  apply(:fire(word))
+  (marked, before) = (@mark.stretch(), copy @ready_bar)
+  if not carry_out(
+    if marked is some(stretch) { :wipe_and_fire(stretch, word) } else { :fire(word) }
+  ) {
+    return
+  }
+
+  show_turn(Firing { before, word: word.text })
   set_typed("")
 }
 

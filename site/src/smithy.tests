@@ -1,10 +1,8 @@
 import random
-import test_tabs { BrowserTab, css, open_blank_tab, open_tab }
-import ./playing { play, stars_in_book }
+import test_tabs { css, open_blank_tab, open_tab }
+import ./playing { play, played, stars_in_book }
 
 with test_tabs
-
-fn played(tab: BrowserTab) -> List<Text> { tab.texts(css("#played li")) }
 
 test "a tab that was left open doesn't erase the words fired in another" {
   set_time_limit(120s)

@@ -25,3 +25,10 @@ pub fn refusal(bar: Bar, wipes_left: Int, stretch: Stretch) -> Refusal? {
 
   :cold
 }
+
+// The ends that the player has picked, in either order. One alone marks a single letter.
+pub data Mark { from: Place? = none, to: Place? = none }
+
+pub fn Mark.stretch(self) -> Stretch? {
+  Stretch.between(try (@from else @to), try (@to else @from))
+}

@@ -1,7 +1,8 @@
 // Puts bars into words, for the lines of advice and for people who can't see the canvas.
 import ../rules/bands
 import ../rules/job { Fit, Job }
-import ../rules/steel { Bar, Place }
+import ../rules/rag { Refusal, longest_wipe }
+import ../rules/steel { Bar, Place, Stretch }
 import ../rules/temper { Temper }
 import ../words/dictionary { Word }
 
@@ -29,10 +30,15 @@ pub fn standing(work: Job) -> Text {
   if under.is_empty() { "Every color matches." } else { "Still needs heat: {under}." }
 }
 
-// What a word would do if it were fired now.
-pub fn forecast(work: Job, word: Word) -> Text {
-  (name, now) = (word.text.upper_ascii(), work.fits())
-  later = job.fits(work.bar.after(word.text), work.order.sample)
+// What a word would do if it were fired now, or just after a wipe.
+pub fn forecast(work: Job, word: Word, wiped: Stretch? = none) -> Text {
+  var name = word.text.upper_ascii(), bar = work.bar
+  if wiped is some(stretch) {
+    name = "With {stretch.letters()} wiped, {name}"
+    bar = bar.wiped(stretch)
+  }
+
+  (now, later) = (work.fits(), job.fits(bar.after(word.text), work.order.sample))
   if later.all(fit => fit == :matched) { return "{name} would finish the order!" }
   (spoiled, finished) = (newly(:over, now, later), newly(:matched, now, later))
   if not spoiled.is_empty() { return "Careful: {name} would overheat {spoiled}." }
@@ -42,6 +48,34 @@ pub fn forecast(work: Job, word: Word) -> Text {
 
 fn newly(fit: Fit, now: [Fit], later: [Fit]) -> Text {
   bands.letters_with(List.filled_by(now.size, at => later[at] == fit and now[at] != fit), true)
+}
+
+// The advice while a stretch is marked.
+pub fn on_mark(work: Job, stretch: Stretch, typed: Word?) -> Text {
+  if work.refusal(stretch) is some(reason) { return no_wipe(reason, stretch) }
+  word = typed else return "{stretch.letters()} is marked. Wipe it now, or as you fire a word."
+  forecast(work, word, wiped: stretch)
+}
+
+const no_wipes_left = "No wipes are left for this bar."
+
+pub fn no_wipe(reason: Refusal, stretch: Stretch) -> Text {
+  match reason {
+    :finished => "A finished bar takes no wipes."
+    :none_left => no_wipes_left
+    :too_long =>
+      "{stretch.letters()} is too long to wipe. The rag covers {longest_wipe} letters at most."
+    :cold => "{stretch.letters()} has no heat to wipe."
+  }
+}
+
+// The reply to Wipe when nothing is marked.
+pub fn no_mark(work: Job) -> Text {
+  if work.wipes_left() == 0 {
+    no_wipes_left
+  } else {
+    "Mark a stretch first: drag along the bar, or pick its ends."
+  }
 }
 
 // The search can miss a long way, so finding none doesn't mean that the bar is lost.

@@ -1,7 +1,10 @@
 // The workbench, where words are typed and the bar is heated.
+import icons { Icon }
 import widgets/combobox { Combobox }
 import ../paint/firing
 import ../paint/forge { Scene }
+import ../rules/rag { Mark }
+import ../rules/steel { Place, letter_at, segment_count }
 import ../shop/remarks
 import ../smithy
 import ../words/dictionary
@@ -16,7 +19,7 @@ pub view Bench() {
   if smithy.records.is_new_player() { <Welcome/> }
   <Canvas id="forge" picture={:forge(@scene)} aria-label={remarks.both_bars(smithy.work)}/>
   <Advice/>
-  <WordForm/>
+  <div class="controls"><WordForm/><Rag/></div>
   <Tools/>
 }
 
@@ -65,6 +68,36 @@ view WordForm() {
     </Combobox>
     <button class="primary">"Fire"</button>
   </form>
+}
+
+view Rag() {
+  <div class="rag" role="group" aria-label="Wet rag" on.keydown.escape={smithy.clear_mark()}>
+    <EndPicker
+      label="From"
+      aria-label="Mark from"
+      place={smithy.mark.from}
+      on.pick={smithy.set_mark(Mark { ..smithy.mark, from: value })}
+    />
+    <EndPicker
+      label="To"
+      aria-label="Mark to"
+      place={smithy.mark.to}
+      on.pick={smithy.set_mark(Mark { ..smithy.mark, to: value })}
+    />
+    <button aria-describedby="wipes-left" on.click={smithy.wipe()}>"Wipe"</button>
+    <button class="ghost icon" aria-label="Clear the mark" on.click={smithy.clear_mark()}>
+      <Icon name={icons.x}/>
+    </button>
+    <small id="wipes-left">"{smithy.work.wipes_left().with_noun("wipe", "wipes")} left"</small>
+  </div>
+}
+
+// The browser's own list takes a typed letter, and has large rows on a phone.
+view EndPicker(label: Str, place: Place?, on.pick: Place?, ...select) {
+  <select value={place} on.change={on.pick(value)} ...>
+    <option value="">{label}</option>
+    for choice in 0..segment_count { <option value="{choice}">"{letter_at(choice)}"</option> }
+  </select>
 }
 
 view Tools() {

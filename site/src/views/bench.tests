@@ -1,0 +1,117 @@
+import test_tabs { BrowserTab, css, open_blank_tab, open_tab, wait }
+import ../playing { advice, figures, is_marked, mark, play, played, wipe, wipes_left }
+
+with test_tabs
+
+test "the astronomer's bar is wiped and finished by keyboard alone" {
+  set_time_limit(120s)
+  tab = open_tab("/")
+  tab.set_reduced_motion(true)
+  for key in "n o enter tab tab m tab p tab enter".words() { tab.press(key) }
+  expect figures(tab)[0] == "1" and wipes_left(tab) == "2 wipes left" and not is_marked(tab)
+  expect tab.name_of(css("#forge")).ends_with("Yours: straw N–O.")
+  for key in "m o o n enter".words() { tab.press(key) }
+  expect tab.is_visible("A masterwork") and played(tab) == ["no", "wipe M–P", "moon"]
+}
+
+test "a mark changes the forecast, spends nothing, and is carried out by Fire" {
+  set_time_limit(120s)
+  tab = open_tab("/")
+  play(tab, "no")
+  tab.type("Word", "moon")
+  expect advice(tab) == "Careful: MOON would overheat M–P."
+  mark(tab, "M-O")
+  expect advice(tab) == "Careful: With M–O wiped, MOON would overheat P."
+  mark(tab, "P-M")
+  expect advice(tab) == "With M–P wiped, MOON would finish the order!"
+  tab.click("Clear the mark")
+  expect advice(tab) == "Careful: MOON would overheat M–P."
+
+  mark(tab, "P-M")
+  play(tab, "mooon")
+  expect advice(tab) == "“mooon” isn't on the smithy's word list."
+  expect wipes_left(tab) == "3 wipes left"
+  play(tab, "moon")
+  expect tab.is_visible("A masterwork") and played(tab) == ["no", "wipe M–P", "moon"]
+}
+
+test "a refused wipe gives its reason, costs nothing, and holds back the word" {
+  set_time_limit(120s)
+  tab = open_tab("/?order=knight")
+  tab.click("Wipe")
+  expect advice(tab) == "Mark a stretch first: drag along the bar, or pick its ends."
+  wipe(tab, "A-E")
+  expect advice(tab) == "A–E has no heat to wipe."
+  tab.press("escape")
+  play(tab, "castle")
+  wipe(tab, "A-F")
+  expect advice(tab) == "A–F is too long to wipe. The rag covers 5 letters at most."
+  wipe(tab, "X-Z")
+  play(tab, "lance")
+  expect tab.texts(css("#advice.danger")) == ["X–Z has no heat to wipe."]
+  expect played(tab) == ["castle"] and wipes_left(tab) == "3 wipes left"
+  expect tab.value("Word") == "lance" and is_marked(tab)
+}
+
+test "a wipe doesn't mend an overheated letter, and a fresh bar has three wipes again" {
+  set_time_limit(120s)
+  tab = open_tab("/")
+  play(tab, "no")
+  wipe(tab, "M-O")
+  play(tab, "moon")
+  wipe(tab, "P")
+  expect tab.name_of(css("#forge")).ends_with("Yours: straw M, P; bronze N; purple O.")
+  expect figures(tab) == ["2", "2", "1"] and wipes_left(tab) == "1 wipe left"
+  tab.click(css("#hint"))
+  expect advice(tab).ends_with("Try a fresh bar.") and tab.value("Word") == ""
+  tab.click("Fresh bar")
+  expect wipes_left(tab) == "3 wipes left"
+}
+
+test "a mark is cleared by another order, and by a fresh bar in any tab" {
+  set_time_limit(120s)
+  (tab, other) = (open_tab("/"), open_tab("/"))
+  for taker in [tab, other] {
+    play(tab, "no")
+    mark(tab, "M-P")
+    expect advice(tab) == "M–P is marked. Wipe it now, or as you fire a word."
+    taker.click("Fresh bar")
+    expect not is_marked(tab)
+  }
+
+  mark(tab, "M-P")
+  tab.click("Order book")
+  tab.click(css(".order strong", text: "A longsword"))
+  expect not is_marked(tab)
+}
+
+test "a tab that missed the last wipe gets no fourth, and doesn't fire its word" {
+  set_time_limit(120s)
+  tab = open_tab("/")
+  play(tab, "no")
+  tab.type("Word", "moon")
+  mark(tab, "M-P")
+  newest = `{"entries":{"astronomer":{"played":["no","wipe L-L","wipe Q-Q","wipe N-N"]}}}`
+  tab.store(:local, "ledger", newest, is_heard: false)
+  tab.click(each("Wipe", "Fire"))
+  expect advice(tab) == "No wipes are left for this bar."
+  expect played(tab) == ["no", "wipe L", "wipe Q", "wipe N"]
+}
+
+test "the bench is no taller or wider than it was before it had a rag" {
+  set_time_limit(120s)
+  tab = open_tab("/")
+  play(tab, "no")
+  mark(tab, "M-P")
+
+  // Each window has the height that the bench took in it then.
+  for (width, height, bottom) in [
+    (280, 650, 815.0), (320, 700, 786.0), (360, 800, 750.0), (390, 800, 730.0), (671, 800, 691.0),
+    (672, 800, 810.0), (844, 390, 641.0), (1024, 700, 685.0), (1280, 800, 785.0),
+  ] {
+    tab.resize(width, height)
+    tools = tab.bounding_box(css(".tools"))
+    expect tools.y + tools.height <= bottom
+    expect not tab.overflows_horizontally(css("html, .controls, .rag"))
+  }
+}
