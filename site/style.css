@@ -84,6 +84,8 @@ h1 {
   border-radius: 10px;
   outline: 1px solid var(--seam);
   background: radial-gradient(70% 55% at 50% 105%, #3b2112, transparent), #161210;
+  cursor: crosshair;
+  touch-action: pan-y pinch-zoom;
 }
 
 #advice { margin: 0; min-height: 1.5em; text-align: center; font-size: 1rem }
@@ -265,8 +267,9 @@ dialog h2 { margin: 0; font-size: 1.6rem }
   .slip dl div { display: flex; align-items: baseline; gap: 0.4rem; padding: 0; border: 0 }
   .slip dd { font-size: 1.2rem }
 
-  /* The rag needs a row of its own here, so the forge and the gaps give up as much height. */
-  .controls { flex-direction: column }
+  /* The rag needs a row of its own here, so the forge and the gaps give up as much height.
+     It's above the field, since the offered words would cover it below. */
+  .controls { flex-direction: column-reverse }
   main { gap: 0.35rem }
   .masthead { margin-bottom: 0.35rem }
   #forge { height: 15.5rem }

@@ -129,7 +129,8 @@ test "the game can be played when its storage is damaged or full" {
 test "listed words are offered while typing, and picking one doesn't fire it" {
   tab = open_tab("/")
   tab.type("Word", "quen")
-  expect tab.texts(role(:option)) == ["quench", "quenched", "quenches", "quenching"]
+  expect tab.texts(css(".completions [role=option]"))
+    == ["quench", "quenched", "quenches", "quenching"]
   tab.press("down")
   tab.press("enter")
   expect tab.value("Word") == "quench" and figures(tab)[0] == "0"
@@ -151,13 +152,14 @@ test "a new player is told what to do, until they've earned a star" {
   expect not tab.is_visible(css(".welcome"))
 }
 
-test "the page fits a phone, and the offered words leave the forge in view" {
+test "the page fits a phone, and the offered words leave the forge and the rag in view" {
   tab = open_tab("/?order=queen")
   tab.resize(360, 800)
   tab.type("Word", "inter")
   wait(500ms)
   expect not tab.overflows_horizontally(css("html"))
   expect not tab.bounding_box(css(".completions")).overlaps(tab.bounding_box(css("#forge")))
+  expect not tab.bounding_box(css(".completions")).overlaps(tab.bounding_box(css(".rag")))
 }
 
 test "muting lasts past a reload" {

@@ -31,8 +31,10 @@ pub live shows_verdict = @work.is_finished() and @replay is none
 pub live spelling = @typed.trim().lower_ascii()
 live typed_word = dictionary.find(@spelling)
 
+pub live can_wipe = @mark.stretch() is some(stretch) and @work.refusal(stretch) is none
+
 // The bar that the typed word would meet, once any mark has been wiped.
-pub live ready_bar = if @mark.stretch() is some(stretch) and @work.refusal(stretch) is none {
+pub live ready_bar = if @mark.stretch() is some(stretch) and @can_wipe {
   @work.bar.wiped(stretch)
 } else {
   @work.bar

@@ -9,6 +9,7 @@ pub const chalk = rgb(240, 232, 218)
 pub const soot = rgb(22, 18, 16)
 pub const ember = rgb(255, 138, 48)
 pub const verdigris = rgb(120, 190, 150)
+pub const water = rgb(143, 211, 232)
 pub const alarm = rgb(255, 84, 72)
 
 pub table of(shade: Temper) -> Color {

@@ -1,8 +1,9 @@
 // Paints the forge, where the player's bar lies under the pattern that was ordered.
 import browser
 import ../rules/job
-import ../rules/steel { Bar }
+import ../rules/steel { Bar, Stretch }
 import ./brush
+import ./cloth
 import ./color
 import ./firing { Frame }
 import ./flame
@@ -12,14 +13,18 @@ import ./marks
 import ./metal
 
 // `aim` has the letters that have been typed, but not yet fired. They're forecast on `bar`, which
-// is ahead of `frame` while a turn is being shown.
-pub data Scene { sample: Bar, bar: Bar, frame: Frame, aim: Text }
+// is ahead of `frame` while a turn is being shown, and has had any wipe that's marked and allowed.
+pub data Scene { sample: Bar, bar: Bar, frame: Frame, aim: Text, mark: Stretch?, can_wipe: Bool }
 
 pub fn paint(pen: CanvasRenderingContext2D, area: Area, scene: Scene) {
   paint_gauge(pen, area.gauge_row(), scene)
   paint_order(pen, area.order_row(), scene)
   paint_hearth(pen, area.bar_row(), area.height)
   paint_bar(pen, area.bar_row(), scene.frame)
+  if scene.mark is some(stretch) {
+    cloth.paint_mark(pen, area, stretch, if scene.can_wipe { color.water } else { color.alarm })
+  }
+
   flame.paint_torch(pen, area.bar_row(), area.height, scene.frame.torch)
   flame.paint_doses(pen, area.bar_row(), scene.aim)
 }
@@ -27,7 +32,12 @@ pub fn paint(pen: CanvasRenderingContext2D, area: Area, scene: Scene) {
 fn paint_gauge(pen: CanvasRenderingContext2D, row: Row, scene: Scene) {
   gauge.paint_scale(pen, row)
   gauge.paint_windows(pen, row, scene.frame.bar, scene.sample)
-  gauge.paint_columns(pen, row, scene.frame.segments)
+  gauge.paint_columns(
+    pen,
+    row,
+    scene.frame.segments,
+    if scene.can_wipe { scene.mark } else { none },
+  )
   gauge.paint_forecast(pen, row, scene.bar, scene.sample, scene.aim)
 }
 

@@ -1,6 +1,6 @@
 // Paints the heat gauge. It has a column for each letter, and a window to land that column in.
 import browser
-import ../rules/steel { Bar, Segment }
+import ../rules/steel { Bar, Segment, Stretch }
 import ../rules/temper { Temper }
 import ./brush
 import ./color
@@ -49,7 +49,13 @@ pub fn paint_windows(pen: CanvasRenderingContext2D, row: Row, bar: Bar, sample: 
 }
 
 // Each column is the heat that a segment has now, under a chalk line at the most that it's had.
-pub fn paint_columns(pen: CanvasRenderingContext2D, row: Row, segments: [Segment]) {
+// Heat that's about to be wiped is only a ghost.
+pub fn paint_columns(
+  pen: CanvasRenderingContext2D,
+  row: Row,
+  segments: [Segment],
+  wiped: Stretch?,
+) {
   fire = pen.create_linear_gradient(0, row.bottom(), 0, row.top)
   fire.add_color_stop(0, "#a85a14")
   fire.add_color_stop(0.3, "#f2a53c")
@@ -57,6 +63,7 @@ pub fn paint_columns(pen: CanvasRenderingContext2D, row: Row, segments: [Segment
   for place, segment in segments {
     if segment.peak == 0 { continue }
     pen.fill_style = fire
+    if wiped?.has(place) == true { pen.fill_style = color.water.css(opacity: 0.3) }
     brush.fill_box(pen, span(row, place, 0, segment.heat, 0.42), 1.0)
     pen.fill_style = color.chalk.css(opacity: 0.55)
     brush.fill_box(pen, Row { ..span(row, place, 0, segment.peak, 0.62), height: 1.5 }, 1.0)

@@ -1,5 +1,5 @@
 import test_tabs { BrowserTab, TestColor, css, open_tab, wait }
-import ../playing { area_of, play }
+import ../playing { advice, area_of, figures, mark, play, wipe, wipes_left }
 
 with test_tabs
 
@@ -56,4 +56,42 @@ test "a forecast that just reaches the next color is too hot" {
   tab.type("Word", "b")
   wait(100ms)
   expect pixel(tab, 'a', 20) == too_hot
+}
+
+test "the forecast starts from 0 on a marked stretch, unless that wipe would be refused" {
+  set_time_limit(120s)
+  tab = open_tab("/")
+  play(tab, "no")
+  mark(tab, "M-O")
+  wait(100ms)
+  expect pixel(tab, 'n', 10).a < 255 and column_ends_at(tab, 'p', 7)
+
+  tab.type("Word", "moon")
+  wait(100ms)
+  expect column_ends_at(tab, 'n', 60) and pixel(tab, 'n', 10) == safe
+  expect column_ends_at(tab, 'p', 27) and pixel(tab, 'p', 20) == too_hot
+
+  mark(tab, "J-O")
+  wait(100ms)
+  expect column_ends_at(tab, 'n', 77)
+}
+
+test "two tabs share a bar's wipes, and show the same heat after a reload" {
+  set_time_limit(120s)
+  (first, second) = (open_tab("/?order=knight"), open_tab("/?order=knight"))
+  play(first, "castle")
+  wipe(first, "A-E")
+  wipe(second, "R-T")
+  play(second, "lance")
+  wipe(first, "L-N")
+  for tab in [first, second] {
+    tab.reload()
+    wait(1s)
+    expect tab.name_of(css("#forge")).ends_with("Yours: straw A, C, E, L–N, S–T.")
+    expect column_ends_at(tab, 'k', 9) and column_ends_at(tab, 'o', 6)
+    expect "lmn".bytes.all(letter => pixel(tab, letter, 1).a < 255)
+    expect figures(tab)[0] == "2" and wipes_left(tab) == "0 wipes left"
+    wipe(tab, "A")
+    expect advice(tab) == "No wipes are left for this bar."
+  }
 }

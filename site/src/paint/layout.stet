@@ -1,5 +1,5 @@
 // Where things go on a canvas, in CSS pixels.
-import ../rules/steel { segment_count }
+import ../rules/steel { Place, Stretch, segment_count }
 
 pub data Area { width: F64, height: F64 }
 
@@ -25,6 +25,16 @@ pub fn Row.middle(self) -> F64 { @top + @height / 2.0 }
 
 // The middle of a letter's cell. A place such as 0.5 is between two letters.
 pub fn Row.x(self, place: F64) -> F64 { @left + (place + 0.5) * @cell_width() }
+
+// The letter whose cell is nearest to `x`.
+pub fn Row.place_at(self, x: F64) -> Place {
+  ((x - @left) / @cell_width()).floor().to_int_clamped(0, segment_count - 1)
+}
+
+// The box round a stretch's cells.
+pub fn Row.over(self, stretch: Stretch) -> Row {
+  Row { ..self, left: @x(F64(stretch.first) - 0.5), width: F64(stretch.length()) * @cell_width() }
+}
 
 // The rows of the forge.
 pub fn Area.gauge_row(self) -> Row { @row(0.03, 0.455) }

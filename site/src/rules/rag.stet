@@ -32,3 +32,8 @@ pub data Mark { from: Place? = none, to: Place? = none }
 pub fn Mark.stretch(self) -> Stretch? {
   Stretch.between(try (@from else @to), try (@to else @from))
 }
+
+// A tap picks the second end if that's missing, and otherwise starts a new mark.
+pub fn Mark.tapped(self, place: Place) -> Mark {
+  if @from is not none and @to is none { Mark { ..self, to: place } } else { Mark { from: place } }
+}

@@ -3,6 +3,7 @@ import icons { Icon }
 import widgets/combobox { Combobox }
 import ../paint/firing
 import ../paint/forge { Scene }
+import ../paint/layout { Area, Row }
 import ../rules/rag { Mark }
 import ../rules/steel { Place, letter_at, segment_count }
 import ../shop/remarks
@@ -12,15 +13,76 @@ import ./canvas { Canvas }
 import ./parts { StrokeList }
 
 pub view Bench() {
-  live sample = smithy.work.order.sample
-  live frame = smithy.replay?.frame() else firing.still(smithy.work.bar)
-  live scene = Scene { sample: @sample, bar: smithy.work.bar, frame: @frame, aim: smithy.spelling }
-
   if smithy.records.is_new_player() { <Welcome/> }
-  <Canvas id="forge" picture={:forge(@scene)} aria-label={remarks.both_bars(smithy.work)}/>
+  <Forge/>
   <Advice/>
   <div class="controls"><WordForm/><Rag/></div>
   <Tools/>
+}
+
+// A pointer that's down on the forge. It's a tap until it has moved sideways.
+data Press { id: Int, x: F64, earlier_mark: Mark, is_drag: Bool = false }
+
+const least_drag = 6.0
+
+fn row_under(pointer: PointerEvent) -> Row {
+  Area { width: pointer.width, height: pointer.height }.bar_row()
+}
+
+// A stretch is marked by dragging along it, or by tapping its two ends.
+view Forge() {
+  var press: Press? = none
+  live frame = smithy.replay?.frame() else firing.still(smithy.work.bar)
+  live scene = Scene {
+    sample: smithy.work.order.sample,
+    bar: smithy.ready_bar,
+    frame: @frame,
+    aim: smithy.spelling,
+    mark: smithy.mark.stretch(),
+    can_wipe: smithy.can_wipe,
+  }
+
+  fn start_press(pointer: PointerEvent) {
+    row = row_under(pointer)
+    if pointer.button == 0 and row.left <= pointer.x <= row.left + row.width {
+      @press = Press { id: pointer.id, x: pointer.x, earlier_mark: smithy.mark }
+    }
+  }
+
+  fn drag(pointer: PointerEvent) {
+    held = @press else return
+    if held.id != pointer.id or not (held.is_drag or (pointer.x - held.x).abs() >= least_drag) {
+      return
+    }
+
+    row = row_under(pointer)
+    smithy.set_mark(Mark { from: row.place_at(held.x), to: row.place_at(pointer.x) })
+    @press = Press { ..held, is_drag: true }
+  }
+
+  fn end_press(pointer: PointerEvent) {
+    if @press.take() is some(held) and not held.is_drag {
+      smithy.set_mark(smithy.mark.tapped(row_under(pointer).place_at(held.x)))
+    }
+  }
+
+  // The browser has taken the finger for scrolling, which mustn't leave a mark for Fire to wipe.
+  fn cancel_press() {
+    if @press.take() is some(held) { smithy.set_mark(held.earlier_mark) }
+  }
+
+  <Canvas
+    id="forge"
+    picture={:forge(@scene)}
+    aria-label={remarks.both_bars(smithy.work)}
+    on.pointerdown={start_press(event)}
+    on.pointermove={drag(event)}
+    on.pointerup={end_press(event)}
+    on.pointercancel={cancel_press()}
+    // A mouse leaves the focus in the word's field. A finger has lifted by now, so it can still
+    // put a phone's keyboard away.
+    on.mousedown={if @press is not none { event.prevent_default() }}
+  />
 }
 
 view Welcome() {

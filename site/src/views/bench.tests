@@ -1,5 +1,5 @@
 import test_tabs { BrowserTab, css, open_blank_tab, open_tab, wait }
-import ../playing { advice, figures, is_marked, mark, play, played, wipe, wipes_left }
+import ../playing { advice, area_of, figures, is_marked, mark, play, played, wipe, wipes_left }
 
 with test_tabs
 
@@ -114,4 +114,52 @@ test "the bench is no taller or wider than it was before it had a rag" {
     expect tools.y + tools.height <= bottom
     expect not tab.overflows_horizontally(css("html, .controls, .rag"))
   }
+}
+
+fn spot(tab: BrowserTab, letter: u8) -> (F64, F64) {
+  row = area_of(tab, "#forge").bar_row()
+  (row.x(F64(letter - 'A')), row.middle())
+}
+
+test "a mouse marks by dragging from either end, even off the bar, and typing goes on" {
+  set_time_limit(120s)
+  tab = open_tab("/")
+  play(tab, "no")
+  ((m, y), (p, _)) = (spot(tab, 'M'), spot(tab, 'P'))
+  tab.point_at(css("#forge"), p, y)
+  tab.pointer_down()
+  tab.point_at(css("#forge"), -20.0, y)
+  expect advice(tab).starts_with("A–P is too long")
+  tab.point_at(css("#forge"), m, y)
+  tab.pointer_up()
+  tab.point_at(css("#forge"), p, y)
+  expect advice(tab).starts_with("M–P is marked.") and tab.is_focused("Word")
+}
+
+fn touch(tab: BrowserTab, from: (F64, F64), to: (F64, F64)) {
+  tab.finger_down(css("#forge"), from.0, from.1)
+  tab.finger_move(css("#forge"), to.0, to.1)
+  tab.finger_up()
+}
+
+test "the astronomer's bar is wiped and finished by touch, and scrolling marks nothing" {
+  set_time_limit(120s)
+  tab = open_blank_tab()
+  tab.add_touch_screen()
+  tab.visit("/")
+  tab.resize(390, 800)
+  play(tab, "no")
+  (l, m, p) = (spot(tab, 'L'), spot(tab, 'M'), spot(tab, 'P'))
+  touch(tab, m, (m.0 + 50.0, m.1 - 80.0))
+  expect not is_marked(tab)
+  touch(tab, p, l)
+  expect advice(tab).starts_with("L–P is marked.")
+  touch(tab, m, m)
+  expect advice(tab).starts_with("M is marked.")
+  touch(tab, p, (p.0 + 3.0, p.1))
+  tab.tap("Wipe")
+  tab.type("Word", "moon")
+  tab.tap("Fire")
+  wait(4s)
+  expect tab.is_visible("A masterwork") and played(tab) == ["no", "wipe M–P", "moon"]
 }
