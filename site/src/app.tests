@@ -146,6 +146,8 @@ test "a new player is told what to do, until they've earned a star" {
     role(:dialog),
     "straw at 25, bronze at 45, purple at 65, blue at 85, gray at 115.",
   )
+  expect tab.has_text(role(:dialog), "wipe up to 5 letters in a row.")
+  expect tab.has_text(role(:dialog), "Each bar has 3 wipes,")
   tab.click("Close")
   play(tab, "moon")
   tab.click("Next order")

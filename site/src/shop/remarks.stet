@@ -94,6 +94,17 @@ pub fn no_hint(work: Job) -> Text {
 
 pub const third_star_gone = "The third star is gone, since this order has had help."
 
+// What a bar took, as in "2 words, 1 wipe, par 2".
+pub fn tally(work: Job) -> Text {
+  wipes = if work.wipe_count() > 0 {
+    ", {work.wipe_count().with_noun("wipe", "wipes")}"
+  } else {
+    ""
+  }
+
+  "{work.word_count().with_noun("word", "words")}{wipes}, par {work.order.par()}"
+}
+
 // What the customer makes of a finished bar.
 pub fn appraisal(work: Job) -> Text {
   if not work.is_match() { return faults(work) }

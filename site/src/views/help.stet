@@ -1,5 +1,6 @@
 // How to play.
 import ../rules/job { near_miss }
+import ../rules/rag { longest_wipe, wipes_per_bar }
 import ../rules/steel { Bar, dose_heat, spill_heat }
 import ../rules/temper { Temper }
 import ./canvas { Canvas }
@@ -32,6 +33,16 @@ pub view Help(on.close) {
       <li>
         <strong>"Look before you fire. "</strong>
         "As you type, the gauge shows where the heat would reach. Land each column in its colored window. A red one is too hot."
+      </li>
+      <li>
+        <strong>"A wet rag cools the neighbors. "</strong>
+        "Between words, wipe up to {longest_wipe} letters in a row. Their heat drops to 0, and they keep their colors. "
+        "Each bar has {wipes_per_bar} wipes, which don't count against par or as help."
+      </li>
+      <li>
+        <strong>"Mark before you wipe. "</strong>
+        "Drag along the bar, tap the stretch's two ends, or pick them under From and To. "
+        "Then press Wipe, or Fire to wipe just before your word."
       </li>
       <li>
         <strong>"Help stays with the order. "</strong>

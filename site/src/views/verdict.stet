@@ -46,6 +46,7 @@ pub view Verdict() {
       />
       <p>"Your bar"</p>
       <StrokeList id="played" aria-label="Words played" strokes={@work.played}/>
+      if @work.wipe_count() > 0 { <p id="tally">{remarks.tally(@work)}</p> }
     </div>
     <div class="row">
       <button on.click={smithy.take_fresh_bar()}>"Try again"</button>

@@ -1,5 +1,5 @@
 import test_tabs { BrowserTab, css, open_tab, wait }
-import ../playing { advice, area_of, figures, painted, play, stars_in_book }
+import ../playing { advice, area_of, figures, painted, play, stars_in_book, wipe }
 
 with test_tabs
 
@@ -12,7 +12,7 @@ test "a match ends the job by itself, and a word typed after it is ignored" {
   play(tab, "mono zebra")
   expect verdict(tab) == ["3 of 3 stars", "A masterwork", "Every color matches, in 1 word."]
   expect figures(tab) == ["1", "2", "0"]
-  expect tab.texts(css("#played li")) == ["mono"]
+  expect tab.texts(css("#played li")) == ["mono"] and tab.count(css("#tally")) == 0
   expect tab.texts(css("#recipe li")) == []
   tab.click("How the customer's bar was made")
   expect tab.texts(css("#recipe li")) == ["moon"]
@@ -171,4 +171,21 @@ test "the price of the customer's words is given first, and the lost star shows 
   expect notice.y + notice.height <= 800.0  // It's in view without scrolling.
   tab.click("How to play")
   expect tab.has_text(css("dialog"), "earns two stars at most, even a fresh one.")
+}
+
+test "the verdict and the copied result count the wipes, and the copy doesn't say where they were" {
+  set_time_limit(120s)
+  (wipes, stars, tally) =
+    each(("M-P", "★★★", "2 words, 1 wipe, par 2"), ("M N-O", "★☆☆", "2 words, 2 wipes, par 2"))
+  tab = open_tab("/")
+  play(tab, "no")
+  for letters in wipes.words() { wipe(tab, letters) }
+  play(tab, "moon")
+  if tab.is_visible("Hand it over") { tab.click("Hand it over") }
+  expect tab.texts(css("#tally")) == [tally]
+  tab.click("Copy result")
+  lines = (tab.copied() else panic("nothing was copied")).lines()
+  expect lines[0] == "Tempering the Alphabet {stars} {tally}"
+  expect lines[1..3].all(line => line.char_count() == 13)
+  expect lines.size == 4 and lines[3].ends_with("/?order=astronomer")
 }
