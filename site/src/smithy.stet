@@ -2,8 +2,10 @@
 import locale
 import router
 import storage
+import ./paint/cloth { Steam, seconds_of_steam }
 import ./paint/firing { Firing }
 import ./rules/rag { Mark, Refusal }
+import ./rules/steel { Stretch }
 import ./shop/ledger { Ledger, Step }
 import ./shop/remarks
 import ./shop/ticket { Ticket }
@@ -26,6 +28,7 @@ pub var refusal: Text? = none
 
 // The latest turn, for as long as it's being shown.
 pub var replay: Firing? = none
+pub var steam: Steam? = none
 
 pub live shows_verdict = @work.is_finished() and @replay is none
 pub live spelling = @typed.trim().lower_ascii()
@@ -133,6 +136,7 @@ pub fn wipe() {
 
   if not carry_out(:wipe(stretch)) { return }
   stop_showing_turn()
+  show_wipe(stretch)
   Window.focus("word")
 }
 
@@ -151,6 +155,7 @@ pub fn fire() {
   }
 
   show_turn(Firing { before, word: word.text })
+  if marked is some(stretch) { show_wipe(stretch) }
   set_typed("")
 }
 
@@ -160,7 +165,7 @@ action show_turn(turn: Firing) {
 
   sound.ring_word(turn.word)
   @replay = none
-  if Window.matches_media("(prefers-reduced-motion: reduce)") { return }
+  if wants_less_motion() { return }
   @replay = turn
   start = await Window.next_frame()
   while @replay?.is_over() == false {
@@ -171,10 +176,31 @@ action show_turn(turn: Firing) {
   @replay = none
 }
 
+action show_wipe(stretch: Stretch) {
+  restart if running
+
+  sound.hiss()
+  @steam = none
+  if wants_less_motion() { return }
+  start = await Window.next_frame()
+  var age = 0.0
+  while age < 1.0 {
+    @steam = Steam { stretch, age }
+    now = await Window.next_frame()
+    age = (now - start) / 1000.0 / seconds_of_steam
+  }
+
+  @steam = none
+}
+
+fn wants_less_motion() -> Bool { Window.matches_media("(prefers-reduced-motion: reduce)") }
+
 fn stop_showing_turn() {
   show_turn.stop()
+  show_wipe.stop()
   sound.hush()
   @replay = none
+  @steam = none
 }
 
 pub fn hand_over() {

@@ -1,6 +1,9 @@
 // The bar rings as the torch reaches each letter, low at A and high at Z, so every word has a tune.
+// The rag hisses.
 import browser
+import random
 import storage
+import ./paint/cloth { seconds_of_steam }
 import ./paint/firing { seconds_per_letter, travel_share }
 
 // Any notes of a pentatonic scale sound well together. These are semitones from its root.
@@ -13,7 +16,7 @@ pub live is_on = not @muted.value
 // A browser allows sound only after a click or a key press, so this is made for the first word.
 var audio: AudioContext? = none
 
-// The notes of the latest word all pass through here, so that they can be cut off together.
+// The sounds of the latest turn all pass through here, so that they can be cut off together.
 var tune: GainNode? = none
 
 pub fn toggle() {
@@ -28,9 +31,14 @@ pub fn ring_word(word: Str) {
   if @is_on { Speaker.ring(word) }
 }
 
+pub fn hiss() {
+  if @is_on { Speaker.hiss() }
+}
+
 // This is a port so that a test can tell when the page makes a sound.
 pub port Speaker {
   ring(word: Str)
+  hiss()
   hush()
 }
 
@@ -38,6 +46,7 @@ pub data WebAudio {}
 
 pub WebAudio is Speaker {
   fn ring(self, word: Str) { start_tune(word) }
+  fn hiss(self) { start_hiss() }
   fn hush(self) { stop_tune() }
 }
 
@@ -49,14 +58,40 @@ fn stop_tune() {
   @tune = none
 }
 
-fn start_tune(word: Str) {
+fn open_output() -> GainNode? {
+  if @tune is some(output) { return output }
   if @audio is none and window.supports("AudioContext") { @audio = AudioContext() }
-  context = @audio else return
+  context = try @audio
   output = GainNode(context)
   output.connect(context.destination)
   @tune = output
+  output
+}
+
+// White noise with its low notes taken out, which dies away with the steam.
+fn start_hiss() {
+  output = open_output() else return
+  context = output.context
+  length = (context.sample_rate * seconds_of_steam).round().to_int() else panic("a rate is finite")
+  var rng = random.new(0)
+  samples = List.filled_by(length, at => {
+    age = F64(at) / F64(length)
+    F32((rng.float() - 0.5) * 0.3 * min(age * 40.0, 1.0) * (1.0 - age).pow(3.0))
+  })
+
+  buffer = AudioBuffer(length: length, sample_rate: context.sample_rate)
+  buffer.copy_to_channel(Float32Array(samples), 0)
+  noise = AudioBufferSourceNode(context, buffer: buffer)
+  filter = BiquadFilterNode(context, type: :highpass, frequency: 3000)
+  noise.connect(filter)
+  filter.connect(output)
+  noise.start()
+}
+
+fn start_tune(word: Str) {
+  output = open_output() else return
   for turn, letter in word.bytes {
-    start = context.current_time + (F64(turn) + travel_share) * seconds_per_letter
+    start = output.context.current_time + (F64(turn) + travel_share) * seconds_per_letter
     strike(output, start, pitch(letter - 'a'), 0.12)
 
     // A steel bar's first overtone is at this multiple of its note.

@@ -1,5 +1,6 @@
-// Paints the stretch that's marked for the rag.
+// Paints the stretch that's marked for the rag, and the steam that a wipe raises.
 import browser
+import math { pi }
 import ../rules/steel { Stretch }
 import ./brush
 import ./color { Color }
@@ -22,4 +23,22 @@ pub fn paint_mark(pen: CanvasRenderingContext2D, area: Area, stretch: Stretch, t
   pen.text_align = :center
   pen.fill_style = color.soot.css()
   pen.fill_text(stretch.letters(), middle, tag.middle() + 1.0)
+}
+
+pub const seconds_of_steam = 1.2
+const puffs_per_letter = 6
+
+// `age` goes from 0 as the rag touches the bar to 1 as the last puff fades.
+pub data Steam { stretch: Stretch, age: F64 }
+
+pub fn paint_steam(pen: CanvasRenderingContext2D, bar_row: Row, steam: Steam) {
+  source = bar_row.over(steam.stretch)
+  thickness = 0.45 * (steam.age.sqrt() * pi).sin()
+  for puff in 0..puffs_per_letter * steam.stretch.length() {
+    rise = steam.age * source.height * (0.6 + 2.4 * brush.scatter(puff + 40))
+    drift = rise * 0.5 * (brush.scatter(puff + 80) - 0.5)
+    x = source.left + source.width * brush.scatter(puff) + drift
+    radius = bar_row.cell_width() * 0.7 + rise * 0.3
+    brush.glow(pen, x, source.middle() - rise, radius, color.chalk, thickness)
+  }
 }

@@ -3,7 +3,7 @@ import browser
 import ../rules/job
 import ../rules/steel { Bar, Stretch }
 import ./brush
-import ./cloth
+import ./cloth { Steam }
 import ./color
 import ./firing { Frame }
 import ./flame
@@ -14,7 +14,15 @@ import ./metal
 
 // `aim` has the letters that have been typed, but not yet fired. They're forecast on `bar`, which
 // is ahead of `frame` while a turn is being shown, and has had any wipe that's marked and allowed.
-pub data Scene { sample: Bar, bar: Bar, frame: Frame, aim: Text, mark: Stretch?, can_wipe: Bool }
+pub data Scene {
+  sample: Bar,
+  bar: Bar,
+  frame: Frame,
+  aim: Text,
+  mark: Stretch?,
+  can_wipe: Bool,
+  steam: Steam?,
+}
 
 pub fn paint(pen: CanvasRenderingContext2D, area: Area, scene: Scene) {
   paint_gauge(pen, area.gauge_row(), scene)
@@ -27,6 +35,7 @@ pub fn paint(pen: CanvasRenderingContext2D, area: Area, scene: Scene) {
 
   flame.paint_torch(pen, area.bar_row(), area.height, scene.frame.torch)
   flame.paint_doses(pen, area.bar_row(), scene.aim)
+  if scene.steam is some(steam) { cloth.paint_steam(pen, area.bar_row(), steam) }
 }
 
 fn paint_gauge(pen: CanvasRenderingContext2D, row: Row, scene: Scene) {

@@ -40,6 +40,7 @@ view Forge() {
     aim: smithy.spelling,
     mark: smithy.mark.stretch(),
     can_wipe: smithy.can_wipe,
+    steam: smithy.steam,
   }
 
   fn start_press(pointer: PointerEvent) {
