@@ -134,9 +134,9 @@ h1 {
 
 .rag { display: flex; flex: none; align-items: center; gap: 0.3rem; max-width: 100% }
 .rag :is(select, button) { height: 2.75rem }
-.rag select { width: 4.75rem; min-width: 0; padding-inline: 0.5rem 1.6rem }
-.rag button:not(.icon) { color: var(--water) }
-#wipes-left { width: 4.5rem; color: var(--water); line-height: 1.1 }
+.rag select { width: auto; min-width: 0; padding-inline: 0.5rem 1.6rem }
+.rag button:not(.icon) { padding-inline: 0.7rem; color: var(--water) }
+#wipes-left { flex: 0 99 5rem; min-width: 3.2rem; color: var(--water); line-height: 1.1 }
 
 .tools {
   display: flex;

@@ -19,7 +19,7 @@ pub fn play(tab: BrowserTab, words: Str) {
 pub fn mark(tab: BrowserTab, letters: Str) {
   (from, to) = letters.cut('-')
   tab.type("Mark from", from)
-  tab.type("Mark to", to else "To")
+  tab.type("Mark to", to else from)
 }
 
 pub fn wipe(tab: BrowserTab, letters: Str) {

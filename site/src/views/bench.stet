@@ -158,7 +158,8 @@ view Rag() {
 // The browser's own list takes a typed letter, and has large rows on a phone.
 view EndPicker(label: Str, place: Place?, on.pick: Place?, ...select) {
   <select value={place} on.change={on.pick(value)} ...>
-    <option value="">{label}</option>
+    // If this could be picked, a typed F or T might land on it.
+    <option value="" disabled>{label}</option>
     for choice in 0..segment_count { <option value="{choice}">"{letter_at(choice)}"</option> }
   </select>
 }

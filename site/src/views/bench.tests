@@ -163,3 +163,12 @@ test "the astronomer's bar is wiped and finished by touch, and scrolling marks n
   wait(4s)
   expect tab.is_visible("A masterwork") and played(tab) == ["no", "wipe M–P", "moon"]
 }
+
+test "typing F or T in a picker picks that letter, and not its label" {
+  tab = open_tab("/")
+  tab.set_reduced_motion(true)
+  mark(tab, "V-W")
+  tab.press_in("Mark from", "f")
+  tab.press_in("Mark to", "t")
+  expect advice(tab).starts_with("F–T is too long")
+}
