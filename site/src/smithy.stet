@@ -4,6 +4,7 @@ import router
 import storage
 import ./paint/cloth { Steam, seconds_of_steam }
 import ./paint/firing { Firing }
+import ./rules/hint
 import ./rules/rag { Mark, Refusal }
 import ./rules/steel { Stretch }
 import ./shop/ledger { Ledger, Step }
@@ -148,12 +149,7 @@ pub fn fire() {
   }
 
   (marked, before) = (@mark.stretch(), copy @ready_bar)
-  if not carry_out(
-    if marked is some(stretch) { :wipe_and_fire(stretch, word) } else { :fire(word) }
-  ) {
-    return
-  }
-
+  if not carry_out(Step.firing(word, marked)) { return }
   show_turn(Firing { before, word: word.text })
   if marked is some(stretch) { show_wipe(stretch) }
   set_typed("")
@@ -210,14 +206,15 @@ pub fn hand_over() {
 
 pub fn open_recipe() { apply(:open_recipe) }
 
-// The hint goes in the field, so that the player sees what it would do before firing it.
+// The hint goes in the field and the mark, so the player sees what it would do before firing it.
 pub fn ask_for_hint() {
   apply(:ask_for_hint)
-  word = @work.way.first() else {
+  offered = hint.offer(@work) else {
     @refusal = remarks.no_hint(@work)
     return
   }
 
-  set_typed(word.text)
+  set_typed(offered.word.text)
+  set_mark(Mark { from: offered.mark?.first, to: offered.mark?.last })
   Window.focus("word")
 }

@@ -27,6 +27,15 @@ pub fn strokes(text: Str) -> List<Stroke> {
   })
 }
 
+pub fn spelled(made: [Stroke]) -> Text {
+  made
+    .map(one => match one {
+      :word(word) => word.text
+      :wipe(stretch) => stretch.letters()
+    })
+    .join(" ")
+}
+
 // A job on the order that `recipe` makes, once the strokes of `played` have been tried on it.
 pub fn job_after(recipe: Str, played: Str) -> Job {
   var job = Job(Order(words(recipe)))

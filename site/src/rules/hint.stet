@@ -1,15 +1,21 @@
-// Gives a hint, which is the first word of a way to a perfect match.
+// Gives a hint, which is the first word of a way to a perfect match, with any wipe before it.
 import ../words/dictionary { Word }
 import ./job { Job }
 import ./search
-import ./steel { Place }
+import ./steel { Place, Stretch }
 import ./stroke { Stroke, worked }
 
-// An unfinished job is owed a hint if it's along the customer's words, or one or two would do.
+// The job is along the customer's words, with no wipe, or one or two words would do.
+spec fn needs_no_wipe(work: Job) -> Bool {
+  stroke.of_words(work.order.recipe).starts_with(work.played)
+    or search.has_short_way(work.bar, work.order.sample.pattern())
+}
+
+// An unfinished job is owed a hint then, and also if one wipe and then one word would do.
 pub spec fn is_owed(work: Job) -> Bool {
   not work.is_finished()
-    and (stroke.of_words(work.order.recipe).starts_with(work.played)
-      or search.has_short_way(work.bar, work.order.sample.pattern()))
+    and (needs_no_wipe(work)
+      or search.has_wiped_way(work.bar, work.order.sample.pattern(), work.wipes_left()))
 }
 
 // The job gets a way if one can be found. The next word of that way is the hint.
@@ -20,24 +26,40 @@ pub fn give(edit work: Job) {
   // A way that's been offered is kept to, and a hint that offers nothing costs nothing.
   claim if work.way.is_empty() or not old work.way.is_empty() { identical(work, old work) }
   claim if is_owed(old work) { not work.way.is_empty() }
+  claim if needs_no_wipe(old work) and old work.way.is_empty() {
+    every made in work.way { made is :word(_) }
+  }
 
   if work.is_finished() or not work.way.is_empty() { return }
   if stroke.of_words(work.order.recipe).starts_with(work.played) {
-    rest: List<Word> = work.order.recipe[work.played.size..]
+    rest = stroke.of_words(work.order.recipe[work.played.size..])
     work.note_way(rest)
-  } else if search.find_way(work.bar, work.order.sample.pattern()) is some(way) {
+  } else if search.find_way(work.bar, work.order.sample.pattern(), work.wipes_left()) is some(way) {
     work.note_way(way)
+  }
+}
+
+// A word, and the stretch to wipe just before it.
+pub data Offer { mark: Stretch?, word: Word }
+
+pub fn offer(work: Job) -> Offer? {
+  claim (result is none) == work.way.is_empty()
+
+  match work.way {
+    [:word(word), ..] => Offer { mark: none, word }
+    [:wipe(stretch), :word(word), ..] => Offer { mark: stretch, word }
+    else => none
   }
 }
 
 // No word of a hint's way overheats a letter, and there's no way where one is overheated already.
 pub proof fn does_no_harm(work: Job, place: Place, taken: Size) {
   require not work.way.is_empty() and taken <= work.way.size
-  require never_overflows(work.played + stroke.of_words(work.way))
-  claim Int(worked(work.played + stroke.of_words(work.way[..taken])).temper(place))
+  require never_overflows(work.played + work.way)
+  claim Int(worked(work.played + work.way[..taken]).temper(place))
     <= Int(work.order.sample.temper(place))
 
-  colors_stay(work.played + stroke.of_words(work.way), work.played.size + taken, place)
+  colors_stay(work.played + work.way, work.played.size + taken, place)
 }
 
 spec fn never_overflows(strokes: [Stroke]) -> Bool {

@@ -1,11 +1,11 @@
 import ../shop/customers { Customer }
-import ./helpers { job_after }
+import ./helpers { job_after, spelled, strokes }
 
 fn way_given(recipe: Str, played: Str) -> Text {
   var work = job_after(recipe, played)
   give(edit work)
   expect work.has_had_help() == not work.way.is_empty()
-  work.way.map(word => word.text).join(" ")
+  spelled(work.way)
 }
 
 test "hints follow the recipe for as long as the player does" {
@@ -19,7 +19,7 @@ test "a player who has left the recipe isn't given its next word" {
 }
 
 test "there's no hint where no words would do, or on a finished bar" {
-  expect way_given("moon", each("no", "moon")) == ""
+  expect way_given("moon", each("no L Q N", "moon")) == ""
 }
 
 test "there's no hint once a letter is overheated, though some word would get closer" {
@@ -39,10 +39,38 @@ test "once a hint has offered a word, hints alone end in a perfect match" (
   work.play(:word(harmless[Int(pick) * 7919 % harmless.size]))
   give(edit work)
   was_offered = not work.way.is_empty()
-  while work.way.first() is some(word) {
-    work.play(:word(word))
+  while work.way.first() is some(next) {
+    work.play(copy next)
     give(edit work)
   }
 
   expect work.is_match() or not was_offered
+}
+
+test "a way has a wipe where one is needed, and none where two words would do" {
+  expect way_given("moon", each("no", "no L Q")) == "P moo"
+  expect way_given("clock noon", "clock N-O") == "coo noon"
+}
+
+test "the hint's own wipe keeps to its way, and after any other it looks afresh" {
+  (wiped, kept, next) = each(("P", "moo", "moo"), ("A", "P moo", "P moo"), ("M-P", "", "mono"))
+  var work = job_after("moon", "no")
+  give(edit work)
+  work.play(strokes(wiped)[0])
+  expect spelled(work.way) == kept
+  give(edit work)
+  expect spelled(work.way) == next
+}
+
+test "a way isn't taken if it has a wipe that would be refused, or that no hint could offer" {
+  (played, way) = each(
+    ("no", "L-Q moon"),
+    ("no L Q M", "N-P moon"),
+    ("no", "M-N O-P moon"),
+    ("no", "P moo O"),
+    ("", "A moon"),
+  )
+  var work = job_after("moon", played)
+  work.note_way(strokes(way))
+  expect work == job_after("moon", played)
 }

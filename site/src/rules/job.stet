@@ -1,9 +1,8 @@
 // One attempt at an order: the words and wipes so far, the bar that they've made, and its grade.
-import ../words/dictionary { Word }
 import ./order { Order }
 import ./rag { Refusal, wipes_per_bar }
 import ./steel { Bar, Place, Stretch, segment_count }
-import ./stroke { Stroke, can_be_played, fills, worked }
+import ./stroke { Stroke, can_be_played, fills, is_way, worked }
 
 // A bar with no more than this many wrong letters still earns a star.
 pub const near_miss = 3
@@ -36,7 +35,7 @@ pub type Job {
   pub readonly bar: Bar,
   pub readonly help: Help,
   // What's left of the way that a hint began. Searching afresh at each step might lose it.
-  pub readonly way: List<Word> = [],
+  pub readonly way: List<Stroke> = [],
   is_handed_over: Bool = false,
 }
   // Nothing but the played words and wipes ever touches the bar.
@@ -50,8 +49,7 @@ pub type Job {
     or @is_handed_over
     or every place: Place { @bar.temper(place) == @order.sample.temper(place) }
   // A hint's way ends in a perfect match, and has been paid for.
-  claim @way.is_empty()
-    or (fills(@order, @played + stroke.of_words(@way)) and @help == :before_finish)
+  claim @way.is_empty() or (is_way(@order, @played, @way) and @help == :before_finish)
   // A finished job has none.
   claim @way.is_empty() or not (@is_handed_over or fills(@order, @played))
   // Whatever is done to a job, it keeps its order, its strokes, its help and its colors.
@@ -130,16 +128,15 @@ pub fn Job.play(edit self, made: Stroke) {
   claim @help == old @help and @is_handed_over == old @is_handed_over
   claim if old @takes(made) { @played == old @played + [made] } else { identical(self, old self) }
 
-  // A hint's word finishes the bar, or leaves a shorter way to go.
-  claim if made is :word(word) and (old @way).first() == word {
+  // A hint's word or wipe finishes the bar, or leaves a shorter way to go.
+  claim if (old @way).first() == made {
     @is_match() or (@way == (old @way)[1..] and not @way.is_empty())
   }
 
   if not @takes(made) { return }
   @bar = made.made_on(@bar)
   @played.push(made)
-  is_on_way =
-    made is :word(word) and @way.first() == word and @bar.pattern() != @order.sample.pattern()
+  is_on_way = @way.first() == made and @bar.pattern() != @order.sample.pattern()
   if is_on_way { _ = @way.remove(0) } else { @way.clear() }
 }
 
@@ -178,15 +175,19 @@ pub fn Job.note_help(edit self) {
 }
 
 // Takes a hint's way, from a search or from saved text, if it does finish the bar.
-pub fn Job.note_way(edit self, way: [Word]) {
-  claim if not old @is_finished() and fills(@order, @played + stroke.of_words(way)) {
+pub fn Job.note_way(edit self, way: [Stroke]) {
+  claim if not old @is_finished() and is_way(@order, @played, way) {
     identical(self, Job { ..old self, way, help: :before_finish }) and not way.is_empty()
   } else {
     identical(self, old self)
   }
 
   if way.is_empty() or @is_finished() { return }
-  if stroke.try_out(@played + stroke.of_words(way))?.pattern() != @order.sample.pattern() { return }
+  for at, made in way {
+    if made is :wipe(_) and way.get(at + 1) is not some(:word(_)) { return }
+  }
+
+  if stroke.try_out(@played + way)?.pattern() != @order.sample.pattern() { return }
   @note_help()
   @way = way
 }

@@ -1,6 +1,8 @@
-// Looks for words that would give a bar the wanted colors.
+// Looks for words and wipes that would give a bar the wanted colors.
 import ../words/dictionary { Word }
-import ./steel { Bar, Place, segment_count }
+import ./rag { longest_wipe }
+import ./steel { Bar, Place, Stretch, segment_count }
+import ./stroke { Stroke }
 import ./temper { Temper }
 
 // The long search looks this many words ahead. After each, it follows up only the best few bars,
@@ -28,19 +30,42 @@ pub spec fn has_short_way(bar: Bar, wanted: Pattern) -> Bool {
   }
 }
 
-spec fn is_short_way(bar: Bar, wanted: Pattern, way: [Word]) -> Bool {
-  (way.size == 1 and finishes(bar, wanted, way[0]))
-    or (way.size == 2 and finish_together(bar, wanted, way[0], way[1]))
+spec fn is_short_way(bar: Bar, wanted: Pattern, way: [Stroke]) -> Bool {
+  match way {
+    [:word(only)] => finishes(bar, wanted, only)
+    [:word(first), :word(second)] => finish_together(bar, wanted, first, second)
+    else => false
+  }
 }
 
-pub fn find_way(bar: Bar, wanted: Pattern) -> List<Word>? {
-  // It never misses a way of one word or two.
-  claim if has_short_way(bar, wanted) { result is some(way) and is_short_way(bar, wanted, way) }
+pub spec fn has_wiped_way(bar: Bar, wanted: Pattern, wipes_left: Int) -> Bool {
+  any stretch: Stretch {
+    rag.allows(bar, wipes_left, stretch)
+      and any word: Word { finishes(bar.wiped(stretch), wanted, word) }
+  }
+}
+
+spec fn is_wiped_way(bar: Bar, wanted: Pattern, wipes_left: Int, way: [Stroke]) -> Bool {
+  way is [:wipe(stretch), :word(word)]
+    and rag.allows(bar, wipes_left, stretch)
+    and finishes(bar.wiped(stretch), wanted, word)
+}
+
+pub fn find_way(bar: Bar, wanted: Pattern, wipes_left: Int) -> List<Stroke>? {
+  // It never misses a way of one word or two, or failing that, of one wipe and one word.
+  claim if has_short_way(bar, wanted) {
+    result is some(way) and is_short_way(bar, wanted, way)
+  } else if has_wiped_way(bar, wanted, wipes_left) {
+    result is some(way) and is_wiped_way(bar, wanted, wipes_left, way)
+  }
 
   if is_spoiled(bar, wanted) { return none }
   flames = usable_flames(wanted)
+  sieve = Sieve(bar, wanted, flames)
   proof only_usable_words_finish(bar, wanted)
-  short_way(bar, wanted, flames) else long_way(bar, wanted, flames)
+  sieve.short_way(bar, wanted)
+    else sieve.wiped_way(bar, wanted, wipes_left)
+    else long_way(bar, wanted, flames)
 }
 
 fn is_spoiled(bar: Bar, wanted: Pattern) -> Bool {
@@ -122,22 +147,61 @@ fn color_after(bar: Bar, place: Place, gain: Nearby) -> Temper {
 }
 
 // Tries every word, and then every pair of words.
-fn short_way(bar: Bar, wanted: Pattern, flames: [Flame]) -> List<Word>? {
+fn Sieve.short_way(self, bar: Bar, wanted: Pattern) -> List<Stroke>? {
   claim if result is some(way) { is_short_way(bar, wanted, way) }
   claim if result is none {
-    none_finishes(bar, wanted, flames)
-      and every first in flames { none_finishes(bar.after(first.word.text), wanted, flames) }
+    none_finishes(bar, wanted, @flames)
+      and every first in @flames { none_finishes(bar.after(first.word.text), wanted, @flames) }
   }
 
-  sieve = Sieve(bar, wanted, flames)
-  if sieve.last_word(bar, wanted) is some(word) { return [word] }
-  for first in flames {
-    if sieve.last_word(bar.after(first.word.text), wanted) is some(word) {
-      return [first.word, word]
+  if @last_word(bar, wanted) is some(word) { return [:word(word)] }
+  for first in @flames {
+    if @last_word(bar.after(first.word.text), wanted) is some(word) {
+      return [:word(first.word), :word(word)]
     }
   }
 
   none
+}
+
+// Tries every wipe with every word after it, from the shortest wipes to the longest.
+fn Sieve.wiped_way(self, bar: Bar, wanted: Pattern, wipes_left: Int) -> List<Stroke>? {
+  claim if result is some(way) { is_wiped_way(bar, wanted, wipes_left, way) }
+  claim if result is none {
+    every stretch: Stretch { @is_no_use(bar, wanted, wipes_left, stretch) }
+  }
+
+  for reach in 0..longest_wipe {
+    invariant every tried: Stretch {
+      tried.last - tried.first >= reach or @is_no_use(bar, wanted, wipes_left, tried)
+    }
+
+    for first in 0..segment_count - reach {
+      invariant every tried: Stretch {
+        tried.last - tried.first != reach
+          or tried.first >= first
+          or @is_no_use(bar, wanted, wipes_left, tried)
+      }
+
+      stretch = Stretch { first, last: first + reach }
+      if rag.refusal(bar, wipes_left, stretch) is not none { continue }
+      if @last_word(bar.wiped(stretch), wanted) is some(word) {
+        return [:wipe(stretch), :word(word)]
+      }
+    }
+  }
+
+  none
+}
+
+spec fn Sieve.is_no_use(
+  self,
+  bar: Bar,
+  wanted: Pattern,
+  wipes_left: Int,
+  stretch: Stretch,
+) -> Bool {
+  not rag.allows(bar, wipes_left, stretch) or none_finishes(bar.wiped(stretch), wanted, @flames)
 }
 
 spec fn none_finishes(bar: Bar, wanted: Pattern, flames: [Flame]) -> Bool {
@@ -205,12 +269,12 @@ fn Flame.gives_colors(self, bar: Bar, wanted: Pattern, places: [Place]) -> Bool 
 data Trial { words: List<Word>, bar: Bar }
 
 // A beam search, which may miss a way.
-fn long_way(bar: Bar, wanted: Pattern, flames: [Flame]) -> List<Word>? {
+fn long_way(bar: Bar, wanted: Pattern, flames: [Flame]) -> List<Stroke>? {
   var trials: List<Trial> = [Trial { words: [], bar }]
   for _ in 0..most_words {
     trials = best_next(trials, wanted, flames)
     for trial in trials {
-      if trial.bar.pattern() == wanted { return trial.words }
+      if trial.bar.pattern() == wanted { return stroke.of_words(trial.words) }
     }
   }
 

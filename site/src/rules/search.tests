@@ -4,15 +4,17 @@ import ../shop/ticket { Ticket }
 import ./helpers { job_after }
 import ./job { Job }
 
-fn way_for(work: Job) -> List<Word>? { find_way(work.bar, work.order.sample.pattern()) }
+fn way_for(work: Job) -> List<Stroke>? {
+  find_way(work.bar, work.order.sample.pattern(), work.wipes_left())
+}
 
-fn is_match_after(take work: Job, way: [Word]) -> Bool {
-  for word in way { work.play(:word(word)) }
+fn is_match_after(take work: Job, way: [Stroke]) -> Bool {
+  for made in way { work.play(made) }
   work.is_match()
 }
 
 test "there's no way past an overheated letter, or where no words would do" {
-  expect way_for(job_after("moon", each("moons", "zoo", "no"))) is none
+  expect way_for(job_after("moon", each("moons", "zoo", "no L Q N"))) is none
 }
 
 test "a way has one word or two if it can, and otherwise more" {
@@ -32,20 +34,42 @@ test "any order's last two words can be made up for in two" (first: u16, second:
   expect way.size <= 2 and is_match_after(work, way)
 }
 
+test "whatever one wipe and one word make of a bar, a way of two strokes is found" (
+  first: u16,
+  second: u16,
+  reach: u8,
+) {
+  set_time_limit(120s)
+  listed = dictionary.all_words()
+  [opening, closing] = [first, second].map(pick => listed[Int(pick) * 7919 % listed.size].text)
+    else panic("there are two")
+  start = Int(opening[0] - 'a')
+  var bar = Bar().after(opening)
+  wanted = bar.wiped(Stretch.between(start, min(start + reach % 5, 25))).after(closing).pattern()
+  way = find_way(bar, wanted, 1) else panic("there's a way")
+  for made in way { bar = made.made_on(bar) }
+  expect way.size <= 2 and bar.pattern() == wanted
+}
+
 // README.md gives this figure.
 test "after one harmless word, nearly every daily order of 2027 has a way" {
   set_time_limit(120s)
   first = time.Date { year: 2027, month: 1, day: 1 }
-  var rng = random.new(1), found = 0
+  var rng = random.new(1), found = 0, found_without_wipes = 0
   for day in first.through(time.Date { year: 2027, month: 12, day: 31 }) {
     var work = Job(Ticket.daily(day).order())
     harmless = usable_flames(work.order.sample.pattern())
     work.play(:word(harmless[rng.below(harmless.size)].word))
     expect not work.fits().has(:over)
+    if find_way(work.bar, work.order.sample.pattern(), 0) is some(dry) {
+      expect stroke.wipe_count(dry) == 0 and is_match_after(work, dry)
+      found_without_wipes += 1
+    }
+
     way = way_for(work) else continue
     expect is_match_after(work, way)
     found += 1
   }
 
-  expect found == 360
+  expect (found_without_wipes, found) == (360, 360)
 }

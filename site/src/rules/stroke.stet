@@ -43,6 +43,14 @@ pub spec fn can_be_played(order: Order, strokes: [Stroke]) -> Bool {
   wipes_are_allowed(strokes) and every at in 0..strokes.size { not fills(order, strokes[..at]) }
 }
 
+// After `played`, the way ends in a match with no wipe refused. A hint has room for one wipe before
+// its word, so each of the way's wipes has a word straight after it.
+pub spec fn is_way(order: Order, played: [Stroke], way: [Stroke]) -> Bool {
+  fills(order, played + way)
+    and wipes_are_allowed(played + way)
+    and every at in 0..way.size { way[at] is :word(_) or way.get(at + 1) is some(:word(_)) }
+}
+
 // The bar that these strokes make, or none if the rag refuses one of them.
 pub fn try_out(strokes: [Stroke]) -> Bar? {
   claim (result is not none) == wipes_are_allowed(strokes)

@@ -41,13 +41,13 @@ fn Entry.of(work: Job, best: Stars) -> Entry {
     was_helped_later: work.help == :after_finish,
     is_finished: work.is_finished(),
     best,
-    way: work.way.map(word => word.text),
+    way: texts_of(work.way),
   }
 }
 
 fn Entry.job(self, order: Order) -> Job {
   var work = Job.after_strokes(order, strokes_of(@played), is_helped: @was_helped)
-  work.note_way(@way.filter_map(text => dictionary.find(text)))
+  work.note_way(strokes_of(@way))
   if @is_finished { work.hand_over() }
   if @was_helped_later { work.note_help() }
   work
@@ -162,6 +162,11 @@ pub type Step =
   | open_recipe
   | take_fresh_bar
 
+// What Fire does with a word and any mark.
+pub fn Step.firing(word: Word, mark: Stretch?) -> Step {
+  if mark is some(stretch) { :wipe_and_fire(stretch, word) } else { :fire(word) }
+}
+
 fn Step.stretch(self) -> Stretch? {
   match self {
     :wipe(stretch) | :wipe_and_fire(stretch, _) => stretch
@@ -235,13 +240,17 @@ pub fn Ledger.apply(edit self, slip: Ticket, step: Step) -> ignorable Refusal? {
 
   claim if step is :ask_for_hint and hint.is_owed(was) { not @resume(slip).way.is_empty() }
 
-  // Once a hint has offered a word, hints keep to its way, which gets shorter until the bar
-  // matches.
-  claim if was.way.first() is some(offered) {
+  // Once a hint has offered something, hints keep to its way, which gets shorter until the bar
+  // matches. After any other wipe, they look afresh.
+  claim if hint.offer(was) is some(offered) {
+    rest = was.way[if offered.mark is none { 1 } else { 2 }..]
     match step {
       :open | :ask_for_hint => @resume(slip).way == was.way
-      :fire(word) if word == offered =>
-        @resume(slip).is_match() or (was.way.size > 1 and @resume(slip).way == was.way[1..])
+      :wipe(stretch) if stretch == offered.mark =>
+        @resume(slip).way == was.way[1..] and was.way.size > 1
+      :wipe(_) if result is none => @resume(slip).way.is_empty()
+      _ if step == Step.firing(offered.word, offered.mark) =>
+        @resume(slip).is_match() or (@resume(slip).way == rest and not rest.is_empty())
       else => true
     }
   }

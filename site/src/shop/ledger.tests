@@ -1,4 +1,4 @@
-import ../rules/helpers { job_after, stretch_of, words }
+import ../rules/helpers { job_after, stretch_of, strokes, words }
 import ../rules/steel { Bar }
 
 const astronomer = Ticket.book(:astronomer)
@@ -159,9 +159,10 @@ test "once a hint has offered a word, hints alone end in a match, with a reload 
   var book = Ledger()
   book.apply(slip, :fire(harmless else panic("the recipe's first word is harmless")))
   book.apply(slip, :ask_for_hint)
-  promised = book.resume(slip).way.size
+  promised = book.resume(slip).way.count(made => made is :word(_))
   for _ in 0..promised {
-    book.apply(slip, :fire(book.resume(slip).way[0]))
+    offered = hint.offer(book.resume(slip)) else panic("the way goes on")
+    book.apply(slip, Step.firing(offered.word, offered.mark))
     book = from_text(json.encode(book)) else panic("it reads back")
     book.apply(slip, :ask_for_hint)
   }
@@ -174,11 +175,11 @@ test "once a hint has offered a word, hints alone end in a match, with a reload 
 }
 
 test "a saved way is kept to if it finishes the bar, and is otherwise replaced" {
-  (saved, offered) = each(("mono", "mono"), ("zoo", "moon"), ("mnoo", "moon"))
+  (saved, offered) = each(("mono", "mono"), ("zoo", "moon"), ("mnoo", "moon"), ("wipe A-E", "moon"))
   var book = from_text(json.fill(`{"entries":{"astronomer":{"was_hinted":true,"way":[?]}}}`, saved))
     else panic("that's a ledger")
   book.apply(astronomer, :ask_for_hint)
-  expect book.resume(astronomer).way == words(offered)
+  expect book.resume(astronomer).way == strokes(offered)
 }
 
 test "wipes are saved in their places among the words" {

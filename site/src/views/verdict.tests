@@ -1,5 +1,7 @@
-import test_tabs { BrowserTab, css, open_tab, wait }
-import ../playing { advice, area_of, figures, painted, play, stars_in_book, wipe }
+import test_tabs { BrowserTab, css, open_blank_tab, open_tab, wait }
+import ../playing {
+  advice, area_of, figures, is_marked, mark, painted, play, played, stars_in_book, wipe, wipes_left,
+}
 
 with test_tabs
 
@@ -142,6 +144,7 @@ test "a hint with no way to a match offers nothing and is free, and says why" {
   set_time_limit(120s)
   tab = open_tab("/")
   play(tab, "no")
+  for letter in ["L", "Q", "N"] { wipe(tab, letter) }
   tab.click(css("#hint"))
   expect tab.value("Word") == ""
   expect advice(tab) == "No way to a perfect match was found. Asking cost nothing."
@@ -188,4 +191,52 @@ test "the verdict and the copied result count the wipes, and the copy doesn't sa
   expect lines[0] == "Tempering the Alphabet {stars} {tally}"
   expect lines[1..3].all(line => line.char_count() == 13)
   expect lines.size == 4 and lines[3].ends_with("/?order=astronomer")
+}
+
+fn follow_hints(tab: BrowserTab) {
+  tab.set_reduced_motion(true)
+  while tab.is_visible(css("#hint")) {
+    tab.click(css("#hint"))
+    expect tab.value("Word") != ""
+    tab.click("Fire")
+  }
+}
+
+test "a hint marks its wipe, which is carried out by Wipe or by Fire" {
+  set_time_limit(120s)
+  tab = open_tab("/")
+  play(tab, "no")
+  tab.click(css("#hint"))
+  expect advice(tab) == "With P wiped, MOO would finish the order!"
+  tab.click(each("Wipe", "Fire", "Clear the mark"))
+  tab.reload()
+  follow_hints(tab)
+  expect verdict(tab)[0] == "2 of 3 stars" and played(tab) == ["no", "wipe P", "moo"]
+}
+
+test "a hint with no wipe clears the mark, and hints make up for a wipe that they didn't offer" {
+  set_time_limit(120s)
+  tab = open_tab("/?order=clockmaker")
+  play(tab, "clock")
+  mark(tab, "N-O")
+  tab.click(css("#hint"))
+  expect tab.value("Word") == "noon" and not is_marked(tab)
+  wipe(tab, "N-O")
+  follow_hints(tab)
+  expect verdict(tab)[0] == "2 of 3 stars" and played(tab) == ["clock", "wipe N–O", "coo", "noon"]
+}
+
+test "bars, ways and stars that were saved before there was a rag are as they were" {
+  set_time_limit(120s)
+  tab = open_blank_tab()
+  clockmaker = `"clockmaker":{"played":["clock"],"was_hinted":true,"way":["noon"]}`
+  farmer = `"farmer":{"played":["feed"],"is_finished":true,"best":3}`
+  tab.store(:local, "ledger", `{"entries":{` + "{clockmaker},{farmer}" + "}}")
+  tab.visit("/?order=clockmaker")
+  expect played(tab) == ["clock"] and wipes_left(tab) == "3 wipes left"
+  follow_hints(tab)
+  expect verdict(tab)[0] == "2 of 3 stars" and played(tab) == ["clock", "noon"]
+  tab.visit("/?order=farmer")
+  tab.click("Copy result")
+  expect tab.copied()?.starts_with("Tempering the Alphabet ★★★ 1 word, par 2\n") == true
 }
