@@ -63,9 +63,12 @@ pub fn find_way(bar: Bar, wanted: Pattern, wipes_left: Int) -> List<Stroke>? {
   flames = usable_flames(wanted)
   sieve = Sieve(bar, wanted, flames)
   proof only_usable_words_finish(bar, wanted)
+
+  // Words alone get a long search of their own, so that wiped bars can't crowd their way out.
   sieve.short_way(bar, wanted)
     else sieve.wiped_way(bar, wanted, wipes_left)
-    else long_way(bar, wanted, flames)
+    else long_way(bar, wanted, flames, 0)
+    else if wipes_left > 0 { long_way(bar, wanted, flames, wipes_left) } else { none }
 }
 
 fn is_spoiled(bar: Bar, wanted: Pattern) -> Bool {
@@ -265,51 +268,76 @@ fn Flame.gives_colors(self, bar: Bar, wanted: Pattern, places: [Place]) -> Bool 
   bar.after(@word.text).pattern() == wanted
 }
 
-// Some words, and the bar that they'd leave.
-data Trial { words: List<Word>, bar: Bar }
+// Some strokes, and the bar and the wipes that they'd leave.
+data Trial { strokes: List<Stroke>, bar: Bar, wipes_left: Int }
+
+fn Trial.add(edit self, made: Stroke) {
+  @strokes.push(made)
+  @bar = made.made_on(@bar)
+  if made is :wipe(_) { @wipes_left -= 1 }
+}
 
 // A beam search, which may miss a way.
-fn long_way(bar: Bar, wanted: Pattern, flames: [Flame]) -> List<Stroke>? {
-  var trials: List<Trial> = [Trial { words: [], bar }]
+fn long_way(bar: Bar, wanted: Pattern, flames: [Flame], wipes_left: Int) -> List<Stroke>? {
+  var trials: List<Trial> = [Trial { strokes: [], bar, wipes_left }]
   for _ in 0..most_words {
     trials = best_next(trials, wanted, flames)
     for trial in trials {
-      if trial.bar.pattern() == wanted { return stroke.of_words(trial.words) }
+      if trial.bar.pattern() == wanted { return trial.strokes }
     }
   }
 
   none
 }
 
-data Move { trial_index: Int, flame_index: Int, shortfall: Int }
+data Move { trial_index: Int, flame_index: Int, wiped: Stretch?, shortfall: Int }
 
+// The only wipe that's tried before a word is of the letters that it would otherwise overheat.
 fn best_next(trials: [Trial], wanted: Pattern, flames: [Flame]) -> List<Trial> {
   var moves = List<Move>()
   for trial_index, trial in trials {
     if trial_index * flames.size >= most_tries_per_turn { break }
     for flame_index, flame in flames {
-      shortfall = flame.shortfall(trial.bar, wanted) else continue
-      moves.push(Move { trial_index, flame_index, shortfall })
+      wiped = flame.overheats(trial.bar, wanted)
+      if wiped is some(stretch) and rag.refusal(trial.bar, trial.wipes_left, stretch) is not none {
+        continue
+      }
+
+      shortfall = flame.shortfall(trial.bar, wanted, wiped)
+      moves.push(Move { trial_index, flame_index, wiped, shortfall })
     }
   }
 
   moves.sort_by(move => move.shortfall)
   moves.truncate(most_trials)
   moves.map(move => {
-    (trial, word) = (trials[move.trial_index], flames[move.flame_index].word)
-    Trial { words: trial.words + [word], bar: trial.bar.after(word.text) }
+    var trial = trials[move.trial_index]
+    if move.wiped is some(stretch) { trial.add(:wipe(stretch)) }
+    trial.add(:word(flames[move.flame_index].word))
+    trial
   })
 }
 
-// How far from a match this word would leave the bar, or none if it would overheat a letter. A pale
-// letter counts for less as it warms, but for at least its color's heat until it has that color.
-fn Flame.shortfall(self, bar: Bar, wanted: Pattern) -> Int? {
+// The stretch from the first letter that this word would overheat to the last.
+fn Flame.overheats(self, bar: Bar, wanted: Pattern) -> Stretch? {
+  var found: Stretch? = none
+  for place, segment in bar.segments {
+    if Int(temper.at_peak(max(segment.heat + @gains[place], segment.peak))) > Int(wanted[place]) {
+      found = Stretch.between(found?.first else place, place)
+    }
+  }
+
+  found
+}
+
+// How far from a match this word would leave the bar, after any wipe. A pale letter counts for less
+// as it warms, but for at least its color's heat until it has that color.
+fn Flame.shortfall(self, bar: Bar, wanted: Pattern, wiped: Stretch?) -> Int {
   var total = 0
   for place, segment in bar.segments {
-    heat = segment.heat + @gains[place]
-    shade = temper.at_peak(max(heat, segment.peak))
-    if Int(shade) > Int(wanted[place]) { return none }
-    if shade != wanted[place] { total += 2 * wanted[place].starts_at - heat }
+    heat = @gains[place] + if wiped?.has(place) == true { 0 } else { segment.heat }
+    needed = wanted[place].starts_at
+    if max(heat, segment.peak) < needed { total += 2 * needed - heat }
   }
 
   total

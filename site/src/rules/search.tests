@@ -51,8 +51,8 @@ test "whatever one wipe and one word make of a bar, a way of two strokes is foun
   expect way.size <= 2 and bar.pattern() == wanted
 }
 
-// README.md gives this figure.
-test "after one harmless word, nearly every daily order of 2027 has a way" {
+// README.md gives these figures.
+test "after one harmless word, every daily order of 2027 has a way, and nearly all by words alone" {
   set_time_limit(120s)
   first = time.Date { year: 2027, month: 1, day: 1 }
   var rng = random.new(1), found = 0, found_without_wipes = 0
@@ -71,5 +71,5 @@ test "after one harmless word, nearly every daily order of 2027 has a way" {
     found += 1
   }
 
-  expect (found_without_wipes, found) == (360, 360)
+  expect (found_without_wipes, found) == (360, 365)
 }

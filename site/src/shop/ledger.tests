@@ -296,3 +296,24 @@ test "words, wipes and fresh bars agree with a plain model, with a reload at eac
     }
   }
 }
+
+test "hints keep to a long way with wipes, whether those go by Wipe or by Fire" {
+  set_time_limit(120s)
+  (number, start, wipes) =
+    each((109, "rudest", 1), (170, "fruit", 2), (319, "roses", 2), (623, "perils", 2))
+  (slip, wipes_first) = (Ticket.walk_in(number), each(false, true))
+  var book = Ledger()
+  book.apply(slip, :fire(words(start)[0]))
+  book.apply(slip, :ask_for_hint)
+  promised = book.resume(slip).way
+  while hint.offer(book.resume(slip)) is some(offered) {
+    var step = Step.firing(offered.word, offered.mark)
+    if wipes_first and offered.mark is some(stretch) { step = :wipe(stretch) }
+    expect book.apply(slip, step) is none
+    book = from_text(json.encode(book)) else panic("it reads back")
+    book.apply(slip, :ask_for_hint)
+  }
+
+  expect book.resume(slip).played == strokes(start) + promised
+  expect book.resume(slip).wipe_count() == wipes and book.best(slip) == 2
+}
