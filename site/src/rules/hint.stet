@@ -6,7 +6,7 @@ import ./steel { Place, Stretch }
 import ./stroke { Stroke, worked }
 
 // The job is along the customer's words, with no wipe, or one or two words would do.
-spec fn needs_no_wipe(work: Job) -> Bool {
+pub spec fn needs_no_wipe(work: Job) -> Bool {
   stroke.of_words(work.order.recipe).starts_with(work.played)
     or search.has_short_way(work.bar, work.order.sample.pattern())
 }
@@ -33,9 +33,21 @@ pub fn give(edit work: Job) {
   if work.is_finished() or not work.way.is_empty() { return }
   if stroke.of_words(work.order.recipe).starts_with(work.played) {
     rest = stroke.of_words(work.order.recipe[work.played.size..])
+    proof stroke.words_alone(work.order.recipe, work.played + rest)
     work.note_way(rest)
   } else if search.find_way(work.bar, work.order.sample.pattern(), work.wipes_left()) is some(way) {
+    proof short_ways_are_taken(work, way)
     work.note_way(way)
+  }
+}
+
+proof fn short_ways_are_taken(work: Job, way: [Stroke]) {
+  claim if search.is_short_way(work.bar, work.order.sample.pattern(), way) {
+    stroke.is_way(work.order, work.played, way)
+  }
+
+  claim if search.is_wiped_way(work.bar, work.order.sample.pattern(), work.wipes_left(), way) {
+    stroke.is_way(work.order, work.played, way)
   }
 }
 
@@ -44,6 +56,9 @@ pub data Offer { mark: Stretch?, word: Word }
 
 pub fn offer(work: Job) -> Offer? {
   claim (result is none) == work.way.is_empty()
+  claim every stretch: Stretch {
+    (result?.mark == stretch) == (work.way.first() == Stroke.wipe(stretch))
+  }
 
   match work.way {
     [:word(word), ..] => Offer { mark: none, word }

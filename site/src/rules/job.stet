@@ -80,9 +80,20 @@ pub fn Job.new(take order: Order, is_helped: Bool = false) -> Job {
 // Whether the order has had help, which every later bar on it starts with.
 pub fn Job.has_had_help(self) -> Bool { @help != :unused }
 
-pub fn Job.word_count(self) -> Int { @played.count(made => made is :word(_)) }
+pub fn Job.word_count(self) -> Int {
+  // A wipe isn't a word.
+  claim result == @played.size - @played.count(made => made is :wipe(_))
+
+  @played.count(made => made is :word(_))
+}
+
 pub fn Job.wipe_count(self) -> Int { stroke.wipe_count(@played) }
-pub fn Job.wipes_left(self) -> Int { wipes_per_bar - @wipe_count() }
+
+pub fn Job.wipes_left(self) -> Int {
+  claim result >= 0 and result + @played.count(made => made is :wipe(_)) == 3
+
+  wipes_per_bar - @wipe_count()
+}
 
 pub fn Job.fits(self) -> List<Fit> { fits(@bar, @order.sample) }
 
@@ -128,9 +139,11 @@ pub fn Job.play(edit self, made: Stroke) {
   claim @help == old @help and @is_handed_over == old @is_handed_over
   claim if old @takes(made) { @played == old @played + [made] } else { identical(self, old self) }
 
-  // A hint's word or wipe finishes the bar, or leaves a shorter way to go.
+  // A hint's word or wipe finishes the bar, or leaves a shorter way to go. Any other ends the way.
   claim if (old @way).first() == made {
     @is_match() or (@way == (old @way)[1..] and not @way.is_empty())
+  } else if old @takes(made) {
+    @way.is_empty()
   }
 
   if not @takes(made) { return }
@@ -163,6 +176,7 @@ pub fn Job.after_strokes(order: Order, strokes: [Stroke], is_helped: Bool = fals
     job.play(made)
   }
 
+  proof recipe_matches(job)
   job
 }
 
@@ -231,4 +245,8 @@ pub fn Job.stars(self) -> Stars {
 // Every order can be matched, by playing its recipe.
 pub proof fn recipe_matches(job: Job) {
   claim if identical(job.played, stroke.of_words(job.order.recipe)) { job.is_match() }
+
+  if identical(job.played, stroke.of_words(job.order.recipe)) {
+    stroke.words_alone(job.order.recipe, job.played)
+  }
 }

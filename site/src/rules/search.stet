@@ -30,7 +30,7 @@ pub spec fn has_short_way(bar: Bar, wanted: Pattern) -> Bool {
   }
 }
 
-spec fn is_short_way(bar: Bar, wanted: Pattern, way: [Stroke]) -> Bool {
+pub spec fn is_short_way(bar: Bar, wanted: Pattern, way: [Stroke]) -> Bool {
   match way {
     [:word(only)] => finishes(bar, wanted, only)
     [:word(first), :word(second)] => finish_together(bar, wanted, first, second)
@@ -45,7 +45,7 @@ pub spec fn has_wiped_way(bar: Bar, wanted: Pattern, wipes_left: Int) -> Bool {
   }
 }
 
-spec fn is_wiped_way(bar: Bar, wanted: Pattern, wipes_left: Int, way: [Stroke]) -> Bool {
+pub spec fn is_wiped_way(bar: Bar, wanted: Pattern, wipes_left: Int, way: [Stroke]) -> Bool {
   way is [:wipe(stretch), :word(word)]
     and rag.allows(bar, wipes_left, stretch)
     and finishes(bar.wiped(stretch), wanted, word)

@@ -1,6 +1,6 @@
 // A stroke is a word or a wipe, which are the only things that change a bar.
 import ../words/dictionary { Word }
-import ./order { Order }
+import ./order { Order, outcome }
 import ./rag { wipes_per_bar }
 import ./steel { Bar, Place, Stretch }
 
@@ -20,7 +20,22 @@ pub fn Stroke.made_on(self, bar: Bar) -> Bar {
 // What a fresh bar becomes under these strokes, one after another.
 pub spec fn worked(strokes: [Stroke]) -> Bar {
   last = strokes.last() else return Bar()
-  last.made_on(worked(strokes[..strokes.size - 1]))
+  earlier = worked(strokes[..strokes.size - 1])
+  match last {
+    :word(word) => earlier.after(word.text)
+    :wipe(stretch) => earlier.wiped(stretch)
+  }
+}
+
+// A bar that's worked without the rag is the one that an order's words would make.
+pub proof fn words_alone(words: [Word], strokes: [Stroke]) {
+  require strokes.size == words.size
+  require every at in 0..words.size { strokes[at] == Stroke.word(words[at]) }
+  claim identical(worked(strokes), outcome(words))
+
+  if words.size > 0 {
+    words_alone(words[..words.size - 1], strokes[..words.size - 1])
+  }
 }
 
 // These strokes give every letter of a fresh bar its ordered color.

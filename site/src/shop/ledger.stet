@@ -239,19 +239,24 @@ pub fn Ledger.apply(edit self, slip: Ticket, step: Step) -> ignorable Refusal? {
   }
 
   claim if step is :ask_for_hint and hint.is_owed(was) { not @resume(slip).way.is_empty() }
+  claim if step is :ask_for_hint and hint.needs_no_wipe(was) and was.way.is_empty() {
+    every made in @resume(slip).way { made is :word(_) }
+  }
 
   // Once a hint has offered something, hints keep to its way, which gets shorter until the bar
-  // matches. After any other wipe, they look afresh.
-  claim if hint.offer(was) is some(offered) {
-    rest = was.way[if offered.mark is none { 1 } else { 2 }..]
-    match step {
-      :open | :ask_for_hint => @resume(slip).way == was.way
-      :wipe(stretch) if stretch == offered.mark =>
-        @resume(slip).way == was.way[1..] and was.way.size > 1
-      :wipe(_) if result is none => @resume(slip).way.is_empty()
-      _ if step == Step.firing(offered.word, offered.mark) =>
-        @resume(slip).is_match() or (@resume(slip).way == rest and not rest.is_empty())
-      else => true
+  // matches.
+  claim if step is :open | :ask_for_hint and not was.way.is_empty() { @resume(slip).way == was.way }
+  claim if hint.offer(was) is some(offered) and step == Step.firing(offered.word, offered.mark) {
+    taken = if offered.mark is none { 1 } else { 2 }
+    @resume(slip).is_match() or (was.way.size > taken and @resume(slip).way == was.way[taken..])
+  }
+
+  // A hint's wipe can be done by itself. After any other, hints look afresh.
+  claim if step is :wipe(stretch) {
+    if hint.offer(was)?.mark == stretch {
+      was.way.size > 1 and @resume(slip).way == was.way[1..]
+    } else {
+      result is not none or @resume(slip).way.is_empty()
     }
   }
 

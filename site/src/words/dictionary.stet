@@ -15,6 +15,8 @@ type Alphabetical { texts: List<Text> }
   claim every later in 0..@texts.size {
     every earlier in 0..later { @texts[earlier] <= @texts[later] }
   }
+  // A saved wipe has a space in it, so no word can be taken for one.
+  claim every text in @texts { not text.has(' ') }
 
 // Every word that can be played, once each.
 const listed: Alphabetical = spell_out(batches)
@@ -38,6 +40,7 @@ fn spell_out(added: [(Str, [u8])]) -> Alphabetical {
 
   found.sort()
   found.dedup()
+  if found.any(word => word.has(' ')) { panic("words are split at spaces") }
   Alphabetical { texts: found }
 }
 
