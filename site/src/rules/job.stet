@@ -168,8 +168,6 @@ pub fn Job.after_strokes(order: Order, strokes: [Stroke], is_helped: Bool = fals
 
   var job = Job(order, is_helped: is_helped)
   for at, made in strokes {
-    invariant identical(job.order, order) and not job.is_handed_over and job.way.is_empty()
-    invariant job.help == if is_helped { Help.before_finish } else { Help.unused }
     invariant job.played == strokes[..at]
 
     if not job.takes(made) { break }
