@@ -5,11 +5,11 @@ import ../rules/job { Job, Stars }
 import ../rules/order { Order }
 import ../rules/rag { Refusal }
 import ../rules/steel { Place, Stretch }
+import ../rules/stroke { Stroke }
 import ../words/dictionary { Word }
 import ./customers { Customer }
 import ./notation { strokes_of, texts_of }
 import ./ticket { Ticket }
-import ../rules/stroke { Stroke }
 
 // Only the strokes are kept, and the bar is made again from them, so no saved text can give a bar
 // that the rules couldn't.

@@ -45,7 +45,9 @@ view Forge() {
 
   fn start_press(pointer: PointerEvent) {
     row = row_under(pointer)
-    if pointer.button == 0 and row.left <= pointer.x <= row.left + row.width {
+
+    // On a Mac, Ctrl opens a menu, and the press would never be heard to end.
+    if pointer.button == 0 and not pointer.ctrl and row.left <= pointer.x <= row.left + row.width {
       @press = Press { id: pointer.id, x: pointer.x, earlier_mark: smithy.mark }
     }
   }

@@ -126,6 +126,12 @@ test "a mouse marks by dragging from either end, even off the bar, and typing go
   tab = open_tab("/")
   play(tab, "no")
   ((m, y), (p, _)) = (spot(tab, 'M'), spot(tab, 'P'))
+  tab.key_down("control")
+  tab.click(css("#forge"))
+  tab.key_up("control")
+  expect not is_marked(tab)
+
+  tab.focus("Word")
   tab.point_at(css("#forge"), p, y)
   tab.pointer_down()
   tab.point_at(css("#forge"), -20.0, y)
