@@ -31,24 +31,34 @@ windows, and press Enter to fire. There's no undo, but you can always take a fre
   It's refused, at no cost, if the stretch is too long or has no heat, if no wipes are left, or if
   the bar is finished.
 
-To wipe, first mark a stretch, from either end. The gauge and the advice then show what the typed
-word would do after that wipe. Wipe carries out the mark. Fire wipes and then fires, or does neither
-if either is refused. Wipes are saved in their places among the words, and a saved bar with a wipe
-that the rules refuse counts as damaged. A hint's way may use the wipes that are left, and Hint then
-marks the stretch to wipe before its word.
+To wipe, first mark a stretch, from either end. Drag along the bar, click or tap its two ends, or
+pick them under From and To, which take a typed letter. The gauge and the advice then show what the
+typed word would do after that wipe. A mark that would be refused turns red, and the advice says
+why. Wipe carries out the mark. Fire wipes and then fires, or does neither if either is refused. The
+✕ clears a mark, and so does a fresh bar, another order or a reload.
 
-Hint offers a word only as the first step of a way to a perfect match. The way is saved with the
-bar, so later hints keep to it. Hint follows the customer's words for as long as you have. Otherwise
-it tries every word and every pair of words, and then looks up to ten words ahead, along at most the
-100 most promising bars at each step. After one random harmless word, it found a way on 360 of the
-365 daily orders of 2027. When it finds none, it says so and costs nothing. It took under 0.3
-seconds in Chromium on the slowest of 9,999 half-done bars, one for each walk-in.
+Hint offers a word only as the first step of a way to a perfect match, and marks a stretch if the
+way wipes just before that word. The way is saved with the bar, so later hints keep to it. Hint
+follows the customer's words for as long as you have, from the first and with no wipe. Otherwise it
+takes the first of these that works:
+
+1. Every word, and every pair of words.
+2. Every wipe, with every word after it.
+3. Up to ten words, along at most the 100 most promising bars at each step.
+4. The same with the wipes that are left. Before each word it tries just one wipe, from the first to
+   the last of the letters that the word would otherwise overheat. It never wipes twice in a row.
+
+After one random harmless word, it found a way on all 365 daily orders of 2027, and on 360 with no
+wipes to use. When it finds none, it says so and costs nothing. It took 0.6 seconds in Chromium on
+the slowest of 9,999 half-done bars, one for each walk-in.
 
 The order book has twelve customers, whose notes are clues to their words. It also has an order for
 each day, and 9,999 walk-ins. A link such as `?order=2027-01-08` gives a friend the same order. The
 browser keeps your bars and your best stars, and two tabs on one order share its bar. The book lists
 any walk-in or daily order that you've left unfinished. If one order's saved entry is damaged, only
-that order starts afresh.
+that order starts afresh. Wipes are saved in their places among the words, as in `"wipe M-P"`, and
+an entry counts as damaged if the rules refuse one that it has played. A refused wipe in a saved
+hint's way costs only that way, as a wrong word there does.
 
 The list has over 22,000 words, mostly in American spelling. It was written for this game, and isn't
 a full dictionary, so some real words are refused. A refused word costs nothing. To add words, put
@@ -68,9 +78,15 @@ an endless search for an order, is only tested.
   use, and `Bar.heated`, which the gauge and the torch use)
 - **Heat spreads and fades between turns.** After each word, a segment passes a fifth of its heat to
   each neighbor, and is left with half of what it then has, rounded down. (`Bar.after`)
+- **A wipe drops its own stretch's heat to 0, and changes no other heat, and no letter's color or
+  highest heat.** (`Bar.wiped` and `Ledger.apply`)
+- **No bar has more than three wipes,** whatever was saved for it. (`Job`)
+- A wipe is refused exactly when it's over five letters long or has no heat, none are left, or the
+  bar is finished. Then the bar doesn't change, and a word that came with it isn't fired. A wipe
+  counts neither against par nor as help. (`Ledger.apply`, `Job.word_count` and `Job.stars`)
 - **Every order is made by playing listed words, so it can be matched.** Playing those words on a
   fresh bar matches it, and earns three stars if the order has had no help. (`Word`, `Order` and
-  `Job.after_words`)
+  `Job.after_strokes`)
 - A word is found exactly when it's on the list. (`find` in dictionary.stet)
 - No daily or walk-in order is blank, has gray in it, or is finished before its last word.
   (`Ticket.order`)
@@ -83,18 +99,20 @@ an endless search for an order, is only tested.
   undoes that. A finished bar keeps its grade. (`Ledger.apply`)
 - Recording a finished job sets its order's stars in the book to the better of the old and the new.
   An unfinished job changes none, and no other order's stars or bar change. (`Ledger.record`)
-- A job that's recorded under its own ticket resumes with the same words, bar, help and way, and is
-  finished exactly if it was. (`Ledger.record`)
-- Each move changes the saved bar by just that move. Only taking a fresh bar can cost it a word or a
-  color. (`Ledger.apply`)
+- A job that's recorded under its own ticket resumes with the same words, wipes, bar, help and way,
+  and is finished exactly if it was. (`Ledger.record`)
+- Each move changes the saved bar by just that move. Only taking a fresh bar can cost it a word, a
+  wipe or a color. (`Ledger.apply`)
 - Every bar that's been started and not finished is on the list of unfinished ones. That no other is
   on it is only tested. (`Ledger.unfinished`)
-- **Once Hint has offered a word, firing it and then only hints ends in a perfect match.** Each such
-  word finishes the saved bar or shortens its saved way, and none overheats a letter. (`Job`,
+- **Once Hint has offered something, carrying it out and then only hints ends in a perfect match.**
+  Each such word or wipe finishes the saved bar or shortens its saved way, whether the wipe goes by
+  Wipe or by Fire, and none overheats a letter. Any other wipe that's done ends the way. (`Job`,
   `Ledger.apply` and `does_no_harm`)
-- Hint always finds a way where one or two words would do, or where the words fired so far begin the
-  customer's. It finds none past an overheated letter. A way always counts as help, and finding none
-  changes nothing. (`Ledger.apply`, `Job`, and `give` and `does_no_harm` in hint.stet)
+- Hint always finds a way where one or two words would do, or where the bar has had only the start
+  of the customer's words, and a new way there has no wipe. It also finds one where one wipe and
+  then one word would do. It finds none past an overheated letter. A way always counts as help, and
+  finding none changes nothing. (`Ledger.apply`, `Job`, and `give` and `does_no_harm` in hint.stet)
 - When there's no hint to give, the reply mentions a fresh bar exactly when a letter is overheated.
   (`no_hint` in remarks.stet)
 - The code in a link reads back as the ticket that it was made from. (`code_reads_back`)
@@ -103,35 +121,38 @@ The compiler checks that only `give` runs the search for a way.
 
 The proofs stop at smithy.stet, which joins these rules to the page. These are only tested:
 
-- That the page plays each fired word once, offers the first word of the saved way, notes each
-  opening of the customer's words, and records each change under the right ticket. After every event
-  of every page test, the bar has to be for the open ticket, and a finished bar's stars have to be
-  in the book.
-- That what's recorded survives the browser's storage. Two tabs keep each other's stars, words and
-  help. A browser has no lock on its storage, so one of two saves in the same instant can be lost.
-  Help is known only to the browser that saved it, so another browser starts with none.
+- That the page plays each fired word once, wipes the stretch that's marked, offers the start of the
+  saved way, notes each opening of the customer's words, and records each change under the right
+  ticket. After every event of every page test, the bar has to be for the open ticket, and a
+  finished bar's stars have to be in the book.
+- That what's recorded survives the browser's storage. Two tabs keep each other's stars, words,
+  wipes and help. A browser has no lock on its storage, so one of two saves in the same instant can
+  be lost. Help is known only to the browser that saved it, so another browser starts with none.
 - That a damaged entry costs no other order anything. Text that isn't JSON at all can't be split
   into entries, so then every order starts afresh.
+- That an entry with a refused wipe starts afresh, and which reason a refusal gives.
 - That a link or a saved bar goes on meeting the same pattern. ticket.tests holds fixed the whole
   book, all 9,999 walk-ins, and every day from 2027 to 2031.
 - That no word leaves the list. dictionary.tests holds fixed each edition that the list has had.
 - The heat of a dose and of a spill, the heats at which colors start, and that "few enough" letters
   is three.
 - That the book's twelve orders have no gray, and aren't finished before their last word.
-- How often Hint finds a way of three words or more. Its speed was only measured by hand.
+- How often Hint finds a way of three words or more, or of two with a wipe. Its speed was only
+  measured by hand.
 - What the page shows and does: the bars' and the gauge's pixels, the figures, the advice, the
-  animation, links, and the fit on a phone.
+  animation, marking by mouse, keys and touch, links, and the fit on a phone.
 
 That the list's words are good English is only spot-checked. The sound's pitches are tested, and so
-is that the mute button keeps its setting and silences a fake speaker. No test checks what the real
-one plays, and nobody has listened to it.
+is that the mute button keeps its setting and silences a fake speaker's tunes and hisses. No test
+checks what the real one plays, and nobody has listened to it.
 
 ## The code
 
-In site/src, rules/ has the steel, orders, jobs and hints, and words/ has the word list. shop/ has
-the customers, what's saved and what's said. paint/ draws on the canvas, smithy.stet has the state,
-and views/ has the markup.
+In site/src, rules/ has the steel, the rag, orders, jobs and hints, and words/ has the word list.
+shop/ has the customers, what's saved and what's said. paint/ draws on the canvas, smithy.stet has
+the state, and views/ has the markup.
 
 The page uses Stet's look, icons, dialog, toasts and combobox. It leaves out extra/data_table, since
 the order book is a gallery of twelve pictures with nothing to sort or filter, and extra/undo, since
-a color never goes back.
+a color never goes back. It also leaves out widgets/range_slider, whose thumbs can't cross or be
+unset, since a mark starts from either end and is usually absent.
