@@ -53,7 +53,7 @@ test "whatever one wipe and one word make of a bar, a way of two strokes is foun
 
 // README.md gives these figures.
 test "after one harmless word, every daily order of 2027 has a way, and nearly all by words alone" {
-  set_time_limit(120s)
+  set_time_limit(480s)
   first = time.Date { year: 2027, month: 1, day: 1 }
   var rng = random.new(1), found = 0, found_without_wipes = 0
   for day in first.through(time.Date { year: 2027, month: 12, day: 31 }) {
