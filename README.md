@@ -11,6 +11,12 @@ It's written in Stet, whose pages are experimental. It has been tried only in Ch
     stet test           # runs the tests, some of them in Chromium
     stet release        # writes the site to site/dist
 
+## An open question
+
+Should a bar whose colors needed the rag be sendable? Today it isn't. A sent order has to have
+exactly the bar's colors, and every order is made by words alone, so the two clash on such a bar.
+Sending it would take orders whose customers wipe, and which words alone might never match.
+
 ## How to play
 
 Type a word, and the gauge shows how hot each letter would get. Land the columns in the colored
@@ -59,6 +65,17 @@ any walk-in or daily order that you've left unfinished. If one order's saved ent
 that order starts afresh. Wipes are saved in their places among the words, as in `"wipe M-P"`, and
 an entry counts as damaged if the rules refuse one that it has played. A refused wipe in a saved
 hint's way costs only that way, as a wrong word there does.
+
+Every verdict has Send as an order, which copies a link to "A friend's piece". Its pattern is that
+bar's colors, and its customer's words are those fired on the bar, even any that changed no color.
+Sending saves nothing, and isn't help. A bar isn't sent if it has no color, has any gray, took more
+than twelve words, or has colors that its words wouldn't make without its wipes. The page gives the
+first of those reasons that applies. Wipes that made no difference to the colors are left out.
+
+The link spells the words in hex, so it depends on nothing else, and a longer word list can't change
+it. A friend's piece plays like a walk-in. While it's unfinished, the book shows its pattern and a
+number, which counts the pieces in the order that this browser first saved them. A link that names
+no order, such as one cut short, says so. The page then opens the latest order, or else the first.
 
 The list has over 22,000 words, mostly in American spelling. It was written for this game, and isn't
 a full dictionary, so some real words are refused. A refused word costs nothing. To add words, put
