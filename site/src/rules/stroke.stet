@@ -8,6 +8,10 @@ pub type Stroke = word(Word) | wipe(Stretch)
 
 pub fn of_words(words: [Word]) -> List<Stroke> { words.map(word => Stroke.word(word)) }
 
+pub fn words_in(strokes: [Stroke]) -> List<Word> {
+  strokes.filter_map(stroke => if stroke is :word(word) { some(word) } else { none })
+}
+
 pub fn wipe_count(strokes: [Stroke]) -> Int { strokes.count(stroke => stroke is :wipe(_)) }
 
 pub fn Stroke.made_on(self, bar: Bar) -> Bar {
