@@ -1,5 +1,7 @@
 import ../rules/helpers { job_after, stretch_of, strokes, words }
+import ../rules/piece
 import ../rules/steel { Bar }
+import ./drawing { Drawn }
 
 const astronomer = Ticket.book(:astronomer)
 
@@ -147,10 +149,11 @@ test "every grade agrees with a plain model of help" (moves: List<(Bool, Move)>)
 }
 
 test "once a hint has offered a word, hints alone end in a match, with a reload at each step" (
-  slip: Ticket,
+  drawn: Drawn,
   pick: u16,
 ) {
   set_time_limit(120s)
+  slip = drawn.ticket()
   (order, listed) = (slip.order(), dictionary.all_words())
   start = Int(pick) * 7919 % listed.size
   harmless = (listed[start..] + listed[..start]).first_where(
@@ -161,6 +164,8 @@ test "once a hint has offered a word, hints alone end in a match, with a reload 
   book.apply(slip, :ask_for_hint)
   promised = book.resume(slip).way.count(made => made is :word(_))
   for _ in 0..promised {
+    // A friend's last words may have changed no color.
+    if slip is :friend(_) and book.resume(slip).is_match() { break }
     offered = hint.offer(book.resume(slip)) else panic("the way goes on")
     book.apply(slip, Step.firing(offered.word, offered.mark))
     book = from_text(json.encode(book)) else panic("it reads back")
@@ -172,6 +177,19 @@ test "once a hint has offered a word, hints alone end in a match, with a reload 
   } else {
     expect not book.resume(slip).has_had_help()
   }
+}
+
+test "hints stop at the match, though the friend played on past it" {
+  slip =
+    Ticket.friend(piece.made_by(words("retiring retiring aback retiring")) else panic("it's fit"))
+  var book = Ledger()
+  for word in words("retiring retiring aback") {
+    book.apply(slip, :ask_for_hint)
+    expect hint.offer(book.resume(slip))?.word == word
+    book.apply(slip, :fire(word))
+  }
+
+  expect book.best(slip) == 2 and book.resume(slip).way.is_empty()
 }
 
 test "a saved way is kept to if it finishes the bar, and is otherwise replaced" {

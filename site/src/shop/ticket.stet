@@ -1,26 +1,30 @@
 // A ticket names an order, in a link and in what the browser saves.
 import time
 import ../rules/order { Order }
+import ../rules/piece { Piece }
 import ../words/dictionary { Word }
 import ./customers { Customer }
 import ./invent
+import ./piece_code
 
 pub const walk_in_count = 9999
 
 pub type WalkIn = Int where 1 <= it <= walk_in_count
-pub type Ticket = book(Customer) | daily(time.Date) | walk_in(WalkIn)
+pub type Ticket = book(Customer) | daily(time.Date) | walk_in(WalkIn) | friend(Piece)
 
 pub fn Ticket.code(self) -> Text {
   match self {
     :book(customer) => customer.name
     :daily(date) => "{date}"
     :walk_in(number) => "{number}"
+    :friend(sent) => piece_code.of(sent)
   }
 }
 
 pub fn from_code(code: Str) -> Ticket? {
   if Customer.from_name(code) is some(customer) { return :book(customer) }
   if time.Date.parse(code) is some(date) { return :daily(date) }
+  if piece_code.read(code) is some(sent) { return :friend(sent) }
   :walk_in(try WalkIn.of(try code.to_int()))
 }
 
@@ -35,13 +39,14 @@ fn recipe_of(customer: Customer) -> List<Word> {
 }
 
 pub fn Ticket.order(self) -> Order {
-  // The book's twelve orders are each tested for this.
-  claim self is :book(_) or invent.is_worth_making(result)
+  // The book's twelve orders are each tested for this. A friend may have played on past a match.
+  claim self is :book(_) | :friend(_) or invent.is_worth_making(result)
 
   match self {
     :book(customer) => Order(book_recipes[Int(customer)])
     :daily(date) => invent.order(date.day_number(), 3)
     :walk_in(number) => invent.order(-number, 2 + number % 3)
+    :friend(sent) => sent.order()
   }
 }
 
@@ -69,6 +74,11 @@ pub fn Ticket.wording(self) -> Wording {
       customer: "Walk-in no. {number}",
       item: walk_in_items[number % walk_in_items.size],
       note: "I've no idea how this was made, but I'd like another just like it.",
+    }
+    :friend(_) => Wording {
+      customer: "A fellow smith",
+      item: "A friend's piece",
+      note: "This one came off my own bench. Can you match it?",
     }
   }
 }

@@ -1,5 +1,6 @@
 import ../rules/helpers { fingerprint }
 import ../rules/job { Job }
+import ./drawing { Drawn, piece_from }
 
 // The order is worth making, and its recipe earns three stars without finishing early.
 fn expect_fair(order: Order) {
@@ -34,7 +35,18 @@ test "each day has its own fair order, which is the same for everyone" {
   expect from_code("2027-03-02")?.order() != order
 }
 
-test "a ticket's code reads back" (ticket: Ticket) { expect from_code(ticket.code()) == ticket }
+test "a ticket's code reads back" (drawn: Drawn) {
+  expect from_code(drawn.ticket().code()) == drawn.ticket()
+}
+
+test "a friend's code shows none of its words, and names nothing if it's cut short" (
+  picks: List<u16>,
+) {
+  sent = piece_from(picks)
+  code = Ticket.friend(sent).code()
+  expect not sent.words.any(word => code.lower_ascii().contains(word.text))
+  for size in 0..code.size { expect from_code(code.first_bytes(size)) is none }
+}
 
 expect from_code(each("", "plumber", "0", "10000", "2027-02-30")) is none
 
@@ -69,6 +81,15 @@ test named_by {
   "2"          => "11422........23211.1..1... warden pear concoct drape"
   "3"          => "1...211.1....11..443...... station regress"
   "9999"       => "..11221.1...143....11..... tongue confine"
+}
+
+test "a friend's code keeps its order" {
+  (code, order) = each(
+    ("f-6d6f6f6e-z", "............123........... moon"),
+    ("f-636173746c65206c616e6365-z", "11111......111....11...... castle lance"),
+    ("f-6c616e636520636173746c65-z", "11111......1.1....11...... lance castle"),
+  )
+  expect named_by(code) == order and from_code(code)?.code() == code
 }
 
 test "every walk-in keeps its order" {
