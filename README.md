@@ -28,7 +28,8 @@ windows, and press Enter to fire. There's no undo, but you can always take a fre
 - Straw starts at 25, bronze at 45, purple at 65 and blue at 85. At 115 the steel turns gray, which
   nobody orders.
 - A perfect match earns two stars, or three if it's within par and had no help. A bar that's handed
-  over with a color matched and at most three letters off earns one.
+  over with a color matched and at most three letters off earns one. A fresh bar can be handed over
+  too, for none.
 - Help stays with the order. Once a hint has offered a word, or you've opened the customer's words,
   every bar that you go on to finish there earns two stars at most. A bar that was already finished
   keeps its grade, and the book keeps your best.

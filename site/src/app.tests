@@ -148,6 +148,7 @@ test "a new player is told what to do, until they've earned a star" {
   )
   expect tab.has_text(role(:dialog), "wipe up to 5 letters in a row.")
   expect tab.has_text(role(:dialog), "Each bar has 3 wipes,")
+  expect tab.has_text(role(:dialog), "Send as an order copies a link")
   tab.click("Close")
   play(tab, "moon")
   tab.click("Next order")

@@ -1,6 +1,7 @@
 // Puts bars into words, for the lines of advice and for people who can't see the canvas.
 import ../rules/bands
 import ../rules/job { Fit, Job }
+import ../rules/piece { Flaw, most_words }
 import ../rules/rag { Refusal, longest_wipe }
 import ../rules/steel { Bar, Place, Stretch }
 import ../rules/temper { Temper }
@@ -120,6 +121,17 @@ fn faults(work: Job) -> Text {
   if not over.is_empty() { sentences.push("Overheated: {over}.") }
   if not under.is_empty() { sentences.push("Too pale: {under}.") }
   sentences.join(" ")
+}
+
+pub fn no_sending(flaw: Flaw) -> Text {
+  reason: Text = match flaw {
+    :no_color => "it has no color."
+    :gray => "it has gray in it, which nobody orders."
+    :too_many_words => "it took too many words. An order has {most_words} at most."
+    :needs_rag => "its colors took the rag. An order is made by words alone."
+  }
+
+  "This bar can't be sent, since {reason}"
 }
 
 // Why the forge won't take this text, which isn't on the list.

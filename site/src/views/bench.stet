@@ -167,8 +167,7 @@ view EndPicker(label: Str, place: Place?, on.pick: Place?, ...select) {
 }
 
 view Tools() {
-  live is_untouched = smithy.work.played.is_empty()
-  live is_fresh = @is_untouched and not smithy.work.has_had_help()
+  live is_fresh = smithy.work.played.is_empty() and not smithy.work.has_had_help()
 
   <div class="tools">
     <StrokeList id="played" aria-label="Words played" strokes={smithy.work.played}/>
@@ -188,7 +187,7 @@ view Tools() {
       <button class="ghost" disabled={@is_fresh} on.click={smithy.take_fresh_bar()}>
         "Fresh bar"
       </button>
-      <button disabled={@is_untouched} on.click={smithy.hand_over()}>"Hand it over"</button>
+      <button on.click={smithy.hand_over()}>"Hand it over"</button>
     </div>
   </div>
 }

@@ -48,6 +48,10 @@ pub view Help(on.close) {
         <strong>"Help stays with the order. "</strong>
         "Once a hint has offered a word, or you've opened the customer's words, every bar that you go on to finish on that order earns two stars at most, even a fresh one."
       </li>
+      <li>
+        <strong>"Set a puzzle. "</strong>
+        "When a bar is finished, Send as an order copies a link that asks a friend to match it."
+      </li>
     </ul>
     <p><StarRow earned={3}/>" A perfect match, in par or fewer words, with no help"</p>
     <p><StarRow earned={2}/>" Any perfect match"</p>

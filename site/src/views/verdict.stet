@@ -2,9 +2,11 @@
 import browser
 import widgets/toasts
 import ../rules/job { Stars }
+import ../rules/piece
 import ../rules/stroke
 import ../shop/remarks
 import ../shop/share
+import ../shop/ticket { Ticket }
 import ../smithy
 import ./canvas { Canvas }
 import ./parts { StarRow, StrokeList }
@@ -16,15 +18,34 @@ table headline(stars: Stars) -> Str {
   else => "One for the scrap bin"
 }
 
-action copy_result() {
-  skip if running
+fn link_to(slip: Ticket) -> Text {
+  "{window.location.origin}{window.location.pathname}?order={slip.code()}"
+}
 
-  link = "{window.location.origin}{window.location.pathname}?order={smithy.open_ticket.code()}"
-  if await Clipboard.write(share.message(smithy.work, link)) {
-    toasts.show("Copied, with a link to this order.", kind: :success)
+fn copy_and_say(text: Str, success: Str) {
+  if await Clipboard.write(text) {
+    toasts.show(success, kind: :success)
   } else {
     toasts.show("This browser wouldn't copy it.", kind: :error)
   }
+}
+
+action copy_result() {
+  skip if running
+
+  message = share.message(smithy.work, link_to(smithy.open_ticket))
+  await copy_and_say(message, "Copied, with a link to this order.")
+}
+
+action send_as_order() {
+  skip if running
+
+  sent = piece.of(smithy.work) catch flaw {
+    toasts.show(remarks.no_sending(flaw), kind: :warning, duration: 10s)
+    return
+  }
+
+  await copy_and_say(link_to(:friend(sent)), "Copied a link that opens your bar as an order.")
 }
 
 pub view Verdict() {
@@ -51,6 +72,7 @@ pub view Verdict() {
     <div class="row">
       <button on.click={smithy.take_fresh_bar()}>"Try again"</button>
       <button on.click={copy_result()}>"Copy result"</button>
+      <button on.click={send_as_order()}>"Send as an order"</button>
       <button class="primary" on.click={smithy.open_next()}>"Next order"</button>
     </div>
     <details on.toggle={smithy.open_recipe()}>

@@ -23,7 +23,6 @@ test "a match ends the job by itself, and a word typed after it is ignored" {
 test "handing over a flawed bar lays it beside the customer's, and names its faults" {
   set_time_limit(120s)
   tab = open_tab("/")
-  expect tab.is_disabled("Hand it over")
   play(tab, "mom")
   tab.click("Hand it over")
   wait(1s)
