@@ -215,6 +215,9 @@ dialog h2 { margin: 0; font-size: 1.6rem }
 .order small { color: var(--faded) }
 .order small:last-child { text-align: end }
 
+.piece { flex-direction: column; gap: 0.3rem; width: 15rem; height: auto; padding-block: 0.45rem }
+.piece canvas { height: 1.5rem }
+
 /* How to play */
 
 .help { width: min(38rem, 100vw - 1rem); max-width: none; font-size: 0.98rem }

@@ -1,6 +1,6 @@
 // Sending a bar to a friend, from one browser to another.
 import test_tabs { BrowserTab, css, open_tab, wait }
-import ./playing { area_of, figures, painted, play, played, stars_in_book, wipe }
+import ./playing { advice, area_of, figures, painted, play, played, stars_in_book, wipe }
 
 with test_tabs
 
@@ -141,4 +141,48 @@ test "a friend's pattern is painted, and the verdict's buttons fit a phone" {
   tab.resize(320, 700)
   play(tab, "castle lance")
   expect send(tab) == castle_lance and not tab.overflows_horizontally(css("html"))
+}
+
+fn unfinished(tab: BrowserTab) -> List<Text> {
+  tab.click("Order book")
+  names = tab.texts(css("#unfinished button"))
+  tab.click("Close")
+  names
+}
+
+test "each friend's piece keeps its own bar, and has its own name in the book" {
+  set_time_limit(120s)
+  tab = open_tab(castle_lance)
+  play(tab, "lance castle")
+  expect advice(tab) == "Still needs heat: M." and figures(tab) == ["2", "3", "1"]
+  tab.reload()
+  expect played(tab) == ["lance", "castle"]
+  tab.visit(moon)
+  play(tab, "no")
+  expect unfinished(tab) == ["A friend's piece no. 1", "A friend's piece no. 2"]
+
+  tab.click("Order book")
+  wait(1s)
+  canvas = ".piece:last-child canvas"
+  expect painted(tab, canvas, area_of(tab, canvas).whole_row()) == "............123..........."
+  tab.click("A friend's piece no. 1")
+  expect tab.address() == castle_lance and played(tab) == ["lance", "castle"]
+  tab.click("Order book")
+  tab.click("A friend's piece no. 2")
+  expect tab.address() == moon and played(tab) == ["no"]
+}
+
+test "pieces with one pattern are told apart, and keep their numbers as others are finished" {
+  set_time_limit(120s)
+  mono = "/?order=f-6d6f6e6f-z"
+  tab = open_tab(moon)
+  for address in [moon, "/?order=17", mono] {
+    tab.visit(address)
+    play(tab, "no")
+  }
+
+  expect unfinished(tab) == ["A friend's piece no. 1", "Walk-in no. 17", "A friend's piece no. 2"]
+  tab.visit(moon)
+  tab.click("Hand it over")
+  expect unfinished(tab) == ["Walk-in no. 17", "A friend's piece no. 2"]
 }

@@ -144,6 +144,11 @@ pub fn Ledger.unfinished(self) -> List<Ticket> {
   found
 }
 
+// The friends' pieces, finished or not, in the order that they were first saved.
+pub fn Ledger.friends_pieces(self) -> List<Ticket> {
+  @entries.keys().filter_map(code => ticket.from_code(code)).filter(slip => slip is :friend(_))
+}
+
 // The next customer in the book who has given no stars yet, going round to the front if need be.
 pub fn Ledger.next_waiting(self, after: Ticket) -> Ticket? {
   slips = Customer.all.map(customer => Ticket.book(customer))

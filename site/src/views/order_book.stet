@@ -10,8 +10,9 @@ pub view OrderBook(on.close) {
   var today = smithy.todays_ticket()
   live earned = Customer.all.sum(customer => Int(smithy.records.best(:book(customer))))
 
-  // A walk-in or another day's order has no card, so this is the only way back to its bar.
+  // Only a customer's order has a card, so this is the only way back to any other's bar.
   live unfinished = smithy.records.unfinished().filter(slip => slip is not :book(_))
+  live pieces = smithy.records.friends_pieces()
 
   fn pick(slip: Ticket) {
     on.close()
@@ -37,7 +38,15 @@ pub view OrderBook(on.close) {
       <div id="unfinished" class="row">
         <p>"Unfinished bars"</p>
         for slip in @unfinished key slip.code() {
-          <button on.click={pick(slip)}>{slip.wording().customer}</button>
+          // Every friend's piece has the same slip, and two can even have the same pattern.
+          if @pieces.find(slip) is some(at) {
+            <button class="piece" on.click={pick(slip)}>
+              "{slip.wording().item} no. {at + 1}"
+              <Canvas picture={:swatch(slip.order().sample)} aria-hidden="true"/>
+            </button>
+          } else {
+            <button on.click={pick(slip)}>{slip.wording().customer}</button>
+          }
         }
       </div>
     }
