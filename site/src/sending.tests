@@ -186,3 +186,40 @@ test "pieces with one pattern are told apart, and keep their numbers as others a
   tab.click("Hand it over")
   expect unfinished(tab) == ["Walk-in no. 17", "A friend's piece no. 2"]
 }
+
+const no_order = "That link names no order."
+
+test "a link that names no order says so, and opens the first order" {
+  set_time_limit(120s)
+  cut_short = castle_lance.first_bytes(castle_lance.size - 1)
+  tab = open_tab(each("/?order=nonsense", cut_short, "/?order=f", "/?order="))
+  expect tab.is_visible(no_order) and tab.texts(css(".customer")) == ["— The astronomer"]
+}
+
+test "a link that names no order opens the latest one, even at its verdict, and saves nothing" {
+  set_time_limit(120s)
+  tab = open_tab(moon)
+  play(tab, "moon")
+  saved = tab.stored(:local, "ledger")
+  tab.visit("/?order=nonsense")
+  wait(1m)
+  expect tab.is_visible(no_order) and tab.texts(css(".slip h2")) == ["A friend's piece"]
+  expect tab.is_visible("A masterwork") and tab.stored(:local, "ledger") == saved
+  tab.click("Dismiss")
+  wait(1s)
+  expect not tab.is_visible(no_order)
+}
+
+test "an address with no order, or with a good one, opens with no such message" {
+  set_time_limit(120s)
+  (address, customer) = each(
+    ("/", "The astronomer"),
+    ("/?from=ann", "The astronomer"),
+    ("/?order=knight", "The knight"),
+    ("/?order=17", "Walk-in no. 17"),
+    ("/?order=2027-01-08", "The guild, 2027-01-08"),
+    (castle_lance, "A fellow smith"),
+  )
+  tab = open_tab(address)
+  expect not tab.is_visible(no_order) and tab.texts(css(".customer")) == ["— {customer}"]
+}

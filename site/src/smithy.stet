@@ -2,6 +2,7 @@
 import locale
 import router
 import storage
+import widgets/toasts
 import ./paint/cloth { Steam, seconds_of_steam }
 import ./paint/firing { Firing }
 import ./rules/hint
@@ -61,6 +62,13 @@ tested claim @work.order == @open_ticket.order()
 tested claim if @work.is_finished() { @records.best(@open_ticket) >= @work.stars() }
 
 fn linked_ticket() -> Ticket? { ticket.from_code(try router.query("order")) }
+
+// The notice stays until it's dismissed, since a link is often opened in a tab that's out of sight.
+task report_bad_link {
+  if router.query("order") is not none and linked_ticket() is none {
+    toasts.show("That link names no order.", kind: :warning, duration: 0s)
+  }
+}
 
 pub fn todays_ticket() -> Ticket {
   :daily(locale.local_date(Clock.now()) else panic("today has a date"))
