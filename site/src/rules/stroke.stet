@@ -9,6 +9,8 @@ pub type Stroke = word(Word) | wipe(Stretch)
 pub fn of_words(words: [Word]) -> List<Stroke> { words.map(word => Stroke.word(word)) }
 
 pub fn words_in(strokes: [Stroke]) -> List<Word> {
+  claim of_words(result) == strokes.filter(stroke => stroke is :word(_))
+
   strokes.filter_map(stroke => if stroke is :word(word) { some(word) } else { none })
 }
 

@@ -1,4 +1,4 @@
-// Tickets for tests to generate. Random text is never a listed word, so a piece is drawn as numbers.
+// Tickets for tests to generate. Random text is never a word, so a piece is drawn as numbers.
 import time
 import ../rules/piece { Piece }
 import ../words/dictionary { Word }
@@ -25,6 +25,9 @@ pub fn piece_from(picks: [u16]) -> Piece {
     if piece.made_by(words) is none { _ = words.pop() }
   }
 
-  if words.is_empty() { words.push(dictionary.find("moon") else panic("it's listed")) }
+  if words.is_empty() {
+    words.push(dictionary.find("moon") else panic("it's listed"))
+  }
+
   piece.made_by(words) else panic("each word was tried")
 }

@@ -127,7 +127,8 @@ pub fn Ledger.unfinished(self) -> List<Ticket> {
     invariant every seen, kept in @entries {
       _rest.has(seen)
         or not kept.is_under_way()
-        or if ticket.from_code(seen) is some(slip) { found.has(slip) or kept.is_damaged(slip) }
+        or (ticket.from_code(seen) returns _
+          and if ticket.from_code(seen) is some(slip) { found.has(slip) or kept.is_damaged(slip) })
     }
 
     if entry.is_under_way()
@@ -137,7 +138,9 @@ pub fn Ledger.unfinished(self) -> List<Ticket> {
     }
   }
 
-  prove every slip: Ticket { ticket.from_code(slip.code()) == slip } by {
+  prove every slip: Ticket {
+    if ticket.from_code(slip.code()) returns named { identical(named, some(slip)) }
+  } by {
     ticket.code_reads_back(slip)
   }
 
@@ -307,6 +310,10 @@ fn Ledger.record(edit self, slip: Ticket, work: Job) {
   // Stars are kept even under a code that names no ticket in this version of the game.
   claim every code, entry in old @entries {
     code == slip.code() or (@entries.get(code)?.best else 0) >= entry.best
+  }
+
+  prove every other: Ticket { other == slip or other.code() != slip.code() } by {
+    ticket.codes_differ(other, slip)
   }
 
   earned = if work.is_finished() { work.stars() } else { 0 }

@@ -9,7 +9,12 @@ const opening = "f-"
 // Hex has no Z, so a code that's cut short can't pass for one with fewer or shorter words.
 const ending = "-z"
 
-pub fn of(sent: Piece) -> Text { "{opening}{codec.hex(spelled(sent.words))}{ending}" }
+pub fn of(sent: Piece) -> Text {
+  claim identical(read(result), some(sent))
+
+  proof words_read_back(sent.words)
+  "{opening}{codec.hex(spelled(sent.words))}{ending}"
+}
 
 pub fn read(code: Str) -> Piece? {
   digits = try (try code.strip_prefix(opening)).strip_suffix(ending)
@@ -20,7 +25,31 @@ pub fn read(code: Str) -> Piece? {
 fn spelled(words: [Word]) -> Text { words.map(word => word.text).join(" ") }
 
 fn words_of(text: Str) -> List<Word>? {
-  var words = List<Word>()
-  for part in text.split(' ') { words.push(try dictionary.find(part)) }
-  words
+  parts = text.split(' ').list()
+  words = parts.filter_map(part => dictionary.find(part))
+  if words.size == parts.size { words } else { none }
+}
+
+proof fn splits_into_words(words: [Word]) {
+  require not words.is_empty()
+  claim spelled(words).bytes.parts(' ') == words.map(word => word.text.bytes)
+
+  if words.size > 1 {
+    splits_into_words(words[..words.size - 1])
+    parts_join(spelled(words[..words.size - 1]), ' ', words[words.size - 1].text)
+  }
+}
+
+proof fn words_read_back(words: [Word]) {
+  require not words.is_empty()
+  claim words_of(spelled(words)) is some(found) and identical(found[..], words)
+
+  splits_into_words(words)
+}
+
+pub proof fn codes_differ(one: Piece, other: Piece) {
+  claim one == other or of(one) != of(other)
+
+  words_read_back(one.words)
+  words_read_back(other.words)
 }

@@ -29,7 +29,20 @@ pub fn from_code(code: Str) -> Ticket? {
 }
 
 // A code names just one ticket, so a link opens the order that it was made for.
-pub proof fn code_reads_back(slip: Ticket) { claim from_code(slip.code()) == slip }
+pub proof fn code_reads_back(slip: Ticket) { claim identical(from_code(slip.code()), some(slip)) }
+
+// So no two orders share what's saved.
+pub proof fn codes_differ(one: Ticket, other: Ticket) {
+  claim one == other or one.code() != other.code()
+
+  if one is :friend(first) and other is :friend(second) { piece_code.codes_differ(first, second) }
+}
+
+// A friend's link that's cut short never opens some other order in its place.
+pub proof fn cut_code_names_nothing(sent: Piece, start: Str) {
+  require Ticket.friend(sent).code().starts_with(start) and start != Ticket.friend(sent).code()
+  claim from_code(start) is none
+}
 
 // These are worked out by the build, so a misspelled word stops it, and isn't quietly left out.
 const book_recipes: List<List<Word>> = Customer.all.map(recipe_of)
@@ -41,6 +54,7 @@ fn recipe_of(customer: Customer) -> List<Word> {
 pub fn Ticket.order(self) -> Order {
   // The book's twelve orders are each tested for this. A friend may have played on past a match.
   claim self is :book(_) | :friend(_) or invent.is_worth_making(result)
+  claim if self is :friend(sent) { identical(result, sent.order()) }
 
   match self {
     :book(customer) => Order(book_recipes[Int(customer)])
