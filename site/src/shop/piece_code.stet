@@ -34,10 +34,7 @@ proof fn splits_into_words(words: [Word]) {
   require not words.is_empty()
   claim spelled(words).bytes.parts(' ') == words.map(word => word.text.bytes)
 
-  if words.size > 1 {
-    splits_into_words(words[..words.size - 1])
-    parts_join(spelled(words[..words.size - 1]), ' ', words[words.size - 1].text)
-  }
+  if words.size > 1 { splits_into_words(words[..words.size - 1]) }
 }
 
 proof fn words_read_back(words: [Word]) {
