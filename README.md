@@ -57,15 +57,16 @@ takes the first of these that works:
 
 After one random harmless word, it found a way on all 365 daily orders of 2027, and on 360 with no
 wipes to use. When it finds none, it says so and costs nothing. It took 0.6 seconds in Chromium on
-the slowest of 9,999 half-done bars, one for each walk-in.
+the slowest of 9,999 half-done bars, one for each walk-in. A friend's piece can be much denser, and
+the slowest of 600 half-done bars on pieces of twelve words took 1.5 seconds.
 
 The order book has twelve customers, whose notes are clues to their words. It also has an order for
 each day, and 9,999 walk-ins. A link such as `?order=2027-01-08` gives a friend the same order. The
 browser keeps your bars and your best stars, and two tabs on one order share its bar. The book lists
-any walk-in or daily order that you've left unfinished. If one order's saved entry is damaged, only
-that order starts afresh. Wipes are saved in their places among the words, as in `"wipe M-P"`, and
-an entry counts as damaged if the rules refuse one that it has played. A refused wipe in a saved
-hint's way costs only that way, as a wrong word there does.
+any walk-in, daily order or friend's piece that you've started and left unfinished. If one order's
+saved entry is damaged, only that order starts afresh. Wipes are saved in their places among the
+words, as in `"wipe M-P"`, and an entry counts as damaged if the rules refuse one that it has
+played. A refused wipe in a saved hint's way costs only that way, as a wrong word there does.
 
 Every verdict has Send as an order, which copies a link to "A friend's piece". Its pattern is that
 bar's colors, and its customer's words are those fired on the bar, even any that changed no color.
@@ -76,13 +77,14 @@ first of those reasons that applies. Wipes that made no difference to the colors
 The link spells the words in hex, so it depends on nothing else, and a longer word list can't change
 it. A friend's piece plays like a walk-in. While it's unfinished, the book shows its pattern and a
 number, which counts the pieces in the order that this browser first saved them. A link that names
-no order, such as one cut short, says so. The page then opens the latest order, or else the first.
+no order, such as one cut short, says so until that's dismissed. The page then opens the latest
+order, or else the first.
 
 The list has over 22,000 words, mostly in American spelling. It was written for this game, and isn't
 a full dictionary, so some real words are refused. A refused word costs nothing. To add words, put
 them in a new file in words/added, with the next number, and add a row to `editions` in
 dictionary.tests. Never change an old file or an old row, which is how a lost word gets caught.
-Don't roll back a batch either, since a saved bar would lose its words.
+Don't roll back a batch either, since a saved bar would lose its words, and a link its order.
 
 ## The rules that it keeps
 
@@ -133,7 +135,15 @@ an endless search for an order, is only tested.
   finding none changes nothing. (`Ledger.apply`, `Job`, and `give` and `does_no_harm` in hint.stet)
 - When there's no hint to give, the reply mentions a fresh bar exactly when a letter is overheated.
   (`no_hint` in remarks.stet)
-- The code in a link reads back as the ticket that it was made from. (`code_reads_back`)
+- The code in a link reads back as the ticket that it was made from, and no two tickets share one.
+  (`code_reads_back` and `codes_differ`)
+- **A sent order has exactly its bar's colors, and its customer's words are those that were fired,
+  in order.** A bar is refused exactly when it has no color, has any gray, took more than twelve
+  words, or has colors that its words alone don't make. That last never happens to a bar with no
+  wipes. (`of` in piece.stet, and `Ticket.order`)
+- No friend's piece is blank, has gray in it or has more than twelve words, even from a made-up
+  link. (`Piece`)
+- A friend's code that's cut short, at any point, names no order. (`cut_code_names_nothing`)
 
 The compiler checks that only `give` runs the search for a way.
 
@@ -151,6 +161,11 @@ The proofs stop at smithy.stet, which joins these rules to the page. These are o
 - That an entry with a refused wipe starts afresh, and which reason a refusal gives.
 - That a link or a saved bar goes on meeting the same pattern. ticket.tests holds fixed the whole
   book, all 9,999 walk-ins, and every day from 2027 to 2031.
+- That a friend's link keeps its form, and so its pattern. ticket.tests holds three of them fixed.
+  That its code shows none of its words.
+- That Send as an order copies the link for the bar on the verdict and saves nothing, which reason
+  it gives for a refusal, the pieces' numbers in the book, and the notice of a bad link. What the
+  page says when a browser won't copy isn't tested.
 - That no word leaves the list. dictionary.tests holds fixed each edition that the list has had.
 - The heat of a dose and of a spill, the heats at which colors start, and that "few enough" letters
   is three.
@@ -166,9 +181,9 @@ checks what the real one plays, and nobody has listened to it.
 
 ## The code
 
-In site/src, rules/ has the steel, the rag, orders, jobs and hints, and words/ has the word list.
-shop/ has the customers, what's saved and what's said. paint/ draws on the canvas, smithy.stet has
-the state, and views/ has the markup.
+In site/src, rules/ has the steel, the rag, orders, jobs, hints and pieces to send, and words/ has
+the word list. shop/ has the customers, links, what's saved and what's said. paint/ draws on the
+canvas, smithy.stet has the state, and views/ has the markup.
 
 The page uses Stet's look, icons, dialog, toasts and combobox. It leaves out extra/data_table, since
 the order book is a gallery of twelve pictures with nothing to sort or filter, and extra/undo, since
