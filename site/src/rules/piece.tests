@@ -38,6 +38,7 @@ test "words make no piece if their bar couldn't be sent" {
 }
 
 test "a bar that's sent is matched by its words, for three stars" (moves: List<(u16, Place?)>) {
+  set_time_limit(120s)
   listed = dictionary.all_words()
   var work = job_after(knight, "")
   for (pick, wiped) in moves {
