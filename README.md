@@ -77,8 +77,9 @@ first of those reasons that applies. Wipes that made no difference to the colors
 The link spells the words in hex, so it depends on nothing else, and a longer word list can't change
 it. A friend's piece plays like a walk-in. While it's unfinished, the book shows its pattern and a
 number, which counts the pieces in the order that this browser first saved them. A link that names
-no order, such as one cut short, says so until that's dismissed. The page then opens the latest
-order, or else the first.
+no order, such as a friend's that's cut short, says so until that's dismissed. The page then opens
+the latest order, or else the first. A day's or a walk-in's link that's cut short can name another
+walk-in, as `?order=2027` does, and that opens with no notice.
 
 The list has over 22,000 words, mostly in American spelling. It was written for this game, and isn't
 a full dictionary, so some real words are refused. A refused word costs nothing. To add words, put
@@ -88,81 +89,103 @@ Don't roll back a batch either, since a saved bar would lose its words, and a li
 
 ## The rules that it keeps
 
-These are proved, for every input on which the code returns. That it returns, without an overflow or
-an endless search for an order, is only tested.
+These rules are proved, by the claims that are named after each. The proofs leave out three things,
+which are only tested:
 
-- **A segment's color depends only on the highest heat that it has reached, and never goes back,**
-  whatever is done to a job. (`Bar.temper`, `Bar.after` and `Job`)
-- **In a turn, a repeated letter gets exactly one dose for each appearance,** and its only other
-  heat from the flame is what spills from its neighbors. (`Bar.after`, which jobs, orders and hints
-  use, and `Bar.heated`, which the gauge and the torch use)
-- **Heat spreads and fades between turns.** After each word, a segment passes a fifth of its heat to
+- That the code always finishes, without an overflow or an endless search for an order.
+- That the page's buttons and pictures follow the rules.
+- That the browser keeps what's saved. If a save fails, is lost or is damaged, an order can lose its
+  bar and its stars, and forget that it had help. Another browser knows none of them.
+
+### The steel and the rag
+
+- **A letter's color depends only on the highest heat that it has reached, and never goes back.**
+  (`Bar.temper`, `Bar.after` and `Job`)
+- **A repeated letter gets exactly one dose for each appearance.** Its only other heat from the
+  flame is what spills from its neighbors. (`Bar.after` and `Bar.heated`)
+- **Heat spreads and fades between turns.** After each word, a letter passes a fifth of its heat to
   each neighbor, and is left with half of what it then has, rounded down. (`Bar.after`)
-- **A wipe drops its own stretch's heat to 0, and changes no other heat, and no letter's color or
-  highest heat.** (`Bar.wiped` and `Ledger.apply`)
+- **A wipe drops its own stretch's heat to 0.** It changes no other heat, and no letter's color or
+  highest heat. (`Bar.wiped` and `Ledger.apply`)
 - **No bar has more than three wipes,** whatever was saved for it. (`Job`)
 - A wipe is refused exactly when it's over five letters long or has no heat, none are left, or the
-  bar is finished. Then the bar doesn't change, and a word that came with it isn't fired. A wipe
-  counts neither against par nor as help. (`Ledger.apply`, `Job.word_count` and `Job.stars`)
+  bar is finished. Then the bar doesn't change, and a word that came with it isn't fired.
+  (`Ledger.apply`)
+
+### Orders and stars
+
 - **Every order is made by playing listed words, so it can be matched.** Playing those words on a
   fresh bar matches it, and earns three stars if the order has had no help. (`Word`, `Order` and
   `Job.after_strokes`)
 - A word is found exactly when it's on the list. (`find` in dictionary.stet)
-- No daily or walk-in order is blank, has gray in it, or is finished before its last word.
+- No daily or walk-in order is blank, has gray in it, or is matched before its customer's last word.
   (`Ticket.order`)
-- A bar earns two or three stars exactly when every color matches, and three exactly when it's also
-  within par and had no help before it was finished. Short of a match, it earns one exactly when it
-  has a color matched and few enough letters off. Par is half as many words again as made the order,
-  rounded up. (`Job.stars` and `Order.par`)
-- **No bar that's finished after help on its order earns three stars.** An order counts as helped
-  exactly from when a hint first offers a word or the customer's words are first opened, and no move
-  undoes that. A finished bar keeps its grade. (`Ledger.apply`)
-- Recording a finished job sets its order's stars in the book to the better of the old and the new.
-  An unfinished job changes none, and no other order's stars or bar change. (`Ledger.record`)
-- A job that's recorded under its own ticket resumes with the same words, wipes, bar, help and way,
-  and is finished exactly if it was. (`Ledger.record`)
-- Each move changes the saved bar by just that move. Only taking a fresh bar can cost it a word, a
-  wipe or a color. (`Ledger.apply`)
-- Every bar that's been started and not finished is on the list of unfinished ones. That no other is
-  on it is only tested. (`Ledger.unfinished`)
-- **Once Hint has offered something, carrying it out and then only hints ends in a perfect match.**
-  Each such word or wipe finishes the saved bar or shortens its saved way, whether the wipe goes by
-  Wipe or by Fire, and none overheats a letter. Any other wipe that's done ends the way. (`Job`,
-  `Ledger.apply` and `does_no_harm`)
-- Hint always finds a way where one or two words would do, or where the bar has had only the start
-  of the customer's words, and a new way there has no wipe. It also finds one where one wipe and
-  then one word would do. It finds none past an overheated letter. A way always counts as help, and
-  finding none changes nothing. (`Ledger.apply`, `Job`, and `give` and `does_no_harm` in hint.stet)
-- When there's no hint to give, the reply mentions a fresh bar exactly when a letter is overheated.
-  (`no_hint` in remarks.stet)
-- The code in a link reads back as the ticket that it was made from, and no two tickets share one.
-  (`code_reads_back` and `codes_differ`)
+- A bar that matches earns three stars if it's within par and had no help, and otherwise two. Any
+  other earns one if it has a color matched and few enough letters off, and otherwise none.
+  (`Job.stars`)
+- Par is half as many words again as made the order, rounded up. A wipe counts neither against par
+  nor as help. (`Order.par`, `Job.word_count` and `Ledger.apply`)
+- **No bar that's finished after help on its order earns three stars.** Help starts exactly when a
+  hint first offers a word or the customer's words are first opened, and no move undoes it. A bar
+  that was already finished keeps its grade. (`Ledger.apply`)
+
+### What's saved
+
+- When a bar is finished, the book keeps the better of its stars and the order's earlier best. An
+  unfinished bar earns none. (`Ledger.record`)
+- A saved bar comes back as it was left, with the same words, wipes, colors, help and hint, and is
+  finished exactly if it was. (`Ledger.record`)
+- A move changes the saved bar by just that move, and touches no other order's bar or stars.
+  (`Ledger.apply`)
+- A saved bar loses words, wipes or colors only when a fresh bar takes its place. (`Ledger.apply`)
+- Every unfinished bar that has had a word is on the list of unfinished ones. (`Ledger.unfinished`)
+
+### Hints
+
+- **Once Hint has offered something, following it and then only hints ends in a perfect match.** No
+  such hint overheats a letter. Its wipe can go by Wipe or by Fire, but after any other wipe, Hint
+  has to look afresh. (`Job`, `Ledger.apply` and `does_no_harm`)
+- Hint always finds a way if one or two words would do, or if you've played only the start of the
+  customer's words. A way that it finds then has no wipe. It also always finds one if a wipe and
+  then one word would do. (`give` in hint.stet, and `Ledger.apply`)
+- Hint finds no way once a letter is overheated. When it finds none, it suggests a fresh bar exactly
+  if a letter is overheated. (`does_no_harm`, and `no_hint` in remarks.stet)
+- Finding a way always counts as help, and finding none costs nothing. The compiler also checks that
+  only `give` runs the search. (`Job` and `give`)
+
+### Links and sending
+
+- The code after `?order=` in a link names the order that it was made for, and no two orders share
+  one. (`code_reads_back` and `codes_differ`)
 - **A sent order has exactly its bar's colors, and its customer's words are those that were fired,
-  in order.** A bar is refused exactly when it has no color, has any gray, took more than twelve
-  words, or has colors that its words alone don't make. That last never happens to a bar with no
-  wipes. (`of` in piece.stet, and `Ticket.order`)
+  in order.** (`of` in piece.stet, and `Ticket.order`)
+- A bar can be sent unless it has no color, has any gray, took more than twelve words, or has colors
+  that its words alone don't make. That last never happens to a bar with no wipes. (`of` in
+  piece.stet)
 - No friend's piece is blank, has gray in it or has more than twelve words, even from a made-up
   link. (`Piece`)
 - A friend's code that's cut short, at any point, names no order. (`cut_code_names_nothing`)
 
-The compiler checks that only `give` runs the search for a way.
+### What's only tested
 
-The proofs stop at smithy.stet, which joins these rules to the page. These are only tested:
+The proofs stop at smithy.stet, which joins the rules to the page. These are only tested:
 
 - That the page plays each fired word once, wipes the stretch that's marked, offers the start of the
-  saved way, notes each opening of the customer's words, and records each change under the right
-  ticket. After every event of every page test, the bar has to be for the open ticket, and a
-  finished bar's stars have to be in the book.
-- That what's recorded survives the browser's storage. Two tabs keep each other's stars, words,
-  wipes and help. A browser has no lock on its storage, so one of two saves in the same instant can
-  be lost. Help is known only to the browser that saved it, so another browser starts with none.
+  saved way, notes each opening of the customer's words, and saves each change under the right
+  order. After every event of every page test, the bar has to be for the open order, and a finished
+  bar's stars have to be in the book.
+- That a save survives a reload, and that two tabs keep each other's stars, words, wipes and help. A
+  browser has no lock on its storage, so one of two saves in the same instant can be lost.
+- Which buttons take a fresh bar. Besides Fresh bar and Try again, Next order takes one without
+  asking if the order that it opens has a finished bar, such as one handed over for no stars.
+- That the book shows the list of unfinished bars, and that no other bar is on it.
 - That a damaged entry costs no other order anything. Text that isn't JSON at all can't be split
   into entries, so then every order starts afresh.
 - That an entry with a refused wipe starts afresh, and which reason a refusal gives.
 - That a link or a saved bar goes on meeting the same pattern. ticket.tests holds fixed the whole
   book, all 9,999 walk-ins, and every day from 2027 to 2031.
 - That a friend's link keeps its form, and so its pattern. ticket.tests holds three of them fixed.
-  That its code shows none of its words.
+- That a friend's link shows none of its words.
 - That Send as an order copies the link for the bar on the verdict and saves nothing, which reason
   it gives for a refusal, the pieces' numbers in the book, and the notice of a bad link. What the
   page says when a browser won't copy isn't tested.
@@ -170,8 +193,8 @@ The proofs stop at smithy.stet, which joins these rules to the page. These are o
 - The heat of a dose and of a spill, the heats at which colors start, and that "few enough" letters
   is three.
 - That the book's twelve orders have no gray, and aren't finished before their last word.
-- How often Hint finds a way of three words or more, or of two with a wipe. Its speed was only
-  measured by hand.
+- That Hint offers the customer's own next word while you've kept to their words. How often it finds
+  a way of three words or more, or of two with a wipe. Its speed was only measured by hand.
 - What the page shows and does: the bars' and the gauge's pixels, the figures, the advice, the
   animation, marking by mouse, keys and touch, links, and the fit on a phone.
 
