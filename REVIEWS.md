@@ -43,3 +43,47 @@ These were all seen, and are deliberate or named in README.md, but each could hu
    storage, the page does say that changes couldn't be saved.
 7. **A saved word that isn't listed is dropped without notice,** and the rest are played. An entry
    with `["castle","xq","lance"]` resumes as CASTLE, LANCE. It takes a rollback or a hand edit.
+
+## 2027-01-08, a second review, at 496dcd3
+
+**Two bugs were found,** both from pressing something twice. They were seen on the built site, in
+Chromium. Touch and a phone's speed were emulated, and no real phone was tried.
+
+### Bugs
+
+1. **A second tap on a slow Hint erases the bar, and the hint is still charged.** Use a touch screen
+   of 390×844, with nothing saved, and slow the processor four times, as for a phone. Open
+   `?order=2027-01-08` and fire NEEDS. Tap the lower right of the Hint button, on the word "star",
+   and tap the same spot 0.15 or 0.4 seconds later, while the page is still frozen.
+   - **Right:** the bar keeps NEEDS, and Hint offers CRUEL, as it does at full speed. The player only
+     ever tapped Hint, and `Ledger.apply` means a bar to be lost only if a fresh one is asked for.
+   - **Seen:** the second tap presses Fresh bar. The saved bar has no words, the hint is gone, and
+     the order has lost its third star. There's no warning and no undo.
+   - It takes a first hint that runs for about half a second or more, and a tap on the right third or
+     so of the button, from its middle down. It was seen on two days' orders, the knight's and two
+     friend's pieces, and at widths of 360 and 412 too. Two tries with a mouse lost nothing.
+   - A dense friend's piece needs no slowing. On that of the first review's item 5, fire KNAVES and
+     SUN. A second tap as much as two seconds later erased that bar.
+2. **A double click on an order in the book marks a letter, which the next word then wipes.** At
+   1280×800, with nothing saved, open `?order=fiddler` and fire JIG and FIDDLE. Open the book,
+   double-click the middle of "A tuning fork", and fire REEL.
+   - **Right:** a perfect match for three stars, as after a single click. The player never pressed
+     the bar, and a wipe can't be undone.
+   - **Seen:** E is marked, so Fire spends a wipe on it, and the bar ends with "Still needs heat: E."
+     The gauge and the advice do show the mark first.
+   - On a fresh bar, the first word is refused. Double-click "A hay knife" and fire FEED, and the
+     page says "M has no heat to wipe." All twelve cards left a mark at that size, and a double tap
+     at 390×844 did too.
+
+### What else was tried, with nothing found
+
+- Double presses on the offered words at ten window sizes, and on the book's cards and unfinished
+  bars at eight. None erased a bar, handed one over or cost a star.
+- Typing on, opening the book, changing orders and taking a fresh bar while a winning word is shown.
+  A drag that ends off the canvas, a pointer over the offered words, Ctrl-Z, and composed text.
+- Storage that's blocked outright, copying on plain HTTP, links with other parameters, a leap day,
+  and the years 0 and 9999.
+- A save with three years of daily orders and 200 friend's pieces. With 565 bars unfinished, the book
+  opened in two seconds. Pieces kept their numbers through reloads, handing over and Try again.
+- The tests that hold orders, links and the word list fixed, run as JavaScript by `stet test --js`.
+- The plurals, -ing forms and comparatives that are spelled by rule, wherever a rule could go wrong.
