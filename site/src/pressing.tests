@@ -1,0 +1,45 @@
+// Presses that come twice on one spot of the screen, whatever is there by then.
+import test_tabs { BrowserTab, css, open_blank_tab, wait }
+import ./playing { play, played }
+
+with test_tabs
+
+// Any window that's narrower than a desktop's has a touch screen.
+fn open_sized(address: Str, width: Int, height: Int) -> BrowserTab {
+  tab = open_blank_tab()
+  if width < 1280 { tab.add_touch_screen() }
+  tab.visit(address)
+  tab.resize(width, height)
+  tab
+}
+
+// Taps or clicks a spot of the window.
+fn press_at(tab: BrowserTab, spot: (F64, F64)) {
+  page = tab.bounding_box(css("html"))
+  (x, y) = (spot.0 - page.x, spot.1 - page.y)
+  if page.width < 1280.0 {
+    tab.finger_down(css("html"), x, y)
+    tab.finger_up()
+  } else {
+    tab.point_at(css("html"), x, y)
+    tab.pointer_down()
+    tab.pointer_up()
+  }
+}
+
+test "a second press on Hint's lower right keeps the bar and the hint" {
+  set_time_limit(240s)
+  (width, pause) = (each(390, 360, 412, 1280), each(150ms, 400ms, 1s))
+  tab = open_sized("/?order=2027-01-08", width, 844)
+  play(tab, "needs")
+  (button, price) = (tab.bounding_box(css("#hint")), tab.bounding_box(css("#hint small")))
+  star = (price.x + price.width - 15.0, button.y + button.height - 2.0)
+  press_at(tab, star)
+  wait(pause)
+  press_at(tab, star)
+  wait(1s)
+  expect played(tab) == ["needs"] and tab.value("Word") == "cruel"
+
+  tab.click("Fresh bar")
+  expect played(tab) == []
+}
