@@ -1,5 +1,5 @@
 // Presses that come twice on one spot of the screen, whatever is there by then.
-import test_tabs { BrowserTab, css, open_blank_tab, wait }
+import test_tabs { BoundingBox, BrowserTab, css, open_blank_tab, wait }
 import ./playing { play, played }
 
 with test_tabs
@@ -42,4 +42,37 @@ test "a second press on Hint's lower right keeps the bar and the hint" {
 
   tab.click("Fresh bar")
   expect played(tab) == []
+}
+
+// The advice, a scroll or a phone's keyboard can move the buttons up or down by any amount. So what
+// can't be undone has to stay out of Hint's whole column.
+test "Hint keeps its column of the window to itself, at any width and whatever it answers" {
+  set_time_limit(240s)
+  (code, words) = each(
+    ("astronomer", ""),
+    ("astronomer", "no"),
+    ("astronomer", "zebra moons jug"),
+    ("2027-01-08", "needs"),
+    ("knight", "castle lance steed"),
+    ("knight", "to am to am to am to am to am to am"),
+  )
+  tab = open_sized("/?order={code}", each(390, 1280), 844)
+  play(tab, words)
+  widths = [360, 390, 412, 671, 672, 1280] + List.filled_by(12, step => 280 + 70 * step)
+  var columns = List<BoundingBox>()
+  for width in widths {
+    tab.resize(width, 844)
+    columns.push(BoundingBox { ..tab.bounding_box(css("#hint")), y: -1e6, height: 2e6 })
+  }
+
+  tab.click(css("#hint"))
+  wait(1s)
+  for at, width in widths {
+    tab.resize(width, 844)
+    expect not tab.bounding_box("Fresh bar").overlaps(columns[at])
+    expect not tab.bounding_box("Hand it over").overlaps(columns[at])
+    button = tab.bounding_box(css("#hint"))
+    expect (button.x, button.width) == (columns[at].x, columns[at].width)
+    expect not tab.overflows_horizontally(css("html, .tools, .tools button"))
+  }
 }
