@@ -44,6 +44,9 @@ typed word would do after that wipe. A mark that would be refused turns red, and
 why. Wipe carries out the mark. Fire wipes and then fires, or does neither if either is refused. The
 ✕ clears a mark, and so does a fresh bar, another order or a reload.
 
+A stray press mustn't cost a bar or a wipe. Hint keeps its width when its price goes, and Fresh bar
+and Hand it over stay beside it at any window size, so a second press on its spot can't reach them.
+
 Hint offers a word only as the first step of a way to a perfect match, and marks a stretch if the
 way wipes just before that word. The way is saved with the bar, so later hints keep to it. Hint
 follows the customer's words for as long as you have, from the first and with no wipe. Otherwise it

@@ -12,6 +12,9 @@
   --seam: #3a312b;
 }
 
+/* A scrollbar that came and went would move the buttons sideways under the pointer. */
+html { overflow-y: scroll }
+
 body {
   min-height: 100dvh;
   background: radial-gradient(80rem 40rem at 50% 22rem, #2b1e16, #120f0d);
@@ -145,6 +148,14 @@ h1 {
   justify-content: space-between;
   gap: 0.5rem;
 }
+
+/* Hint has a column of the window to itself, whatever it says and whatever is above it, so that a
+   second press on its spot can't land on Fresh bar or Hand it over. */
+.tools .row { flex-wrap: nowrap; max-width: 100%; margin-inline-start: auto }
+.tools .row button { flex: none }
+#hint { flex: initial; flex-wrap: wrap; row-gap: 0; width: 11.5rem; min-width: 0; height: auto }
+#hint small { white-space: normal }
+#helped { margin-inline: auto }
 
 .price, .verdict .price { margin: 0; color: var(--faded); font-size: 0.9rem; text-align: center }
 
@@ -282,7 +293,7 @@ dialog h2 { margin: 0; font-size: 1.6rem }
   .cloth { outline: none }
   #advice { min-height: 3em }
   .tools { flex-direction: column }
-  .tools .row { justify-content: center; gap: 0.2rem }
+  .tools .row { gap: 0.2rem; margin-inline: auto }
   .tools button { padding-inline: 0.45rem }
   #total, #unfinished p { width: 100% }
   #daily { margin: 0 }
