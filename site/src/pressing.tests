@@ -1,6 +1,6 @@
 // Presses that come twice on one spot of the screen, whatever is there by then.
 import test_tabs { BoundingBox, BrowserTab, css, open_blank_tab, wait }
-import ./playing { play, played }
+import ./playing { advice, area_of, is_marked, play, played }
 
 with test_tabs
 
@@ -15,13 +15,14 @@ fn open_sized(address: Str, width: Int, height: Int) -> BrowserTab {
 
 // Taps or clicks a spot of the window.
 fn press_at(tab: BrowserTab, spot: (F64, F64)) {
-  page = tab.bounding_box(css("html"))
-  (x, y) = (spot.0 - page.x, spot.1 - page.y)
-  if page.width < 1280.0 {
-    tab.finger_down(css("html"), x, y)
+  layer = css(if tab.count(css("dialog")) > 0 { "dialog" } else { "html" })
+  corner = tab.bounding_box(layer)
+  (x, y) = (spot.0 - corner.x, spot.1 - corner.y)
+  if tab.bounding_box(css("html")).width < 1280.0 {
+    tab.finger_down(layer, x, y)
     tab.finger_up()
   } else {
-    tab.point_at(css("html"), x, y)
+    tab.point_at(layer, x, y)
     tab.pointer_down()
     tab.pointer_up()
   }
@@ -75,4 +76,47 @@ test "Hint keeps its column of the window to itself, at any width and whatever i
     expect (button.x, button.width) == (columns[at].x, columns[at].width)
     expect not tab.overflows_horizontally(css("html, .tools, .tools button"))
   }
+}
+
+fn middle(tab: BrowserTab, target: Str) -> (F64, F64) {
+  box = tab.bounding_box(target)
+  (box.x + box.width / 2.0, box.y + box.height / 2.0)
+}
+
+fn press_twice(tab: BrowserTab, spot: (F64, F64)) {
+  press_at(tab, spot)
+  wait(150ms)
+  press_at(tab, spot)
+}
+
+test "a double click on an order in the book spends no wipe" {
+  set_time_limit(120s)
+  tab = open_sized("/?order=fiddler", 1280, 800)
+  play(tab, "jig fiddle")
+  tab.click("Order book")
+  tab.double_click(css(".order", showing: "A tuning fork"))
+  expect not is_marked(tab)
+  play(tab, "reel")
+  expect tab.is_visible("A masterwork") and played(tab) == ["jig", "fiddle", "reel"]
+}
+
+test "a double press in the book marks nothing, and two quick ones on the bar mark a stretch" {
+  set_time_limit(120s)
+  (width, height) = each((1280, 800), (390, 844))
+  tab = open_sized("/", width, height)
+  tab.click("Order book")
+  wait(1s)
+  press_twice(tab, middle(tab, css(".order", showing: "A hay knife")))
+  expect not is_marked(tab)
+
+  wait(1s)
+  (forge, row) = (tab.bounding_box(css("#forge")), area_of(tab, "#forge").bar_row())
+  for place in [3.0, 5.0] {
+    press_at(tab, (forge.x + row.x(place), forge.y + row.middle()))
+  }
+
+  expect advice(tab) == "D–F has no heat to wipe."
+  tab.click("Clear the mark")
+  play(tab, "feed")
+  expect tab.is_visible("A masterwork")
 }
