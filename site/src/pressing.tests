@@ -120,3 +120,61 @@ test "a double press in the book marks nothing, and two quick ones on the bar ma
   play(tab, "feed")
   expect tab.is_visible("A masterwork")
 }
+
+fn start_over(tab: BrowserTab, code: Str) {
+  under_way = `"fiddler":{"played":["jig","fiddle"]},"3":{"played":["station"]}`
+  scrapped = `"farmer":{"played":["zoo"],"is_finished":true}`
+  tab.store(:local, "ledger", `{"entries":{` + "{under_way},{scrapped}" + "}}")
+  tab.visit("/?order={code}")
+}
+
+// All that the page shows, with what has the focus.
+fn outcome(tab: BrowserTab) -> (Text, Text?) {
+  wait(1s)
+  (tab.screen(), if tab.count(css(":focus")) > 0 { tab.name_of(css(":focus")) } else { none })
+}
+
+test "wherever the book, How to play or a verdict is left, a double press does what one does" {
+  set_time_limit(480s)
+  (width, height) = each((1280, 800), (390, 844))
+  (code, opener, leaver) = each(
+    ("fiddler", "Order book", ".orders li:nth-child(1) button"),
+    ("fiddler", "Order book", ".orders li:nth-child(2) button"),
+    ("fiddler", "Order book", ".orders li:nth-child(6) button"),
+    ("fiddler", "Order book", "#daily"),
+    ("fiddler", "Order book", "#unfinished button"),
+    ("fiddler", "Order book", "[aria-label=Close]"),
+    ("fiddler", "How to play", "[aria-label=Close]"),
+    ("farmer", "", ".verdict button:first-child"),
+    ("farmer", "", ".verdict .primary"),
+  )
+  tab = open_sized("/", width, height)
+  var outcomes = List<(Text, Text?)>()
+  for is_double in [false, true] {
+    start_over(tab, code)
+    if opener != "" { tab.click(opener) }
+    tab.hover(css(leaver))
+    wait(1s)
+    spot = middle(tab, css(leaver))
+    if is_double { press_twice(tab, spot) } else { press_at(tab, spot) }
+    outcomes.push(outcome(tab))
+  }
+
+  expect outcomes[1] == outcomes[0] and tab.count(css(leaver)) == 0
+}
+
+test "a double press outside How to play only closes it, whatever lies beneath" {
+  set_time_limit(120s)
+  tab = open_sized("/", 1280, 800)
+  start_over(tab, "fiddler")
+  spot = (each(220.0, 1020.0, 1130.0), each(28.0, 500.0, 755.0))
+  var outcomes = List<(Text, Text?)>()
+  for is_double in [false, true] {
+    tab.click("How to play")
+    wait(1s)
+    if is_double { press_twice(tab, spot) } else { press_at(tab, spot) }
+    outcomes.push(outcome(tab))
+  }
+
+  expect outcomes[1] == outcomes[0] and tab.count(css("dialog")) == 0
+}
