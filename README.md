@@ -46,6 +46,9 @@ why. Wipe carries out the mark. Fire wipes and then fires, or does neither if ei
 
 A stray press mustn't cost a bar or a wipe. Hint keeps its width when its price goes, and Fresh bar
 and Hand it over stay beside it at any window size, so a second press on its spot can't reach them.
+When a press takes its own control off the page, as one that closes the book or leaves a verdict
+does, another within half a second and 40 pixels of it is dropped. So a double click or tap there
+does just what a single one does.
 
 Hint offers a word only as the first step of a way to a perfect match, and marks a stretch if the
 way wipes just before that word. The way is saved with the bar, so later hints keep to it. Hint

@@ -157,6 +157,9 @@ h1 {
 #hint small { white-space: normal }
 #helped { margin-inline: auto }
 
+/* A disabled button would hide a press from DoublePressFilter, and still take the focus away. */
+.tools button:disabled { pointer-events: none }
+
 .price, .verdict .price { margin: 0; color: var(--faded); font-size: 0.9rem; text-align: center }
 
 .welcome {

@@ -7,6 +7,7 @@ import ./rules/steel { segment_count }
 import ./smithy
 import ./sound
 import ./views/bench { Bench }
+import ./views/double_press { DoublePressFilter }
 import ./views/help { Help }
 import ./views/order_book { OrderBook }
 import ./views/verdict { Verdict }
@@ -40,6 +41,7 @@ view Page() {
     if @shows_help { <Help on.close={@shows_help = false}/> }
     if @shows_book { <OrderBook on.close={@shows_book = false}/> }
     <ToastList/>
+    <DoublePressFilter/>
   </div>
 }
 
