@@ -223,3 +223,32 @@ test "an address with no order, or with a good one, opens with no such message" 
   tab = open_tab(address)
   expect not tab.is_visible(no_order) and tab.texts(css(".customer")) == ["— {customer}"]
 }
+
+// The farmer has a scrapped bar, and Next order has just been pressed on the astronomer's verdict.
+fn back_at_the_farmer() -> BrowserTab {
+  tab = handed_over("farmer", "castle lance")
+  tab.visit("/?order=astronomer")
+  play(tab, "moon")
+  tab.click("Next order")
+  wait(1s)
+  tab
+}
+
+test "Next order shows a scrapped bar's verdict, from which it can still be sent" {
+  set_time_limit(120s)
+  tab = back_at_the_farmer()
+  expect tab.address() == "/?order=farmer" and played(tab) == ["castle", "lance"]
+  expect tab.is_visible("One for the scrap bin") and send(tab) == castle_lance
+  tab.click("Try again")
+  expect figures(tab) == ["0", "2", "3"] and tab.is_focused("Word")
+}
+
+test "Next order goes on past a scrapped bar, and leaves it saved" {
+  set_time_limit(120s)
+  tab = back_at_the_farmer()
+  tab.click("Next order")
+  expect tab.address() == "/?order=banker" and played(tab) == [] and tab.is_focused("Word")
+  tab.reload()
+  tab.visit("/?order=farmer")
+  expect played(tab) == ["castle", "lance"]
+}
