@@ -10,7 +10,7 @@ import ../shop/remarks
 import ../smithy
 import ../words/dictionary
 import ./canvas { Canvas }
-import ./parts { StrokeList }
+import ./parts { FreshBarButton, StrokeList }
 
 pub view Bench() {
   if smithy.records.is_new_player() { <Welcome/> }
@@ -184,9 +184,7 @@ view Tools() {
         "Hint"
         if not smithy.work.has_had_help() { <small>"(costs the third star)"</small> }
       </button>
-      <button class="ghost" disabled={@is_fresh} on.click={smithy.take_fresh_bar()}>
-        "Fresh bar"
-      </button>
+      <FreshBarButton label="Fresh bar" class="ghost" disabled={@is_fresh}/>
       <button on.click={smithy.hand_over()}>"Hand it over"</button>
     </div>
   </div>

@@ -3,6 +3,7 @@ import icons { Icon }
 import widgets/dialog { Dialog }
 import ../rules/job { Stars }
 import ../rules/stroke { Stroke }
+import ../smithy
 
 pub view StrokeList(strokes: [Stroke], ...ol) {
   <ol class="words" ...>
@@ -21,6 +22,10 @@ pub view StarRow(earned: Stars) {
   <span class="stars" role="img" aria-label="{earned} of 3 stars">
     for star in 1..=3 { <span class.earned={star <= earned}>"★"</span> }
   </span>
+}
+
+pub view FreshBarButton(label: Str, ...button) {
+  <button on.click={smithy.take_fresh_bar()} ...>{label}</button>
 }
 
 pub view Popup(title: Str, class: HtmlName, on.close, children: view()) {

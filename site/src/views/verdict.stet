@@ -9,7 +9,7 @@ import ../shop/share
 import ../shop/ticket { Ticket }
 import ../smithy
 import ./canvas { Canvas }
-import ./parts { StarRow, StrokeList }
+import ./parts { FreshBarButton, StarRow, StrokeList }
 
 table headline(stars: Stars) -> Str {
   3    => "A masterwork"
@@ -70,7 +70,7 @@ pub view Verdict() {
       if @work.wipe_count() > 0 { <p id="tally">{remarks.tally(@work)}</p> }
     </div>
     <div class="row">
-      <button on.click={smithy.take_fresh_bar()}>"Try again"</button>
+      <FreshBarButton label="Try again"/>
       <button on.click={copy_result()}>"Copy result"</button>
       <button on.click={send_as_order()}>"Send as an order"</button>
       <button class="primary" on.click={smithy.open_next()}>"Next order"</button>
