@@ -44,6 +44,10 @@ typed word would do after that wipe. A mark that would be refused turns red, and
 why. Wipe carries out the mark. Fire wipes and then fires, or does neither if either is refused. The
 ✕ clears a mark, and so does a fresh bar, another order or a reload.
 
+Only Fresh bar and Try again take a fresh bar. Next order goes to the next customer who has given no
+stars, or else to a walk-in, and opens that order as the book would, so a finished bar shows its
+verdict.
+
 A stray press mustn't cost a bar or a wipe. Hint keeps its width when its price goes, and Fresh bar
 and Hand it over stay beside it at any window size, so a second press on its spot can't reach them.
 When a press takes its own control off the page, as one that closes the book or leaves a verdict
@@ -144,6 +148,7 @@ which are only tested:
 - A move changes the saved bar by just that move, and touches no other order's bar or stars.
   (`Ledger.apply`)
 - A saved bar loses words, wipes or colors only when a fresh bar takes its place. (`Ledger.apply`)
+  The compiler also checks that only the Fresh bar and Try again buttons call `take_fresh_bar`.
 - Every unfinished bar that has had a word is on the list of unfinished ones. (`Ledger.unfinished`)
 
 ### Hints
@@ -182,8 +187,6 @@ The proofs stop at smithy.stet, which joins the rules to the page. These are onl
   bar's stars have to be in the book.
 - That a save survives a reload, and that two tabs keep each other's stars, words, wipes and help. A
   browser has no lock on its storage, so one of two saves in the same instant can be lost.
-- Which buttons take a fresh bar. Besides Fresh bar and Try again, Next order takes one without
-  asking if the order that it opens has a finished bar, such as one handed over for no stars.
 - That the book shows the list of unfinished bars, and that no other bar is on it.
 - That a damaged entry costs no other order anything. Text that isn't JSON at all can't be split
   into entries, so then every order starts afresh.

@@ -4,7 +4,6 @@ import widgets/toasts { ToastList }
 import ./rules/hint
 import ./rules/search
 import ./rules/steel { segment_count }
-import ./shop/ledger
 import ./smithy
 import ./sound
 import ./views/bench { Bench }
@@ -21,9 +20,6 @@ claim never uses search.find_way except [hint.give]
 
 // A bar loses its words only to a press on a button that's there to take a fresh one.
 claim never uses smithy.take_fresh_bar except [parts.FreshBarButton]
-claim before ledger.Ledger.apply(_, _, step) {
-  step is not :take_fresh_bar or smithy.take_fresh_bar called
-}
 
 view Page() {
   var shows_book = false

@@ -45,6 +45,10 @@ test "a second press on Hint's lower right keeps the bar and the hint" {
   expect played(tab) == []
 }
 
+fn column_of(tab: BrowserTab, target: Str) -> BoundingBox {
+  BoundingBox { ..tab.bounding_box(target), y: -1e6, height: 2e6 }
+}
+
 // The advice, a scroll or a phone's keyboard can move the buttons up or down by any amount. So what
 // can't be undone has to stay out of Hint's whole column.
 test "Hint keeps its column of the window to itself, at any width and whatever it answers" {
@@ -63,7 +67,7 @@ test "Hint keeps its column of the window to itself, at any width and whatever i
   var columns = List<BoundingBox>()
   for width in widths {
     tab.resize(width, 844)
-    columns.push(BoundingBox { ..tab.bounding_box(css("#hint")), y: -1e6, height: 2e6 })
+    columns.push(column_of(tab, css("#hint")))
   }
 
   tab.click(css("#hint"))
@@ -75,6 +79,17 @@ test "Hint keeps its column of the window to itself, at any width and whatever i
     button = tab.bounding_box(css("#hint"))
     expect (button.x, button.width) == (columns[at].x, columns[at].width)
     expect not tab.overflows_horizontally(css("html, .tools, .tools button"))
+  }
+}
+
+// Next order can lead to another verdict, whose buttons may be higher or lower.
+test "Try again is never in Next order's column, at any width" {
+  set_time_limit(120s)
+  tab = open_sized("/", each(390, 1280), 844)
+  tab.click("Hand it over")
+  for width in 280..680 by 10 {
+    tab.resize(width, 844)
+    expect not tab.bounding_box("Try again").overlaps(column_of(tab, "Next order"))
   }
 }
 

@@ -81,12 +81,7 @@ pub fn open(slip: Ticket) {
   put_on_bench(:open)
 }
 
-pub fn open_next() {
-  open(@records.next_waiting(@open_ticket) else any_walk_in())
-
-  // A customer whose bar was scrapped is still waiting for another.
-  if @work.is_finished() { take_fresh_bar() }
-}
+pub fn open_next() { open(@records.next_waiting(@open_ticket) else any_walk_in()) }
 
 pub fn take_fresh_bar() { put_on_bench(:take_fresh_bar) }
 

@@ -81,7 +81,7 @@ test "two tabs keep each other's stars" {
   expect first.texts(css("#total")) == ["6 of 36 stars"]
 }
 
-test "a scrapped order keeps its recipe hidden, and comes round again with a fresh bar" {
+test "a scrapped order keeps its recipe hidden, and comes round again with its verdict" {
   set_time_limit(120s)
   tab = open_tab("/?order=farmer")
   play(tab, "zoo")
@@ -94,7 +94,8 @@ test "a scrapped order keeps its recipe hidden, and comes round again with a fre
 
   pick(tab, "A telescope ring")
   tab.click("Next order")
-  expect customer(tab) == "The farmer" and figures(tab) == ["0", "2", "3"]
+  expect customer(tab) == "The farmer" and tab.is_visible("One for the scrap bin")
+  expect tab.texts(css("#played li")) == ["zoo"] and tab.texts(css("#recipe li")) == []
 }
 
 // The page runs as JavaScript, and the tests in ticket.tests don't.
