@@ -252,3 +252,50 @@ test "Next order goes on past a scrapped bar, and leaves it saved" {
   tab.visit("/?order=farmer")
   expect played(tab) == ["castle", "lance"]
 }
+
+fn pick_the_farmer(tab: BrowserTab) {
+  tab.click("Order book")
+  tab.click(css(".order strong", text: "A hay knife"))
+}
+
+test "a friend's piece with a fresh bar stays in the book until it's matched" {
+  set_time_limit(120s)
+  tab = open_tab(moon)
+  play(tab, "lance")
+  tab.click("Fresh bar")
+  pick_the_farmer(tab)
+  expect unfinished(tab) == ["A friend's piece no. 1"]
+  tab.click("Order book")
+  tab.click("A friend's piece no. 1")
+  expect tab.address() == moon and figures(tab) == ["0", "2", "3"]
+  play(tab, "moon")
+  expect stars(tab) == "3 of 3 stars" and unfinished(tab) == []
+}
+
+test "a friend's piece that was only opened is in the book until it's handed over, unlike a walk-in" {
+  set_time_limit(120s)
+  tab = open_tab(moon)
+  pick_the_farmer(tab)
+  expect unfinished(tab) == ["A friend's piece no. 1"]
+  tab.reload()
+  tab.click("Order book")
+  tab.click("A friend's piece no. 1")
+  wait(1s)
+  tab.click("Hand it over")
+  expect unfinished(tab) == []
+
+  tab.visit(each("/?order=17", "/?order=2027-01-08"))
+  pick_the_farmer(tab)
+  expect unfinished(tab) == []
+}
+
+test "opening a friend's link makes it the latest order, and opening any other link doesn't" {
+  set_time_limit(120s)
+  tab = open_tab("/?order=knight")
+  play(tab, "castle")
+  for address in [moon, "/?order=17", "/?order=2027-01-08", "/?order=queen", "/"] {
+    tab.visit(address)
+  }
+
+  expect tab.texts(css(".slip h2")) == ["A friend's piece"]
+}
