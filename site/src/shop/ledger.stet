@@ -67,6 +67,12 @@ pub type Ledger { entries: Map<Text, Entry> = Map(), latest: Text = "" }
   claim every method {
     every slip: Ticket { @best(slip) >= (old self).best(slip) }
   }
+  // An order that's been opened is never forgotten.
+  claim every method {
+    every slip: Ticket { @was_opened(slip) or not (old self).was_opened(slip) }
+  }
+
+spec fn Ledger.was_opened(self, slip: Ticket) -> Bool { @entries.has(slip.code()) }
 
 pub Ledger is Json
 
@@ -120,6 +126,11 @@ pub fn Ledger.unfinished(self) -> List<Ticket> {
   // No bar that's under way is left out.
   claim every slip: Ticket {
     result.has(slip) or @resume(slip).played.is_empty() or @resume(slip).is_finished()
+  }
+
+  // Only its link names a friend's piece, so it's not left out even with a fresh bar.
+  claim every slip: Ticket {
+    if slip is :friend(_) and @was_opened(slip) { result.has(slip) or @resume(slip).is_finished() }
   }
 
   var found = List<Ticket>()
@@ -213,7 +224,7 @@ pub fn Ledger.apply(edit self, slip: Ticket, step: Step) -> ignorable Refusal? {
   claim leads_to((old self).resume(slip), step, @resume(slip))
   claim @best(slip)
     == max(old @best(slip), if @resume(slip).is_finished() { @resume(slip).stars() } else { 0 })
-  claim @latest_ticket() == slip
+  claim @latest_ticket() == slip and @was_opened(slip)
   claim every other: Ticket {
     other == slip
       or (@best(other) == (old self).best(other)
@@ -301,7 +312,7 @@ fn Ledger.record(edit self, slip: Ticket, work: Job) {
   claim every other: Ticket { other == slip or @best(other) == (old self).best(other) }
 
   // The next visit opens this order, and finds its job as it was left.
-  claim @latest_ticket() == slip
+  claim @latest_ticket() == slip and @was_opened(slip)
   claim is_as_left(@resume(slip), work)
   claim every other: Ticket {
     other == slip or identical(@resume(other), (old self).resume(other))
