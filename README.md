@@ -73,7 +73,7 @@ the slowest of 600 half-done bars on pieces of twelve words took 1.5 seconds.
 The order book has twelve customers, whose notes are clues to their words. It also has an order for
 each day, and 9,999 walk-ins. A link such as `?order=2027-01-08` gives a friend the same order. The
 browser keeps your bars and your best stars, and two tabs on one order share its bar. The book lists
-any walk-in, daily order or friend's piece that you've started and left unfinished. If one order's
+any walk-in or daily order that you've started and left unfinished. If one order's
 saved entry is damaged, only that order starts afresh. Wipes are saved in their places among the
 words, as in `"wipe M-P"`, and an entry counts as damaged if the rules refuse one that it has
 played. A refused wipe in a saved hint's way costs only that way, as a wrong word there does.
@@ -85,8 +85,10 @@ than twelve words, or has colors that its words wouldn't make without its wipes.
 first of those reasons that applies. Wipes that made no difference to the colors are left out.
 
 The link spells the words in hex, so it depends on nothing else, and a longer word list can't change
-it. A friend's piece plays like a walk-in. While it's unfinished, the book shows its pattern and a
-number, which counts the pieces in the order that this browser first saved them. A link that names
+it. A friend's piece plays like a walk-in, but opening its link counts as picking it in the book, so it
+becomes the latest order. From then on, the book lists it whenever its bar is unfinished, even a
+fresh one. It shows the pattern and a number, which counts the pieces in the order that this browser
+first saved them. A link that names
 no order, such as a friend's that's cut short, says so until that's dismissed. The page then opens
 the latest order, or else the first. A day's or a walk-in's link that's cut short can name another
 walk-in, as `?order=2027` does, and that opens with no notice.
@@ -149,7 +151,9 @@ which are only tested:
   (`Ledger.apply`)
 - A saved bar loses words, wipes or colors only when a fresh bar takes its place. (`Ledger.apply`)
   The compiler also checks that only the Fresh bar and Try again buttons call `take_fresh_bar`.
-- Every unfinished bar that has had a word is on the list of unfinished ones. (`Ledger.unfinished`)
+- Every unfinished bar that has had a word is on the list of unfinished ones. So is every unfinished
+  bar of a friend's piece that's been saved, even a fresh one, and no move makes the ledger forget a
+  piece. (`Ledger.unfinished` and `Ledger`)
 
 ### Hints
 
@@ -187,7 +191,8 @@ The proofs stop at smithy.stet, which joins the rules to the page. These are onl
   bar's stars have to be in the book.
 - That a save survives a reload, and that two tabs keep each other's stars, words, wipes and help. A
   browser has no lock on its storage, so one of two saves in the same instant can be lost.
-- That the book shows the list of unfinished bars, and that no other bar is on it.
+- That opening a friend's link saves its piece, that the book shows the list of unfinished bars, and
+  that no other bar is on it.
 - That a damaged entry costs no other order anything. Text that isn't JSON at all can't be split
   into entries, so then every order starts afresh.
 - That an entry with a refused wipe starts afresh, and which reason a refusal gives.

@@ -70,6 +70,11 @@ task report_bad_link {
   }
 }
 
+// Opening a friend's link counts as picking it in the book, which can then lead back to it.
+task note_friends_link {
+  if linked_ticket() is some(:friend(_)) { apply(:open) }
+}
+
 pub fn todays_ticket() -> Ticket {
   :daily(locale.local_date(Clock.now()) else panic("today has a date"))
 }

@@ -60,7 +60,14 @@ fn Entry.is_damaged(self, slip: Ticket) -> Bool {
   written > 0 and @job(slip.order()).wipe_count() < written
 }
 
-fn Entry.is_under_way(self) -> Bool { not @played.is_empty() and not @is_finished }
+// A damaged entry's order starts afresh, so its bar is fresh and unfinished.
+fn Entry.is_listed(self, slip: Ticket) -> Bool {
+  if slip is :friend(_) {
+    not @is_finished or @is_damaged(slip)
+  } else {
+    not @played.is_empty() and not @is_finished and not @is_damaged(slip)
+  }
+}
 
 pub type Ledger { entries: Map<Text, Entry> = Map(), latest: Text = "" }
   // A star that's been earned is never taken away.
@@ -121,7 +128,7 @@ pub fn Ledger.is_new_player(self) -> Bool {
 
 pub fn Ledger.latest_ticket(self) -> Ticket? { ticket.from_code(@latest) }
 
-// The orders whose bars have been started and not finished.
+// The orders whose bars have been started and not finished. Opening a friend's piece starts it.
 pub fn Ledger.unfinished(self) -> List<Ticket> {
   // No bar that's under way is left out.
   claim every slip: Ticket {
@@ -137,16 +144,13 @@ pub fn Ledger.unfinished(self) -> List<Ticket> {
   for code, entry in @entries {
     invariant every seen, kept in @entries {
       _rest.has(seen)
-        or not kept.is_under_way()
         or (ticket.from_code(seen) returns _
-          and if ticket.from_code(seen) is some(slip) { found.has(slip) or kept.is_damaged(slip) })
+          and if ticket.from_code(seen) is some(slip) {
+            found.has(slip) or not kept.is_listed(slip)
+          })
     }
 
-    if entry.is_under_way()
-        and ticket.from_code(code) is some(slip)
-        and not entry.is_damaged(slip) {
-      found.push(slip)
-    }
+    if ticket.from_code(code) is some(slip) and entry.is_listed(slip) { found.push(slip) }
   }
 
   prove every slip: Ticket {
