@@ -1,7 +1,7 @@
 // What the page shows and does while Hint is searching.
 import codec
-import test_tabs { css, open_tab, wait }
-import ./playing { advice, play, played }
+import test_tabs { BrowserTab, css, open_tab, wait }
+import ./playing { advice, is_marked, play, played, wipe }
 
 with test_tabs
 
@@ -19,4 +19,94 @@ test "a slow hint shows that it's looking, and an Enter meanwhile doesn't fire i
   expect advice(tab) == looking and tab.value("Word") == ""
   wait(1s)
   expect tab.value("Word") == "demonstrations" and played(tab) == ["knaves", "sun"]
+}
+
+test "Hint shows that it's looking exactly when it has to search, and is charged only as it answers" {
+  set_time_limit(120s)
+  (code, words, searches, offered) = each(
+    ("knight", "", false, "castle"),
+    ("knight", "castle", false, "lance"),
+    ("astronomer", "zoo", false, ""),
+    ("astronomer", "no", true, "moo"),
+    ("2027-01-08", "needs", true, "cruel"),
+  )
+  tab = open_tab("/?order={code}")
+  play(tab, words)
+  tab.click(css("#hint"))
+  expect (advice(tab) == looking) == searches
+  if searches {
+    expect tab.value("Word") == "" and not tab.is_visible(css("#helped"))
+    wait(1s)
+  }
+
+  expect tab.value("Word") == offered and tab.is_visible(css("#helped")) == (offered != "")
+
+  // A way that's been found is kept to, with no more searching.
+  tab.click(css("#hint"))
+  expect advice(tab) != looking and tab.value("Word") == offered
+}
+
+// Starts a search whose answer would be to wipe P and fire MOO.
+fn searching() -> BrowserTab {
+  tab = open_tab("/")
+  play(tab, "no")
+  tab.click(css("#hint"))
+  expect advice(tab) == looking
+  tab
+}
+
+test "a press that changes nothing leaves the search going, and plays none of its answer" {
+  set_time_limit(120s)
+  tab = searching()
+  tab.press_in(each("Word", "Fire", "Wipe", "Clear the mark", css("#hint")), "enter")
+  expect advice(tab) == looking
+  wait(1s)
+  expect advice(tab) == "With P wiped, MOO would finish the order!" and played(tab) == ["no"]
+}
+
+type Meanwhile =
+  | typing
+  | word
+  | wipe
+  | fresh_bar
+  | hand_over
+  | other_order
+  | other_tab
+  | missed_save
+
+test "a move during a search is made as usual, and calls the hint off at no cost" {
+  set_time_limit(240s)
+  (tab, move) = (searching(), each(Meanwhile.all))
+  match move {
+    :typing => tab.type("Word", "to")
+    :word => play(tab, "to")
+    :wipe => wipe(tab, "L")
+    :fresh_bar => tab.click("Fresh bar")
+    :hand_over => tab.click("Hand it over")
+    :other_order => {
+      tab.click("Order book")
+      tab.click(css(".order strong", text: "A hay knife"))
+    }
+    :other_tab | :missed_save => tab.store(
+      :local,
+      "ledger",
+      `{"entries":{"astronomer":{"played":["no","wipe L-L"]}}}`,
+      is_heard: move == :other_tab,
+    )
+  }
+
+  wait(1s)
+  expect played(tab).join(" ") == match move {
+    :typing | :hand_over => "no"
+    :word => "no to"
+    :wipe | :other_tab | :missed_save => "no wipe L"
+    :fresh_bar | :other_order => ""
+  }
+
+  expect tab.stored(:local, "ledger")?.contains(`"was_hinted":true`) == false
+  expect tab.is_visible("One for the scrap bin") == (move == :hand_over)
+  if move != :hand_over {
+    expect tab.value("Word") == (if move == :typing { "to" } else { "" }) and not is_marked(tab)
+    expect advice(tab) != looking and not advice(tab).starts_with("No way")
+  }
 }
