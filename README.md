@@ -65,6 +65,12 @@ takes the first of these that works:
 4. The same with the wipes that are left. Before each word it tries just one wipe, from the first to
    the last of the letters that the word would otherwise overheat. It never wipes twice in a row.
 
+While it searches, the page says "Looking for a way…" and stays usable, since the search runs in a
+worker. Typing, a move or another order calls the search off, at no cost. The hinted word reaches
+the field only after the search, so an Enter pressed meanwhile can't fire it. If the worker can't
+be loaded, as when the page has gone offline, the page shows the same notice and then stands still
+for the search. What's pressed meanwhile is then heard before the hint is given.
+
 After one random harmless word, it found a way on all 365 daily orders of 2027, and on 360 with no
 wipes to use. When it finds none, it says so and costs nothing. It took 0.6 seconds in Chromium on
 the slowest of 9,999 half-done bars, one for each walk-in. A friend's piece can be much denser, and
@@ -162,11 +168,12 @@ which are only tested:
   has to look afresh. (`Job`, `Ledger.apply` and `does_no_harm`)
 - Hint always finds a way if one or two words would do, or if you've played only the start of the
   customer's words. A way that it finds then has no wipe. It also always finds one if a wipe and
-  then one word would do. (`give` in hint.stet, and `Ledger.apply`)
+  then one word would do. (`look` and `give` in hint.stet, and `Ledger.apply`)
 - Hint finds no way once a letter is overheated. When it finds none, it suggests a fresh bar exactly
   if a letter is overheated. (`does_no_harm`, and `no_hint` in remarks.stet)
-- Finding a way always counts as help, and finding none costs nothing. The compiler also checks that
-  only `give` runs the search. (`Job` and `give`)
+- Being given a way always counts as help, and finding none costs nothing. A way that was found for
+  one bar is never given or charged on another. (`Job` and `give`) The compiler also checks that only
+  `look_for_way` in smithy.stet runs the search, and only hint.stet can read what it finds.
 
 ### Links and sending
 
@@ -207,6 +214,8 @@ The proofs stop at smithy.stet, which joins the rules to the page. These are onl
 - The heat of a dose and of a spill, the heats at which colors start, and that "few enough" letters
   is three.
 - That the book's twelve orders have no gray, and aren't finished before their last word.
+- That the page searches whenever a hint needs it, shows that it's looking, and calls the search off
+  at a move. Searching without a worker was only tried by hand.
 - That Hint offers the customer's own next word while you've kept to their words. How often it finds
   a way of three words or more, or of two with a wipe. Its speed was only measured by hand.
 - What the page shows and does: the bars' and the gauge's pixels, the figures, the advice, the

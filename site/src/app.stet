@@ -15,8 +15,10 @@ import ./views/verdict { Verdict }
 
 with sound.Speaker = sound.WebAudio {}
 
-// No control can get a hint except from the function that charges for it.
-claim never uses search.find_way except [hint.give]
+// No control can get a hint except as a Finding, which has to be paid for to be read. The only
+// code that makes one first shows that it's looking.
+claim never uses search.find_way except [hint.look]
+claim never uses hint.look except [smithy.look_for_way]
 
 // A bar loses its words only to a press on a button that's there to take a fresh one.
 claim never uses smithy.take_fresh_bar except [parts.FreshBarButton]

@@ -1,5 +1,5 @@
 // Steps and questions that the page tests share.
-import test_tabs { BrowserTab, TestColor, css, wait }
+import test_tabs { BrowserTab, TestColor, becomes_true, css, wait }
 import ./paint/color
 import ./paint/layout { Area, Row }
 import ./rules/temper { Temper }
@@ -13,6 +13,12 @@ pub fn play(tab: BrowserTab, words: Str) {
   }
 
   wait(4s)
+}
+
+// Presses Hint, and waits for any search.
+pub fn take_hint(tab: BrowserTab) {
+  tab.click(css("#hint"))
+  expect becomes_true(2s, () => advice(tab) != "Looking for a way…")
 }
 
 // Marks a stretch such as "M-P" or "P".

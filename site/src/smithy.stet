@@ -2,6 +2,7 @@
 import locale
 import router
 import storage
+import worker
 import widgets/toasts
 import ./paint/cloth { Steam, seconds_of_steam }
 import ./paint/firing { Firing }
@@ -45,7 +46,11 @@ pub live ready_bar = if @mark.stretch() is some(stretch) and @can_wipe {
   @work.bar
 }
 
-pub live advice: Text = if @refusal is some(reason) {
+pub live is_looking = look_for_way.running
+
+pub live advice: Text = if @is_looking {
+  remarks.looking
+} else if @refusal is some(reason) {
   reason
 } else if @mark.stretch() is some(stretch) and not @work.is_finished() {
   remarks.on_mark(@work, stretch, @typed_word)
@@ -99,6 +104,7 @@ fn put_on_bench(step: Step) {
 }
 
 fn apply(step: Step) -> ignorable Refusal? {
+  look_for_way.stop()
   slip = @open_ticket
   reason = @saved.change(book => book.apply(slip, step))
 
@@ -108,6 +114,7 @@ fn apply(step: Step) -> ignorable Refusal? {
 }
 
 pub fn set_typed(text: Str) {
+  look_for_way.stop()
   @typed = text
   @refusal = none
 }
@@ -214,9 +221,34 @@ pub fn hand_over() {
 
 pub fn open_recipe() { apply(:open_recipe) }
 
-// The hint goes in the field and the mark, so the player sees what it would do before firing it.
 pub fn ask_for_hint() {
-  apply(:ask_for_hint)
+  if @is_looking { return }
+  apply(:ask_for_hint(none))
+  if hint.needs_search(@work) { look_for_way() } else { show_hint() }
+}
+
+// The page stays usable meanwhile. A move calls the search off, and so does typing, or the hint
+// could take the place of the player's own word just as they fired it.
+action look_for_way() {
+  skip if running
+
+  asked = copy @work
+
+  // The notice is on the screen before any answer.
+  _ = await Window.next_frame()
+
+  // A worker can't be loaded offline. The page then has to stand still, so whatever was pressed
+  // meanwhile gets a frame to be heard in, while the hint isn't there to be fired.
+  found = (await worker.run(() => hint.look(asked))) else hint.look(asked)
+  _ = await Window.next_frame()
+
+  // Another tab may have changed the bar.
+  apply(:ask_for_hint(found))
+  if found.is_for(@work) and not @work.is_finished() { show_hint() }
+}
+
+// The hint goes in the field and the mark, so the player sees what it would do before firing it.
+fn show_hint() {
   offered = hint.offer(@work) else {
     @refusal = remarks.no_hint(@work)
     return

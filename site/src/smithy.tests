@@ -1,6 +1,6 @@
 import random
 import test_tabs { css, open_blank_tab, open_tab }
-import ./playing { play, played, stars_in_book }
+import ./playing { play, played, stars_in_book, take_hint }
 
 with test_tabs
 
@@ -30,7 +30,7 @@ test "whichever tab each move is made in, both show the bar that all the moves m
         words.push(word)
       }
       :hint => {
-        tab.click(css("#hint"))
+        take_hint(tab)
         was_hinted = true
       }
       :fresh_bar => {

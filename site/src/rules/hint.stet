@@ -1,8 +1,8 @@
 // Gives a hint, which is the first word of a way to a perfect match, with any wipe before it.
 import ../words/dictionary { Word }
 import ./job { Job }
-import ./search
-import ./steel { Place, Stretch }
+import ./search { Pattern }
+import ./steel { Bar, Place, Stretch }
 import ./stroke { Stroke, worked }
 
 // The job is along the customer's words, with no wipe, or one or two words would do.
@@ -18,24 +18,59 @@ pub spec fn is_owed(work: Job) -> Bool {
       or search.has_wiped_way(work.bar, work.order.sample.pattern(), work.wipes_left()))
 }
 
-// The job gets a way if one can be found. The next word of that way is the hint.
-pub fn give(edit work: Job) {
+// What a search found for one bar. Only `give`, which charges for the way, lets it out.
+pub type Finding { bar: Bar, wanted: Pattern, wipes_left: Int, way: List<Stroke>? }
+  claim search.misses_no_short_way(@bar, @wanted, @wipes_left, @way)
+
+// This can take seconds, so it's apart from `give`, which runs while the ledger is being saved.
+pub fn look(work: Job) -> Finding {
+  claim result.is_for(work)
+
+  (bar, wanted, wipes_left) = (work.bar, work.order.sample.pattern(), work.wipes_left())
+  Finding { bar, wanted, wipes_left, way: search.find_way(bar, wanted, wipes_left) }
+}
+
+pub fn Finding.is_for(self, work: Job) -> Bool {
+  @bar == work.bar and @wanted == work.order.sample.pattern() and @wipes_left == work.wipes_left()
+}
+
+fn is_along_recipe(work: Job) -> Bool {
+  stroke.of_words(work.order.recipe).starts_with(work.played)
+}
+
+pub fn needs_search(work: Job) -> Bool {
+  not work.is_finished()
+    and work.way.is_empty()
+    and not is_along_recipe(work)
+    and not search.is_spoiled(work.bar, work.order.sample.pattern())
+}
+
+// The search was of this very bar, or there was none and none is needed.
+pub spec fn is_enough(found: Finding?, work: Job) -> Bool {
+  if found is some(finding) { finding.is_for(work) } else { not needs_search(work) }
+}
+
+// The job gets a way if one is known or has been found. The next word of that way is the hint.
+pub fn give(edit work: Job, found: Finding?) {
   claim identical(work.order, old work.order) and identical(work.played, old work.played)
   claim work.is_finished() == old work.is_finished()
 
   // A way that's been offered is kept to, and a hint that offers nothing costs nothing.
   claim if work.way.is_empty() or not old work.way.is_empty() { identical(work, old work) }
-  claim if is_owed(old work) { not work.way.is_empty() }
+  claim if is_owed(old work) and is_enough(found, old work) { not work.way.is_empty() }
   claim if needs_no_wipe(old work) and old work.way.is_empty() {
     every made in work.way { made is :word(_) }
   }
 
-  if work.is_finished() or not work.way.is_empty() { return }
-  if stroke.of_words(work.order.recipe).starts_with(work.played) {
+  // Nor does one that was asked for on some other bar.
+  claim is_enough(found, old work) or identical(work, old work)
+
+  if work.is_finished() or not work.way.is_empty() or found?.is_for(work) == false { return }
+  if is_along_recipe(work) {
     rest = stroke.of_words(work.order.recipe[work.played.size..])
     proof stroke.words_alone(work.order.recipe, work.played + rest)
     work.note_way(rest)
-  } else if search.find_way(work.bar, work.order.sample.pattern(), work.wipes_left()) is some(way) {
+  } else if found is some(finding) and finding.way is some(way) {
     proof short_ways_are_taken(work, way)
     work.note_way(way)
   }

@@ -1,9 +1,14 @@
 import ../shop/customers { Customer }
 import ./helpers { job_after, spelled, strokes }
 
+fn ask(edit work: Job) {
+  found = if needs_search(work) { some(look(work)) } else { none }
+  give(edit work, found)
+}
+
 fn way_given(recipe: Str, played: Str) -> Text {
   var work = job_after(recipe, played)
-  give(edit work)
+  ask(edit work)
   expect work.has_had_help() == not work.way.is_empty()
   spelled(work.way)
 }
@@ -37,11 +42,11 @@ test "once a hint has offered a word, hints alone end in a perfect match" (
   harmless = dictionary.all_words()
     .filter(word => not job.fits(work.bar.after(word.text), work.order.sample).has(:over))
   work.play(:word(harmless[Int(pick) * 7919 % harmless.size]))
-  give(edit work)
+  ask(edit work)
   was_offered = not work.way.is_empty()
   while work.way.first() is some(next) {
     work.play(copy next)
-    give(edit work)
+    ask(edit work)
   }
 
   expect work.is_match() or not was_offered
@@ -55,10 +60,10 @@ test "a way has a wipe where one is needed, and none where two words would do" {
 test "the hint's own wipe keeps to its way, and after any other it looks afresh" {
   (wiped, kept, next) = each(("P", "moo", "moo"), ("A", "P moo", "P moo"), ("M-P", "", "mono"))
   var work = job_after("moon", "no")
-  give(edit work)
+  ask(edit work)
   work.play(strokes(wiped)[0])
   expect spelled(work.way) == kept
-  give(edit work)
+  ask(edit work)
   expect spelled(work.way) == next
 }
 
@@ -73,4 +78,11 @@ test "a way isn't taken if it has a wipe that would be refused, or that no hint 
   var work = job_after("moon", played)
   work.note_way(strokes(way))
   expect work == job_after("moon", played)
+}
+
+test "what was found for one bar is neither given nor charged on another" {
+  (recipe, played) = each(("moon", ""), ("moon", "no L"), ("moon", "no no"), ("moons", "no"))
+  var work = job_after(recipe, played)
+  give(edit work, look(job_after("moon", "no")))
+  expect work == job_after(recipe, played)
 }

@@ -51,13 +51,22 @@ pub spec fn is_wiped_way(bar: Bar, wanted: Pattern, wipes_left: Int, way: [Strok
     and finishes(bar.wiped(stretch), wanted, word)
 }
 
-pub fn find_way(bar: Bar, wanted: Pattern, wipes_left: Int) -> List<Stroke>? {
-  // It never misses a way of one word or two, or failing that, of one wipe and one word.
-  claim if has_short_way(bar, wanted) {
-    result is some(way) and is_short_way(bar, wanted, way)
+// A way of one word or two is found if there is one, or failing that, of one wipe and one word.
+pub spec fn misses_no_short_way(
+  bar: Bar,
+  wanted: Pattern,
+  wipes_left: Int,
+  found: List<Stroke>?,
+) -> Bool {
+  if has_short_way(bar, wanted) {
+    found is some(way) and is_short_way(bar, wanted, way)
   } else if has_wiped_way(bar, wanted, wipes_left) {
-    result is some(way) and is_wiped_way(bar, wanted, wipes_left, way)
+    found is some(way) and is_wiped_way(bar, wanted, wipes_left, way)
   }
+}
+
+pub fn find_way(bar: Bar, wanted: Pattern, wipes_left: Int) -> List<Stroke>? {
+  claim misses_no_short_way(bar, wanted, wipes_left, result)
 
   if is_spoiled(bar, wanted) { return none }
   flames = usable_flames(wanted)
@@ -71,7 +80,7 @@ pub fn find_way(bar: Bar, wanted: Pattern, wipes_left: Int) -> List<Stroke>? {
     else if wipes_left > 0 { long_way(bar, wanted, flames, wipes_left) } else { none }
 }
 
-fn is_spoiled(bar: Bar, wanted: Pattern) -> Bool {
+pub fn is_spoiled(bar: Bar, wanted: Pattern) -> Bool {
   claim result == any place: Place { Int(bar.temper(place)) > Int(wanted[place]) }
 
   for place, shade in wanted {

@@ -180,7 +180,7 @@ pub type Step =
   | fire(Word)
   | wipe(Stretch)
   | wipe_and_fire(Stretch, Word)
-  | ask_for_hint
+  | ask_for_hint(hint.Finding?)
   | hand_over
   | open_recipe
   | take_fresh_bar
@@ -217,7 +217,7 @@ spec fn leads_to(was: Job, step: Step, now: Job) -> Bool {
     and now.has_had_help()
       == (was.has_had_help()
         or step is :open_recipe
-        or (step is :ask_for_hint and not now.way.is_empty()))
+        or (step is :ask_for_hint(_) and not now.way.is_empty()))
     and now.is_finished()
       == (now.is_match() or step is :hand_over or (is_kept and was.is_finished()))
 }
@@ -261,14 +261,20 @@ pub fn Ledger.apply(edit self, slip: Ticket, step: Step) -> ignorable Refusal? {
     }
   }
 
-  claim if step is :ask_for_hint and hint.is_owed(was) { not @resume(slip).way.is_empty() }
-  claim if step is :ask_for_hint and hint.needs_no_wipe(was) and was.way.is_empty() {
+  claim if step is :ask_for_hint(found) and hint.is_enough(found, was) and hint.is_owed(was) {
+    not @resume(slip).way.is_empty()
+  }
+
+  claim if step is :ask_for_hint(_) and hint.needs_no_wipe(was) and was.way.is_empty() {
     every made in @resume(slip).way { made is :word(_) }
   }
 
   // Once a hint has offered something, hints keep to its way, which gets shorter until the bar
   // matches.
-  claim if step is :open | :ask_for_hint and not was.way.is_empty() { @resume(slip).way == was.way }
+  claim if step is :open | :ask_for_hint(_) and not was.way.is_empty() {
+    @resume(slip).way == was.way
+  }
+
   claim if hint.offer(was) is some(offered) and step == Step.firing(offered.word, offered.mark) {
     taken = if offered.mark is none { 1 } else { 2 }
     @resume(slip).is_match() or (was.way.size > taken and @resume(slip).way == was.way[taken..])
@@ -293,7 +299,7 @@ pub fn Ledger.apply(edit self, slip: Ticket, step: Step) -> ignorable Refusal? {
       work.play(:wipe(stretch))
       work.play(:word(word))
     }
-    :ask_for_hint => hint.give(edit work)
+    :ask_for_hint(found) => hint.give(edit work, found)
     :open_recipe => work.note_help()
     :hand_over => work.hand_over()
     :take_fresh_bar => work = Job(work.order, is_helped: work.has_had_help())

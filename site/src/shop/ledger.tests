@@ -154,7 +154,7 @@ test "every grade agrees with a plain model of help" (moves: List<(Bool, Move)>)
     at = if is_farmer { 1 } else { 0 }
     book.apply(slips[at], match move {
       :fire_answer => :fire(slips[at].order().recipe[0])
-      :hint => :ask_for_hint
+      :hint => :ask_for_hint(none)
       :hand_over => :hand_over
       :open_recipe => :open_recipe
       :take_fresh_bar => :take_fresh_bar
@@ -182,6 +182,12 @@ test "every grade agrees with a plain model of help" (moves: List<(Bool, Move)>)
   }
 }
 
+fn ask_for_hint(edit book: Ledger, slip: Ticket) {
+  book.apply(slip, :ask_for_hint(none))
+  work = book.resume(slip)
+  if hint.needs_search(work) { book.apply(slip, :ask_for_hint(hint.look(work))) }
+}
+
 test "once a hint has offered a word, hints alone end in a match, with a reload at each step" (
   drawn: Drawn,
   pick: u16,
@@ -195,7 +201,7 @@ test "once a hint has offered a word, hints alone end in a match, with a reload 
   )
   var book = Ledger()
   book.apply(slip, :fire(harmless else panic("the recipe's first word is harmless")))
-  book.apply(slip, :ask_for_hint)
+  ask_for_hint(edit book, slip)
   promised = book.resume(slip).way.count(made => made is :word(_))
   for _ in 0..promised {
     // A friend's last words may have changed no color.
@@ -203,7 +209,7 @@ test "once a hint has offered a word, hints alone end in a match, with a reload 
     offered = hint.offer(book.resume(slip)) else panic("the way goes on")
     book.apply(slip, Step.firing(offered.word, offered.mark))
     book = from_text(json.encode(book)) else panic("it reads back")
-    book.apply(slip, :ask_for_hint)
+    ask_for_hint(edit book, slip)
   }
 
   if promised > 0 {
@@ -218,7 +224,7 @@ test "hints stop at the match, though the friend played on past it" {
     Ticket.friend(piece.made_by(words("retiring retiring aback retiring")) else panic("it's fit"))
   var book = Ledger()
   for word in words("retiring retiring aback") {
-    book.apply(slip, :ask_for_hint)
+    ask_for_hint(edit book, slip)
     expect hint.offer(book.resume(slip))?.word == word
     book.apply(slip, :fire(word))
   }
@@ -230,7 +236,7 @@ test "a saved way is kept to if it finishes the bar, and is otherwise replaced" 
   (saved, offered) = each(("mono", "mono"), ("zoo", "moon"), ("mnoo", "moon"), ("wipe A-E", "moon"))
   var book = from_text(json.fill(`{"entries":{"astronomer":{"was_hinted":true,"way":[?]}}}`, saved))
     else panic("that's a ledger")
-  book.apply(astronomer, :ask_for_hint)
+  ask_for_hint(edit book, astronomer)
   expect book.resume(astronomer).way == strokes(offered)
 }
 
@@ -356,14 +362,14 @@ test "hints keep to a long way with wipes, whether those go by Wipe or by Fire" 
   (slip, wipes_first) = (Ticket.walk_in(number), each(false, true))
   var book = Ledger()
   book.apply(slip, :fire(words(start)[0]))
-  book.apply(slip, :ask_for_hint)
+  ask_for_hint(edit book, slip)
   promised = book.resume(slip).way
   while hint.offer(book.resume(slip)) is some(offered) {
     var step = Step.firing(offered.word, offered.mark)
     if wipes_first and offered.mark is some(stretch) { step = :wipe(stretch) }
     expect book.apply(slip, step) is none
     book = from_text(json.encode(book)) else panic("it reads back")
-    book.apply(slip, :ask_for_hint)
+    ask_for_hint(edit book, slip)
   }
 
   expect book.resume(slip).played == strokes(start) + promised

@@ -79,6 +79,8 @@ pub fn no_mark(work: Job) -> Text {
   }
 }
 
+pub const looking = "Looking for a way…"
+
 // The search can miss a long way, so finding none doesn't mean that the bar is lost.
 pub fn no_hint(work: Job) -> Text {
   // The player is told to start over only when a letter is past saving.

@@ -96,7 +96,9 @@ view Welcome() {
 }
 
 view Advice() {
-  <p id="advice" role="status" class.danger={smithy.refusal is not none}>{smithy.advice}</p>
+  <p id="advice" role="status" class.danger={smithy.refusal is not none and not smithy.is_looking}>
+    {smithy.advice}
+  </p>
 }
 
 const most_offered = 5

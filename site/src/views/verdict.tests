@@ -1,6 +1,7 @@
 import test_tabs { BrowserTab, css, open_blank_tab, open_tab, wait }
 import ../playing {
-  advice, area_of, figures, is_marked, mark, painted, play, played, stars_in_book, wipe, wipes_left,
+  advice, area_of, figures, is_marked, mark, painted, play, played, stars_in_book, take_hint, wipe,
+  wipes_left,
 }
 
 with test_tabs
@@ -129,7 +130,7 @@ test "hints alone finish a bar that has left the customer's words, even with rel
   tab = open_tab("/?order={code}")
   play(tab, start)
   while tab.is_visible(css("#hint")) {
-    tab.click(css("#hint"))
+    take_hint(tab)
     offered = tab.value("Word")
     expect offered != ""
     tab.reload()
@@ -144,7 +145,7 @@ test "a hint with no way to a match offers nothing and is free, and says why" {
   tab = open_tab("/")
   play(tab, "no")
   for letter in ["L", "Q", "N"] { wipe(tab, letter) }
-  tab.click(css("#hint"))
+  take_hint(tab)
   expect tab.value("Word") == ""
   expect advice(tab) == "No way to a perfect match was found. Asking cost nothing."
   tab.click("Fresh bar")
@@ -195,7 +196,7 @@ test "the verdict and the copied result count the wipes, and the copy doesn't sa
 fn follow_hints(tab: BrowserTab) {
   tab.set_reduced_motion(true)
   while tab.is_visible(css("#hint")) {
-    tab.click(css("#hint"))
+    take_hint(tab)
     expect tab.value("Word") != ""
     tab.click("Fire")
   }
@@ -205,7 +206,7 @@ test "a hint marks its wipe, which is carried out by Wipe or by Fire" {
   set_time_limit(120s)
   tab = open_tab("/")
   play(tab, "no")
-  tab.click(css("#hint"))
+  take_hint(tab)
   expect advice(tab) == "With P wiped, MOO would finish the order!"
   tab.click(each("Wipe", "Fire", "Clear the mark"))
   tab.reload()
