@@ -72,9 +72,13 @@ be loaded, as when the page has gone offline, the page shows the same notice and
 for the search. What's pressed meanwhile is then heard before the hint is given.
 
 After one random harmless word, it found a way on all 365 daily orders of 2027, and on 360 with no
-wipes to use. When it finds none, it says so and costs nothing. It took 0.6 seconds in Chromium on
-the slowest of 9,999 half-done bars, one for each walk-in. A friend's piece can be much denser, and
-the slowest of 600 half-done bars on pieces of twelve words took 1.5 seconds.
+wipes to use. When it finds none, it says so and costs nothing. A dense friend's piece is the
+slowest kind of order. The slowest time that's known is 1.0 second, from the press to the answer, on
+a bar that came from a search for slow ones. That's the piece GUNNING PANNED PREVAILING TRAWLERS
+FUNKY OVATIONS WONKY IFFY STATIONED UNWISE INVESTMENTS HOODED, after GENT OVATIONS UNWISE
+INVESTMENTS UNWISE ARMOR SUN. The piece in hinting.tests takes 0.35 seconds after KNAVES and SUN.
+Both were timed in Chromium on a fast machine, and another machine has taken three times as long
+over the same search. No phone was timed.
 
 The order book has twelve customers, whose notes are clues to their words. It also has an order for
 each day, and 9,999 walk-ins. A link such as `?order=2027-01-08` gives a friend the same order. The

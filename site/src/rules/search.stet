@@ -71,12 +71,15 @@ pub fn find_way(bar: Bar, wanted: Pattern, wipes_left: Int) -> List<Stroke>? {
   if is_spoiled(bar, wanted) { return none }
   flames = usable_flames(wanted)
   sieve = Sieve(bar, wanted, flames)
+  if sieve.short_way(bar, wanted) is some(way) { return way }
   proof only_usable_words_finish(bar, wanted)
+  prove not has_short_way(bar, wanted)
+
+  if sieve.wiped_way(bar, wanted, wipes_left) is some(way) { return way }
+  prove not has_wiped_way(bar, wanted, wipes_left)
 
   // Words alone get a long search of their own, so that wiped bars can't crowd their way out.
-  sieve.short_way(bar, wanted)
-    else sieve.wiped_way(bar, wanted, wipes_left)
-    else long_way(bar, wanted, flames, 0)
+  long_way(bar, wanted, flames, 0)
     else if wipes_left > 0 { long_way(bar, wanted, flames, wipes_left) } else { none }
 }
 
@@ -91,14 +94,20 @@ pub fn is_spoiled(bar: Bar, wanted: Pattern) -> Bool {
 }
 
 // A word, and the heat that it adds to each letter, which is the same on any bar.
-type Flame { word: Word, gains: List<Int> }
+type Flame { word: Word, gains: List<Int>, total_gain: Int }
   claim @gains.size == segment_count
   claim every place: Place { @gains[place] == steel.gain(@word.text, place) }
+  claim @total_gain == all_places.sum(place => @gains[place])
 
 fn Flame.new(word: Word) -> Flame {
   claim result.word == word
 
-  Flame { word, gains: List.filled_by(segment_count, place => steel.gain(word.text, place)) }
+  doses = List.filled_by(segment_count + 2, at => steel.doses(word.text, at - 1))
+  gains = List.filled_by(segment_count, place => {
+    steel.dose_heat * doses[place + 1] + steel.spill_heat * (doses[place] + doses[place + 2])
+  })
+
+  Flame { word, gains, total_gain: all_places.sum(place => gains[place]) }
 }
 
 // A word that would overheat a cold bar is no use on any.
@@ -248,7 +257,7 @@ fn Sieve.last_word(self, bar: Bar, wanted: Pattern) -> Word? {
   }
 
   if is_spoiled(bar, wanted) { return none }
-  hardest = @hardest_first[0]
+  (hardest, needed) = (@hardest_first[0], least_total_gain(bar, wanted))
   for gain, group in @groups {
     invariant every flame in @flames {
       _rest.has(flame.near(hardest)) or not finishes(bar, wanted, flame.word)
@@ -256,7 +265,9 @@ fn Sieve.last_word(self, bar: Bar, wanted: Pattern) -> Word? {
 
     if color_after(bar, hardest, gain) != wanted[hardest] { continue }
     for flame in group {
-      if flame.gives_colors(bar, wanted, @hardest_first) { return flame.word }
+      if flame.total_gain >= needed and flame.gives_colors(bar, wanted, @hardest_first) {
+        return flame.word
+      }
     }
 
     prove none_finishes(bar, wanted, group)
@@ -264,6 +275,46 @@ fn Sieve.last_word(self, bar: Bar, wanted: Pattern) -> Word? {
   }
 
   none
+}
+
+// On a dense order, nearly every word has too little heat in all to finish the bar.
+fn least_total_gain(bar: Bar, wanted: Pattern) -> Int {
+  claim every flame: Flame {
+    flame.total_gain >= result or not finishes(bar, wanted, flame.word)
+  }
+
+  if wanted.has(:gray) { return 0 }
+  needed = all_places.sum(place => least_gain(bar, wanted, place))
+  prove every flame: Flame {
+    flame.total_gain >= needed or not finishes(bar, wanted, flame.word)
+  } by {
+    if finishes(bar, wanted, flame.word) {
+      prove every place in all_places { least_gain(bar, wanted, place) <= flame.gains[place] } by {
+        needs_least_gain(bar, wanted, flame, place)
+      }
+
+      sum_le(all_places, place => least_gain(bar, wanted, place), place => flame.gains[place])
+    }
+  }
+
+  needed
+}
+
+// Heat that spreads from a neighbor can make straw, but no deeper color unless that neighbor is
+// gray. So the flame itself has to make up the difference.
+fn least_gain(bar: Bar, wanted: Pattern, place: Place) -> Int {
+  (segment, needed) = (bar.segments[place], wanted[place].starts_at)
+  if wanted[place] == :straw or segment.peak >= needed { 0 } else { needed - segment.heat }
+}
+
+proof fn needs_least_gain(bar: Bar, wanted: Pattern, flame: Flame, place: Place) {
+  require finishes(bar, wanted, flame.word) and not wanted.has(:gray)
+  claim least_gain(bar, wanted, place) <= flame.gains[place]
+
+  (left, right) = (max(place - 1, 0), min(place + 1, segment_count - 1))
+  prove bar.segments[left].heat + flame.gains[left] < Temper.gray.starts_at
+  prove bar.segments[right].heat + flame.gains[right] < Temper.gray.starts_at
+  prove color_after(bar, place, flame.near(place)) == wanted[place]
 }
 
 fn Flame.gives_colors(self, bar: Bar, wanted: Pattern, places: [Place]) -> Bool {

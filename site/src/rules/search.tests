@@ -1,7 +1,7 @@
 import random
 import time
 import ../shop/ticket { Ticket }
-import ./helpers { job_after }
+import ./helpers { job_after, spelled }
 import ./job { Job }
 
 fn way_for(work: Job) -> List<Stroke>? {
@@ -49,6 +49,26 @@ test "whatever one wipe and one word make of a bar, a way of two strokes is foun
   way = find_way(bar, wanted, 1) else panic("there's a way")
   for made in way { bar = made.made_on(bar) }
   expect way.size <= 2 and bar.pattern() == wanted
+}
+
+// README.md gives the time for both. These are the ways that an unpruned search finds.
+test "the slow bars that are known keep their ways" {
+  set_time_limit(240s)
+  (recipe, played, way) = each(
+    (
+      "coercing panned prevailing trawlers funky whooped wonky fulfillment detest confiding "
+        + "investments hooded",
+      "knaves sun",
+      "demonstrations disagreeing compelled playfulness withdraw adjust",
+    ),
+    (
+      "gunning panned prevailing trawlers funky ovations wonky iffy stationed unwise "
+        + "investments hooded",
+      "gent ovations unwise investments unwise armor sun",
+      "padlocking J qualifying E expanded",
+    ),
+  )
+  expect way_for(job_after(recipe, played)).map(found => spelled(found)) == way
 }
 
 // README.md gives these figures.
