@@ -11,12 +11,6 @@ It's written in Stet, whose pages are experimental. It has been tried only in Ch
     stet test           # runs the tests, some of them in Chromium
     stet release        # writes the site to site/dist
 
-## An open question
-
-Should a bar whose colors needed the rag be sendable? Today it isn't. A sent order has to have
-exactly the bar's colors, and every order is made by words alone, so the two clash on such a bar.
-Sending it would take orders whose customers wipe, and which words alone might never match.
-
 ## How to play
 
 Type a word, and the gauge shows how hot each letter would get. Land the columns in the colored
@@ -33,10 +27,10 @@ windows, and press Enter to fire. There's no undo, but you can always take a fre
 - Help stays with the order. Once a hint has offered a word, or you've opened the customer's words,
   every bar that you go on to finish there earns two stars at most. A bar that was already finished
   keeps its grade, and the book keeps your best.
-- Between words, a wet rag can wipe one to five neighboring letters. Their heat drops to 0, they keep
-  their colors, and no time passes. Each bar has three wipes. A wipe isn't a word, and isn't help.
-  It's refused, at no cost, if the stretch is too long or has no heat, if no wipes are left, or if
-  the bar is finished.
+- Between words, a wet rag can wipe one to five neighboring letters. Their heat drops to 0, they
+  keep their colors, and no time passes. Each bar has three wipes. A wipe isn't a word, and isn't
+  help. It's refused, at no cost, if the stretch is too long or has no heat, if no wipes are left,
+  or if the bar is finished.
 
 To wipe, first mark a stretch, from either end. Drag along the bar, click or tap its two ends, or
 pick them under From and To, which take a typed letter. The gauge and the advice then show what the
@@ -48,11 +42,13 @@ Only Fresh bar and Try again take a fresh bar. Next order goes to the next custo
 stars, or else to a walk-in, and opens that order as the book would, so a finished bar shows its
 verdict.
 
-A stray press mustn't cost a bar or a wipe. Hint keeps its width when its price goes, and Fresh bar
-and Hand it over stay beside it at any window size, so a second press on its spot can't reach them.
-When a press takes its own control off the page, as one that closes the book or leaves a verdict
-does, another within half a second and 40 pixels of it is dropped. So a double click or tap there
-does just what a single one does.
+A bar should lose its words only to a press on one of those two buttons, by a player who has seen it
+there. A wipe should be spent only on a stretch that the player marked on purpose, or that Hint
+offered. So Hint keeps its width when its price goes, and Fresh bar and Hand it over stay beside it
+at any window size, where a second press on its spot can't reach them. When a press takes its own
+control off the page, as one that closes the book or leaves a verdict does, another within half a
+second and 40 pixels of it is dropped. So a double click or tap there does just what a single one
+does.
 
 Hint offers a word only as the first step of a way to a perfect match, and marks a stretch if the
 way wipes just before that word. The way is saved with the bar, so later hints keep to it. Hint
@@ -83,10 +79,12 @@ over the same search. No phone was timed.
 The order book has twelve customers, whose notes are clues to their words. It also has an order for
 each day, and 9,999 walk-ins. A link such as `?order=2027-01-08` gives a friend the same order. The
 browser keeps your bars and your best stars, and two tabs on one order share its bar. The book lists
-any walk-in or daily order that you've started and left unfinished. If one order's
-saved entry is damaged, only that order starts afresh. Wipes are saved in their places among the
-words, as in `"wipe M-P"`, and an entry counts as damaged if the rules refuse one that it has
-played. A refused wipe in a saved hint's way costs only that way, as a wrong word there does.
+any walk-in or daily order that you've started and left unfinished. If one order's saved entry is
+damaged, only that order starts afresh. Wipes are saved in their places among the words, as in
+`"wipe M-P"`, and an entry counts as damaged if the rules refuse one that it has played. A refused
+wipe in a saved hint's way costs only that way, as a wrong word there does. A saved word that isn't
+listed is dropped without notice, and the rest are played. Help that couldn't be saved, as when the
+browser's storage is full, may be forgotten at a reload.
 
 Every verdict has Send as an order, which copies a link to "A friend's piece". Its pattern is that
 bar's colors, and its customer's words are those fired on the bar, even any that changed no color.
@@ -95,13 +93,13 @@ than twelve words, or has colors that its words wouldn't make without its wipes.
 first of those reasons that applies. Wipes that made no difference to the colors are left out.
 
 The link spells the words in hex, so it depends on nothing else, and a longer word list can't change
-it. A friend's piece plays like a walk-in, but opening its link counts as picking it in the book, so it
-becomes the latest order. From then on, the book lists it whenever its bar is unfinished, even a
+it. A friend's piece plays like a walk-in, but opening its link counts as picking it in the book, so
+it becomes the latest order. From then on, the book lists it whenever its bar is unfinished, even a
 fresh one. It shows the pattern and a number, which counts the pieces in the order that this browser
-first saved them. A link that names
-no order, such as a friend's that's cut short, says so until that's dismissed. The page then opens
-the latest order, or else the first. A day's or a walk-in's link that's cut short can name another
-walk-in, as `?order=2027` does, and that opens with no notice.
+first saved them. A link that names no order, such as a friend's that's cut short, says so until
+that's dismissed. The page then opens the latest order, or else the first. A day's or a walk-in's
+link that's cut short can name another walk-in, as `?order=2027` does, and that opens with no
+notice.
 
 The list has over 22,000 words, mostly in American spelling. It was written for this game, and isn't
 a full dictionary, so some real words are refused. A refused word costs nothing. To add words, put
@@ -176,8 +174,8 @@ which are only tested:
 - Hint finds no way once a letter is overheated. When it finds none, it suggests a fresh bar exactly
   if a letter is overheated. (`does_no_harm`, and `no_hint` in remarks.stet)
 - Being given a way always counts as help, and finding none costs nothing. A way that was found for
-  one bar is never given or charged on another. (`Job` and `give`) The compiler also checks that only
-  `look_for_way` in smithy.stet runs the search, and only hint.stet can read what it finds.
+  one bar is never given or charged on another. (`Job` and `give`) The compiler also checks that
+  only `look_for_way` in smithy.stet runs the search, and only hint.stet can read what it finds.
 
 ### Links and sending
 
@@ -222,6 +220,9 @@ The proofs stop at smithy.stet, which joins the rules to the page. These are onl
   at a move. Searching without a worker was only tried by hand.
 - That Hint offers the customer's own next word while you've kept to their words. How often it finds
   a way of three words or more, or of two with a wipe. Its speed was only measured by hand.
+- That Hint keeps its column of the window, at widths from 280 to 1280 pixels, and that a double
+  press that leaves the book, How to play or a verdict does what a single one does. That a desktop's
+  scrollbar doesn't move Hint was only checked by hand.
 - What the page shows and does: the bars' and the gauge's pixels, the figures, the advice, the
   animation, marking by mouse, keys and touch, links, and the fit on a phone.
 
