@@ -1,7 +1,7 @@
 // What the page shows and does while Hint is searching.
 import codec
 import test_tabs { BrowserTab, css, open_tab, wait }
-import ./playing { advice, is_marked, play, played, wipe }
+import ./playing { advice, is_marked, mark, play, played, wipe }
 
 with test_tabs
 
@@ -62,6 +62,18 @@ test "a press that changes nothing leaves the search going, and plays none of it
   expect advice(tab) == looking
   wait(1s)
   expect advice(tab) == "With P wiped, MOO would finish the order!" and played(tab) == ["no"]
+}
+
+test "a mark that's made during a search leaves it going, and gives way to the hint's own" {
+  set_time_limit(120s)
+  tab = searching()
+  mark(tab, "A-C")
+  expect advice(tab) == looking
+  wait(1s)
+  expect tab.value("Word") == "moo" and played(tab) == ["no"]
+  expect tab.texts(css(".rag option:checked")) == ["P", "P"]
+  expect advice(tab) == "With P wiped, MOO would finish the order!"
+  expect tab.stored(:local, "ledger")?.contains(`"way":["wipe P-P","moo"]`) == true
 }
 
 type Meanwhile =

@@ -116,6 +116,20 @@ test "thirteen words can't be sent" {
   expect_refusal(tab, "it took too many words. An order has 12 at most.")
 }
 
+test "a bar with two flaws is refused for its gray before its words, and its words before the rag" {
+  set_time_limit(120s)
+  tab = handed_over("knight", "moon noon moon " + "fox ".repeat(10))
+  expect figures(tab)[0] == "13"
+  expect_refusal(tab, "it has gray in it, which nobody orders.")
+
+  tab.click("Try again")
+  play(tab, "no")
+  wipe(tab, "M-P")
+  play(tab, "moon " + "by ".repeat(11))
+  tab.click("Hand it over")
+  expect_refusal(tab, "it took too many words. An order has 12 at most.")
+}
+
 test "a wiped bar is refused if its colors took the rag, and is otherwise sent as its words" {
   set_time_limit(120s)
   tab = open_tab("/")
@@ -187,6 +201,17 @@ test "pieces with one pattern are told apart, and keep their numbers as others a
   expect unfinished(tab) == ["Walk-in no. 17", "A friend's piece no. 2"]
 }
 
+test "a finished piece keeps its number, and is listed under it again after Try again" {
+  set_time_limit(120s)
+  tab = open_tab(moon)
+  play(tab, "moon")
+  tab.visit("/?order=f-66656564-z")
+  tab.visit(moon)
+  expect unfinished(tab) == ["A friend's piece no. 2"]
+  tab.click("Try again")
+  expect unfinished(tab) == ["A friend's piece no. 1", "A friend's piece no. 2"]
+}
+
 const no_order = "That link names no order."
 
 test "a link that names no order says so, and opens the first order" {
@@ -222,6 +247,14 @@ test "an address with no order, or with a good one, opens with no such message" 
   )
   tab = open_tab(address)
   expect not tab.is_visible(no_order) and tab.texts(css(".customer")) == ["— {customer}"]
+}
+
+test "a day's link that's cut short to its year opens that walk-in, with no notice or save" {
+  set_time_limit(120s)
+  tab = open_tab("/?order=2027")
+  expect tab.texts(css(".slip h2, .customer")) == ["A belt buckle", "— Walk-in no. 2027"]
+  expect figures(tab) == ["0", "6", "14"]
+  expect not tab.is_visible(no_order) and tab.stored_keys(:local) == []
 }
 
 // The farmer has a scrapped bar, and Next order has just been pressed on the astronomer's verdict.

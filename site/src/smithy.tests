@@ -1,6 +1,6 @@
 import random
 import test_tabs { css, open_blank_tab, open_tab }
-import ./playing { play, played, stars_in_book, take_hint }
+import ./playing { figures, play, played, stars_in_book, take_hint }
 
 with test_tabs
 
@@ -146,4 +146,43 @@ test "a tab that missed another's save gets its hint for the newest bar" {
   tab.store(:local, "ledger", `{"entries":{"knight":{"played":["castle"]}}}`, is_heard: false)
   tab.click(css("#hint"))
   expect tab.value("Word") == "lance"
+}
+
+test "the customer's words are saved as later help on a finished bar, and as help on the next" {
+  set_time_limit(120s)
+  tab = open_tab("/?order=farmer")
+  play(tab, "feed")
+  tab.click("How the customer's bar was made")
+  expect tab.stored(:local, "ledger")
+    == `{"entries":{"farmer":{"played":["feed"],"was_hinted":false,"is_finished":true,"best":3,"was_helped_later":true,"way":[]}},"latest":"farmer"}`
+  tab.click("Try again")
+  expect tab.stored(:local, "ledger")
+    == `{"entries":{"farmer":{"played":[],"was_hinted":true,"is_finished":false,"best":3,"was_helped_later":false,"way":[]}},"latest":"farmer"}`
+}
+
+test "a saved word that isn't listed is dropped, and the rest are played" {
+  set_time_limit(120s)
+  tab = open_blank_tab()
+  tab.store(:local, "ledger", `{"entries":{"knight":{"played":["castle","xq","lance"]}}}`)
+  tab.visit("/?order=knight")
+  expect played(tab) == ["castle", "lance"] and figures(tab) == ["2", "6", "7"]
+  play(tab, "steed armor")
+  expect tab.name_of(css(".verdict .stars")) == "3 of 3 stars"
+}
+
+test "saved text that isn't JSON starts every order afresh, and later stars are kept" {
+  set_time_limit(120s)
+  tab = open_blank_tab()
+  tab.store(
+    :local,
+    "ledger",
+    `{"entries":{"farmer":{"played":["feed"],"is_finished":true,"best":3}`,
+  )
+  tab.visit("/")
+  expect tab.texts(css(".customer")) == ["— The astronomer"]
+  expect stars_in_book(tab) == List.filled(12, 0)
+  play(tab, "moon")
+  expect tab.name_of(css(".verdict .stars")) == "3 of 3 stars"
+  tab.reload()
+  expect stars_in_book(tab) == [3] + List.filled(11, 0)
 }

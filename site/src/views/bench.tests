@@ -178,3 +178,14 @@ test "typing F or T in a picker picks that letter, and not its label" {
   tab.press_in("Mark to", "t")
   expect advice(tab).starts_with("F–T is too long")
 }
+
+test "with no wipes left, the advice says so, even of no mark or of one that's too long" {
+  set_time_limit(120s)
+  tab = open_tab("/")
+  play(tab, "no")
+  for letter in ["L", "Q", "N"] { wipe(tab, letter) }
+  tab.click("Wipe")
+  expect not is_marked(tab) and advice(tab) == "No wipes are left for this bar."
+  mark(tab, "A-Z")
+  expect advice(tab) == "No wipes are left for this bar."
+}
