@@ -1,8 +1,8 @@
 // Gives a hint, which is the first word of a way to a perfect match, with any wipe before it.
 import ../words/dictionary { Word }
 import ./job { Job }
-import ./search { Pattern }
-import ./steel { Bar, Place, Stretch }
+import ./search
+import ./steel { Bar, Pattern, Place, Stretch }
 import ./stroke { Stroke, worked }
 
 // The job is along the customer's words, with no wipe, or one or two words would do.

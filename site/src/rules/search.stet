@@ -1,19 +1,17 @@
 // Looks for words and wipes that would give a bar the wanted colors.
 import ../words/dictionary { Word }
 import ./rag { longest_wipe }
-import ./steel { Bar, Place, Stretch, segment_count }
+import ./steel { Bar, Pattern, Place, Stretch, left_of, right_of, segment_count }
 import ./stroke { Stroke }
 import ./temper { Temper }
 
 // The long search looks this many words ahead. After each, it follows up only the best few bars,
 // and fewer still where there are many words to try on each, so that it always answers soon.
-const most_words = 10
+const most_turns = 10
 const most_trials = 100
 const most_tries_per_turn = 50_000
 
 const all_places: List<Place> = List.filled_by(segment_count, place => place)
-
-pub type Pattern = List<Temper> where it.size == segment_count
 
 spec fn finishes(bar: Bar, wanted: Pattern, word: Word) -> Bool {
   bar.after(word.text) returns _
@@ -102,6 +100,8 @@ type Flame { word: Word, gains: List<Int>, total_gain: Int }
 fn Flame.new(word: Word) -> Flame {
   claim result.word == word
 
+  // This is `steel.gain`, which would count each letter three times over. A search can make
+  // thousands of flames, so here each is counted once.
   doses = List.filled_by(segment_count + 2, at => steel.doses(word.text, at - 1))
   gains = List.filled_by(segment_count, place => {
     steel.dose_heat * doses[place + 1] + steel.spill_heat * (doses[place] + doses[place + 2])
@@ -149,11 +149,11 @@ fn usable_flames(wanted: Pattern) -> List<Flame> {
 data Nearby { left: Int, own: Int, right: Int }
 
 fn Flame.near(self, place: Place) -> Nearby {
-  (left, right) = (max(place - 1, 0), min(place + 1, segment_count - 1))
-  Nearby { left: @gains[left], own: @gains[place], right: @gains[right] }
+  Nearby { left: @gains[left_of(place)], own: @gains[place], right: @gains[right_of(place)] }
 }
 
-// One letter's color after a turn, which is far cheaper to find than the whole next bar.
+// One letter's color after a turn, which is far cheaper to find than the whole next bar. As in
+// `Bar.after`, the letter may be at its hottest before the turn, under the flame, or once rested.
 fn color_after(bar: Bar, place: Place, gain: Nearby) -> Temper {
   claim every flame: Flame {
     if flame.near(place) == gain and bar.after(flame.word.text) returns _ {
@@ -161,10 +161,10 @@ fn color_after(bar: Bar, place: Place, gain: Nearby) -> Temper {
     }
   }
 
-  (left, right) = (max(place - 1, 0), min(place + 1, segment_count - 1))
+  left = bar.segments[left_of(place)].heat + gain.left
   own = bar.segments[place].heat + gain.own
-  beside = bar.segments[left].heat + gain.left + bar.segments[right].heat + gain.right
-  temper.at_peak(max(bar.segments[place].peak, max(own, (3 * own + beside) / 10)))
+  right = bar.segments[right_of(place)].heat + gain.right
+  temper.at_peak(max(bar.segments[place].peak, max(own, steel.rested_heat(left, own, right))))
 }
 
 // Tries every word, and then every pair of words.
@@ -311,7 +311,7 @@ proof fn needs_least_gain(bar: Bar, wanted: Pattern, flame: Flame, place: Place)
   require finishes(bar, wanted, flame.word) and not wanted.has(:gray)
   claim least_gain(bar, wanted, place) <= flame.gains[place]
 
-  (left, right) = (max(place - 1, 0), min(place + 1, segment_count - 1))
+  (left, right) = (left_of(place), right_of(place))
   prove bar.segments[left].heat + flame.gains[left] < Temper.gray.starts_at
   prove bar.segments[right].heat + flame.gains[right] < Temper.gray.starts_at
   prove color_after(bar, place, flame.near(place)) == wanted[place]
@@ -340,7 +340,7 @@ fn Trial.add(edit self, made: Stroke) {
 // A beam search, which may miss a way.
 fn long_way(bar: Bar, wanted: Pattern, flames: [Flame], wipes_left: Int) -> List<Stroke>? {
   var trials: List<Trial> = [Trial { strokes: [], bar, wipes_left }]
-  for _ in 0..most_words {
+  for _ in 0..most_turns {
     trials = best_next(trials, wanted, flames)
     for trial in trials {
       if trial.bar.pattern() == wanted { return trial.strokes }

@@ -10,7 +10,15 @@ pub const spill_heat = 10
 // A place on the bar, from 0 for A to 25 for Z.
 pub type Place = Int where 0 <= it < segment_count
 
+// The color of each letter, from A to Z.
+pub type Pattern = List<Temper> where it.size == segment_count
+
 pub fn letter_at(place: Place) -> Char { Char(u8(place) + 'A') }
+
+// The places that heat spreads to. An end has nowhere to pass one of its shares, so it stands in
+// for its missing neighbor.
+pub fn left_of(place: Place) -> Place { max(place - 1, 0) }
+pub fn right_of(place: Place) -> Place { min(place + 1, segment_count - 1) }
 
 // Neighboring letters, from `first` to `last`. It can't go round from Z to A.
 pub data Stretch { first: Place, last: Place } where first <= last
@@ -37,6 +45,10 @@ pub fn gain(word: Str, place: Place) -> Int {
   dose_heat * doses(word, place) + spill_heat * (doses(word, place - 1) + doses(word, place + 1))
 }
 
+// A segment's heat after the pause between two words, given its own and its neighbors' before it.
+// Each passes a fifth of its heat to each neighbor, and then half of all the heat fades.
+pub fn rested_heat(left: Int, own: Int, right: Int) -> Int { (left + 3 * own + right) / (5 * 2) }
+
 pub data Segment { heat: Int = 0, peak: Int = 0 }
 
 pub type Bar { pub readonly segments: List<Segment> }
@@ -58,7 +70,7 @@ pub fn Bar.temper(self, place: Place) -> Temper {
   temper.at_peak(@segments[place].peak)
 }
 
-pub fn Bar.pattern(self) -> List<Temper> {
+pub fn Bar.pattern(self) -> Pattern {
   claim result.size == segment_count
   claim every place: Place { result[place] == temper.at_peak(@segments[place].peak) }
 
@@ -90,8 +102,7 @@ pub fn Bar.heated(self, word: Str) -> Bar {
   }
 }
 
-// The bar after the pause between two words. Each segment passes a fifth of its heat to each
-// neighbor, and then half of all the heat fades.
+// The bar after the pause between two words.
 pub fn Bar.rested(self) -> Bar {
   claim tracks_peaks(self, result)
 
@@ -110,11 +121,9 @@ pub fn Bar.rested(self) -> Bar {
 
   Bar {
     segments: List.filled_by(segment_count, place => {
-      // An end has nowhere to pass one of its fifths, so it stands in for its missing neighbor.
-      left = @segments[max(place - 1, 0)].heat
-      right = @segments[min(place + 1, segment_count - 1)].heat
-      spread = (left + 3 * @segments[place].heat + right) / 5
-      @segments[place].at_heat(spread / 2)
+      left = @segments[left_of(place)].heat
+      right = @segments[right_of(place)].heat
+      @segments[place].at_heat(rested_heat(left, @segments[place].heat, right))
     }),
   }
 }
