@@ -8,14 +8,13 @@ import ./stroke { Stroke, worked }
 // The job is along the customer's words, with no wipe, or one or two words would do.
 pub spec fn needs_no_wipe(work: Job) -> Bool {
   stroke.of_words(work.order.recipe).starts_with(work.played)
-    or search.has_short_way(work.bar, work.order.sample.pattern())
+    or search.has_short_way(work.bar, work.wanted())
 }
 
 // An unfinished job is owed a hint then, and also if one wipe and then one word would do.
 pub spec fn is_owed(work: Job) -> Bool {
   not work.is_finished()
-    and (needs_no_wipe(work)
-      or search.has_wiped_way(work.bar, work.order.sample.pattern(), work.wipes_left()))
+    and (needs_no_wipe(work) or search.has_wiped_way(work.bar, work.wanted(), work.wipes_left()))
 }
 
 // What a search found for one bar. Only `give`, which charges for the way, lets it out.
@@ -26,46 +25,54 @@ pub type Finding { bar: Bar, wanted: Pattern, wipes_left: Int, way: List<Stroke>
 pub fn look(work: Job) -> Finding {
   claim result.is_for(work)
 
-  (bar, wanted, wipes_left) = (work.bar, work.order.sample.pattern(), work.wipes_left())
+  (bar, wanted, wipes_left) = (work.bar, work.wanted(), work.wipes_left())
   Finding { bar, wanted, wipes_left, way: search.find_way(bar, wanted, wipes_left) }
 }
 
 pub fn Finding.is_for(self, work: Job) -> Bool {
-  @bar == work.bar and @wanted == work.order.sample.pattern() and @wipes_left == work.wipes_left()
+  @bar == work.bar and @wanted == work.wanted() and @wipes_left == work.wipes_left()
 }
 
 fn is_along_recipe(work: Job) -> Bool {
   stroke.of_words(work.order.recipe).starts_with(work.played)
 }
 
+// Whether Hint can't answer until `look` has been run.
 pub fn needs_search(work: Job) -> Bool {
   not work.is_finished()
     and work.way.is_empty()
     and not is_along_recipe(work)
-    and not search.is_spoiled(work.bar, work.order.sample.pattern())
+    and not work.is_overheated()
 }
 
-// The search was of this very bar, or there was none and none is needed.
-pub spec fn is_enough(found: Finding?, work: Job) -> Bool {
+// Hint can answer from this: the search was of this very bar, or there was none and none is needed.
+pub spec fn is_enough_to_answer(found: Finding?, work: Job) -> Bool {
   if found is some(finding) { finding.is_for(work) } else { not needs_search(work) }
 }
 
 // The job gets a way if one is known or has been found. The next word of that way is the hint.
+// `found` is none if there's been no search, and a search that failed is a Finding with no way.
 pub fn give(edit work: Job, found: Finding?) {
   claim identical(work.order, old work.order) and identical(work.played, old work.played)
   claim work.is_finished() == old work.is_finished()
 
   // A way that's been offered is kept to, and a hint that offers nothing costs nothing.
   claim if work.way.is_empty() or not old work.way.is_empty() { identical(work, old work) }
-  claim if is_owed(old work) and is_enough(found, old work) { not work.way.is_empty() }
+
+  // Nor does one that was asked for on some other bar.
+  claim is_enough_to_answer(found, old work) or identical(work, old work)
+
+  // A hint that's owed is given, and has no wipe if it needs none.
+  claim if is_owed(old work) and is_enough_to_answer(found, old work) { not work.way.is_empty() }
   claim if needs_no_wipe(old work) and old work.way.is_empty() {
     every made in work.way { made is :word(_) }
   }
 
-  // Nor does one that was asked for on some other bar.
-  claim is_enough(found, old work) or identical(work, old work)
+  if work.is_finished() or not work.way.is_empty() { return }
 
-  if work.is_finished() or not work.way.is_empty() or found?.is_for(work) == false { return }
+  // Another tab may have changed the bar during the search.
+  if found is some(finding) and not finding.is_for(work) { return }
+
   if is_along_recipe(work) {
     rest = stroke.of_words(work.order.recipe[work.played.size..])
     proof stroke.words_alone(work.order.recipe, work.played + rest)
@@ -77,11 +84,11 @@ pub fn give(edit work: Job, found: Finding?) {
 }
 
 proof fn short_ways_are_taken(work: Job, way: [Stroke]) {
-  claim if search.is_short_way(work.bar, work.order.sample.pattern(), way) {
+  claim if search.is_short_way(work.bar, work.wanted(), way) {
     stroke.is_way(work.order, work.played, way)
   }
 
-  claim if search.is_wiped_way(work.bar, work.order.sample.pattern(), work.wipes_left(), way) {
+  claim if search.is_wiped_way(work.bar, work.wanted(), work.wipes_left(), way) {
     stroke.is_way(work.order, work.played, way)
   }
 }

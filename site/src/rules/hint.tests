@@ -40,7 +40,7 @@ test "once a hint has offered a word, hints alone end in a perfect match" (
   set_time_limit(120s)
   var work = job_after(customer.recipe, "")
   harmless = dictionary.all_words()
-    .filter(word => not job.fits(work.bar.after(word.text), work.order.sample).has(:over))
+    .filter(word => not work.bar.after(word.text).is_overheated(work.wanted()))
   work.play(:word(harmless[Int(pick) * 7919 % harmless.size]))
   ask(edit work)
   was_offered = not work.way.is_empty()

@@ -1,7 +1,7 @@
 // One attempt at an order: the words and wipes so far, the bar that they've made, and its grade.
 import ./order { Order }
 import ./rag { Refusal, wipes_per_bar }
-import ./steel { Bar, Place, Stretch, segment_count }
+import ./steel { Bar, Pattern, Place, Stretch, segment_count }
 import ./stroke { Stroke, can_be_played, fills, is_way, worked }
 
 // A bar with no more than this many wrong letters still earns a star.
@@ -95,6 +95,15 @@ pub fn Job.wipes_left(self) -> Int {
   wipes_per_bar - @wipe_count()
 }
 
+// The colors that were ordered.
+pub fn Job.wanted(self) -> Pattern {
+  claim every place: Place { result[place] == @order.sample.temper(place) }
+
+  @order.sample.pattern()
+}
+
+pub fn Job.is_overheated(self) -> Bool { @bar.is_overheated(@wanted()) }
+
 pub fn Job.fits(self) -> List<Fit> { fits(@bar, @order.sample) }
 
 spec fn Job.letters_off(self) -> Int {
@@ -149,7 +158,7 @@ pub fn Job.play(edit self, made: Stroke) {
   if not @takes(made) { return }
   @bar = made.made_on(@bar)
   @played.push(made)
-  is_on_way = @way.first() == made and @bar.pattern() != @order.sample.pattern()
+  is_on_way = @way.first() == made and @bar.pattern() != @wanted()
   if is_on_way { _ = @way.remove(0) } else { @way.clear() }
 }
 
@@ -199,7 +208,7 @@ pub fn Job.note_way(edit self, way: [Stroke]) {
     if made is :wipe(_) and way.get(at + 1) is not some(:word(_)) { return }
   }
 
-  if stroke.try_out(@played + way)?.pattern() != @order.sample.pattern() { return }
+  if stroke.try_out(@played + way)?.pattern() != @wanted() { return }
   @note_help()
   @way = way
 }

@@ -61,7 +61,7 @@ pub spec fn misses_no_short_way(
 pub fn find_way(bar: Bar, wanted: Pattern, wipes_left: Int) -> List<Stroke>? {
   claim misses_no_short_way(bar, wanted, wipes_left, result)
 
-  if is_spoiled(bar, wanted) { return none }
+  if bar.is_overheated(wanted) { return none }
   flames = usable_flames(wanted)
   sieve = Sieve(bar, wanted, flames)
   if sieve.short_way(bar, wanted) is some(way) { return way }
@@ -74,14 +74,4 @@ pub fn find_way(bar: Bar, wanted: Pattern, wipes_left: Int) -> List<Stroke>? {
   // Words alone get a long search of their own, so that wiped bars can't crowd their way out.
   long_way(bar, wanted, flames, 0)
     else if wipes_left > 0 { long_way(bar, wanted, flames, wipes_left) } else { none }
-}
-
-pub fn is_spoiled(bar: Bar, wanted: Pattern) -> Bool {
-  claim result == any place: Place { Int(bar.temper(place)) > Int(wanted[place]) }
-
-  for place, shade in wanted {
-    if Int(bar.temper(place)) > Int(shade) { return true }
-  }
-
-  false
 }

@@ -4,9 +4,7 @@ import ../shop/ticket { Ticket }
 import ./helpers { job_after, spelled }
 import ./job { Job }
 
-fn way_for(work: Job) -> List<Stroke>? {
-  find_way(work.bar, work.order.sample.pattern(), work.wipes_left())
-}
+fn way_for(work: Job) -> List<Stroke>? { find_way(work.bar, work.wanted(), work.wipes_left()) }
 
 fn is_match_after(take work: Job, way: [Stroke]) -> Bool {
   for made in way { work.play(made) }
@@ -78,10 +76,10 @@ test "after one harmless word, every daily order of 2027 has a way, and nearly a
   var rng = random.new(1), found = 0, found_without_wipes = 0
   for day in first.through(time.Date { year: 2027, month: 12, day: 31 }) {
     var work = Job(Ticket.daily(day).order())
-    harmless = usable_flames(work.order.sample.pattern())
+    harmless = usable_flames(work.wanted())
     work.play(:word(harmless[rng.below(harmless.size)].word))
-    expect not work.fits().has(:over)
-    if find_way(work.bar, work.order.sample.pattern(), 0) is some(dry) {
+    expect not work.is_overheated()
+    if find_way(work.bar, work.wanted(), 0) is some(dry) {
       expect stroke.wipe_count(dry) == 0 and is_match_after(work, dry)
       found_without_wipes += 1
     }

@@ -77,6 +77,17 @@ pub fn Bar.pattern(self) -> Pattern {
   @segments.map(segment => temper.at_peak(segment.peak))
 }
 
+// Some letter is past its wanted color, and can never go back to it.
+pub fn Bar.is_overheated(self, wanted: Pattern) -> Bool {
+  claim result == any place: Place { Int(@temper(place)) > Int(wanted[place]) }
+
+  for place, shade in wanted {
+    if Int(@temper(place)) > Int(shade) { return true }
+  }
+
+  false
+}
+
 fn Segment.at_heat(self, heat: Int) -> Segment { Segment { heat, peak: max(@peak, heat) } }
 
 // Every peak is the highest heat that its segment has had, up to and including `after`.

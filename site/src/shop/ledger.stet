@@ -261,7 +261,9 @@ pub fn Ledger.apply(edit self, slip: Ticket, step: Step) -> ignorable Refusal? {
     }
   }
 
-  claim if step is :ask_for_hint(found) and hint.is_enough(found, was) and hint.is_owed(was) {
+  claim if step is :ask_for_hint(found)
+      and hint.is_enough_to_answer(found, was)
+      and hint.is_owed(was) {
     not @resume(slip).way.is_empty()
   }
 

@@ -197,7 +197,7 @@ test "once a hint has offered a word, hints alone end in a match, with a reload 
   (order, listed) = (slip.order(), dictionary.all_words())
   start = Int(pick) * 7919 % listed.size
   harmless = (listed[start..] + listed[..start]).first_where(
-    word => not job.fits(Bar().after(word.text), order.sample).has(:over)
+    word => not Bar().after(word.text).is_overheated(order.sample.pattern())
   )
   var book = Ledger()
   book.apply(slip, :fire(harmless else panic("the recipe's first word is harmless")))

@@ -88,7 +88,7 @@ pub fn no_hint(work: Job) -> Text {
     Int(work.bar.temper(place)) > Int(work.order.sample.temper(place))
   }
 
-  if work.fits().has(:over) {
+  if work.is_overheated() {
     "No way to a perfect match was found: a letter is overheated. Try a fresh bar."
   } else {
     "No way to a perfect match was found. Asking cost nothing."

@@ -91,7 +91,7 @@ fn Sieve.last_word(self, bar: Bar, wanted: Pattern) -> Word? {
     none_finishes(bar, wanted, @flames)
   }
 
-  if is_spoiled(bar, wanted) { return none }
+  if bar.is_overheated(wanted) { return none }
   (hardest, needed) = (@hardest_first[0], least_total_gain(bar, wanted))
   for gain, group in @groups {
     invariant every flame in @flames {
