@@ -1,24 +1,22 @@
 // The state of the game, and everything that the player can do to it.
 import locale
-import router
 import storage
 import worker
-import widgets/toasts
-import ./paint/cloth { Steam, seconds_of_steam }
+import ./animation
+import ./links
 import ./paint/firing { Firing }
 import ./rules/hint
 import ./rules/rag { Mark, Refusal }
-import ./rules/steel { Stretch }
 import ./shop/ledger { Ledger, Step }
 import ./shop/remarks
 import ./shop/ticket { Ticket }
-import ./sound
 import ./words/dictionary
 
 live saved = storage.slot("ledger", Ledger(), from_text: ledger.from_text)
 pub live records = @saved.value
 
-pub var open_ticket = linked_ticket() else @records.latest_ticket() else Ticket.book(:astronomer)
+pub var open_ticket =
+  links.linked_ticket() else @records.latest_ticket() else Ticket.book(:astronomer)
 
 // The saved job is the only copy, so every tab shows the same bar.
 pub live work = @records.resume(@open_ticket)
@@ -29,11 +27,7 @@ pub var mark = Mark {}
 // Why a word, a wipe or a hint was refused. It goes at the next key or mark.
 pub var refusal: Text? = none
 
-// The latest turn, for as long as it's being shown.
-pub var replay: Firing? = none
-pub var steam: Steam? = none
-
-pub live shows_verdict = @work.is_finished() and @replay is none
+pub live shows_verdict = @work.is_finished() and animation.replay is none
 pub live spelling = @typed.trim().lower_ascii()
 live typed_word = dictionary.find(@spelling)
 
@@ -66,18 +60,9 @@ tested claim @work.order == @open_ticket.order()
 // The stars that a verdict shows are in the order book.
 tested claim if @work.is_finished() { @records.best(@open_ticket) >= @work.stars() }
 
-fn linked_ticket() -> Ticket? { ticket.from_code(try router.query("order")) }
-
-// The notice stays until it's dismissed, since a link is often opened in a tab that's out of sight.
-task report_bad_link {
-  if router.query("order") is not none and linked_ticket() is none {
-    toasts.show("That link names no order.", kind: :warning, duration: 0s)
-  }
-}
-
 // Opening a friend's link counts as picking it in the book, which can then lead back to it.
 task note_friends_link {
-  if linked_ticket() is some(:friend(_)) { apply(:open) }
+  if links.linked_ticket() is some(:friend(_)) { apply(:open) }
 }
 
 pub fn todays_ticket() -> Ticket {
@@ -96,7 +81,7 @@ pub fn open_next() { open(@records.next_waiting(@open_ticket) else any_walk_in()
 pub fn take_fresh_bar() { put_on_bench(:take_fresh_bar) }
 
 fn put_on_bench(step: Step) {
-  stop_showing_turn()
+  animation.stop()
   apply(step)
   set_typed("")
   clear_mark()
@@ -109,7 +94,7 @@ fn apply(step: Step) -> ignorable Refusal? {
   reason = @saved.change(book => book.apply(slip, step))
 
   // Without this, a reload would open whichever order any tab had last worked on.
-  router.replace("?order={slip.code()}")
+  links.show_in_address(slip)
   reason
 }
 
@@ -151,8 +136,8 @@ pub fn wipe() {
   }
 
   if not carry_out(:wipe(stretch)) { return }
-  stop_showing_turn()
-  show_wipe(stretch)
+  animation.stop()
+  animation.show_wipe(stretch)
   Window.focus("word")
 }
 
@@ -165,57 +150,13 @@ pub fn fire() {
 
   (marked, before) = (@mark.stretch(), copy @ready_bar)
   if not carry_out(Step.firing(word, marked)) { return }
-  show_turn(Firing { before, word: word.text })
-  if marked is some(stretch) { show_wipe(stretch) }
+  animation.show_turn(Firing { before, word: word.text })
+  if marked is some(stretch) { animation.show_wipe(stretch) }
   set_typed("")
 }
 
-// A quick typist's next word cuts this short.
-action show_turn(turn: Firing) {
-  restart if running
-
-  sound.ring_word(turn.word)
-  @replay = none
-  if wants_less_motion() { return }
-  @replay = turn
-  start = await Window.next_frame()
-  while @replay?.is_over() == false {
-    now = await Window.next_frame()
-    @replay = Firing { ..turn, seconds: (now - start) / 1000.0 }
-  }
-
-  @replay = none
-}
-
-action show_wipe(stretch: Stretch) {
-  restart if running
-
-  sound.hiss()
-  @steam = none
-  if wants_less_motion() { return }
-  start = await Window.next_frame()
-  var age = 0.0
-  while age < 1.0 {
-    @steam = Steam { stretch, age }
-    now = await Window.next_frame()
-    age = (now - start) / 1000.0 / seconds_of_steam
-  }
-
-  @steam = none
-}
-
-fn wants_less_motion() -> Bool { Window.matches_media("(prefers-reduced-motion: reduce)") }
-
-fn stop_showing_turn() {
-  show_turn.stop()
-  show_wipe.stop()
-  sound.hush()
-  @replay = none
-  @steam = none
-}
-
 pub fn hand_over() {
-  stop_showing_turn()
+  animation.stop()
   apply(:hand_over)
 }
 

@@ -1,6 +1,7 @@
 // The workbench, where words are typed and the bar is heated.
 import icons { Icon }
 import widgets/combobox { Combobox }
+import ../animation
 import ../paint/firing
 import ../paint/forge { Scene }
 import ../paint/layout { Area, Row }
@@ -32,7 +33,7 @@ fn row_under(pointer: PointerEvent) -> Row {
 // A stretch is marked by dragging along it, or by tapping its two ends.
 view Forge() {
   var press: Press? = none
-  live frame = smithy.replay?.frame() else firing.still(smithy.work.bar)
+  live frame = animation.replay?.frame() else firing.still(smithy.work.bar)
   live scene = Scene {
     sample: smithy.work.order.sample,
     bar: smithy.ready_bar,
@@ -40,7 +41,7 @@ view Forge() {
     aim: smithy.spelling,
     mark: smithy.mark.stretch(),
     can_wipe: smithy.can_wipe,
-    steam: smithy.steam,
+    steam: animation.steam,
   }
 
   fn start_press(pointer: PointerEvent) {

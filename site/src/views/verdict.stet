@@ -1,12 +1,12 @@
 // The end of a job, where the two bars are compared.
 import browser
 import widgets/toasts
+import ../links
 import ../rules/job { Stars }
 import ../rules/piece
 import ../rules/stroke
 import ../shop/remarks
 import ../shop/share
-import ../shop/ticket { Ticket }
 import ../smithy
 import ./canvas { Canvas }
 import ./parts { FreshBarButton, StarRow, StrokeList }
@@ -16,10 +16,6 @@ table headline(stars: Stars) -> Str {
   2    => "A perfect match"
   1    => "Near enough to sell"
   else => "One for the scrap bin"
-}
-
-fn link_to(slip: Ticket) -> Text {
-  "{window.location.origin}{window.location.pathname}?order={slip.code()}"
 }
 
 fn copy_and_say(text: Str, success: Str) {
@@ -33,7 +29,7 @@ fn copy_and_say(text: Str, success: Str) {
 action copy_result() {
   skip if running
 
-  message = share.message(smithy.work, link_to(smithy.open_ticket))
+  message = share.message(smithy.work, links.to(smithy.open_ticket))
   await copy_and_say(message, "Copied, with a link to this order.")
 }
 
@@ -45,7 +41,7 @@ action send_as_order() {
     return
   }
 
-  await copy_and_say(link_to(:friend(sent)), "Copied a link that opens your bar as an order.")
+  await copy_and_say(links.to(:friend(sent)), "Copied a link that opens your bar as an order.")
 }
 
 pub view Verdict() {
