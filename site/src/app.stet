@@ -1,6 +1,7 @@
 // Tempering the Alphabet, a word game about heating steel.
 import icons { Icon }
 import widgets/toasts { ToastList }
+import ./hinting
 import ./rules/hint
 import ./rules/search
 import ./rules/steel { segment_count }
@@ -18,7 +19,7 @@ with sound.Speaker = sound.WebAudio {}
 // No control can get a hint except as a Finding, which has to be paid for to be read. The only
 // code that makes one first shows that it's looking.
 claim never uses search.find_way except [hint.look]
-claim never uses hint.look except [smithy.look_for_way]
+claim never uses hint.look except [hinting.look_for_way]
 
 // A bar loses its words only to a press on a button that's there to take a fresh one.
 claim never uses smithy.take_fresh_bar except [parts.FreshBarButton]

@@ -1,11 +1,11 @@
-// The state of the game, and everything that the player can do to it.
+// The state of the game, and the moves that change it.
 import locale
 import storage
-import worker
 import ./animation
+import ./hinting
 import ./links
 import ./paint/firing { Firing }
-import ./rules/hint
+import ./rules/hint { Finding }
 import ./rules/rag { Mark, Refusal }
 import ./shop/ledger { Ledger, Step }
 import ./shop/remarks
@@ -24,8 +24,8 @@ pub live work = @records.resume(@open_ticket)
 pub var typed = ""
 pub var mark = Mark {}
 
-// Why a word, a wipe or a hint was refused. It goes at the next key or mark.
-pub var refusal: Text? = none
+// The page's message when a word, a wipe or a hint is turned down. It goes at the next key or mark.
+pub var complaint: Text? = none
 
 pub live shows_verdict = @work.is_finished() and animation.replay is none
 pub live spelling = @typed.trim().lower_ascii()
@@ -40,12 +40,10 @@ pub live ready_bar = if @mark.stretch() is some(stretch) and @can_wipe {
   @work.bar
 }
 
-pub live is_looking = look_for_way.running
-
-pub live advice: Text = if @is_looking {
+pub live advice: Text = if hinting.is_looking {
   remarks.looking
-} else if @refusal is some(reason) {
-  reason
+} else if @complaint is some(message) {
+  message
 } else if @mark.stretch() is some(stretch) and not @work.is_finished() {
   remarks.on_mark(@work, stretch, @typed_word)
 } else if @typed_word is some(word) and not @work.is_finished() {
@@ -89,7 +87,7 @@ fn put_on_bench(step: Step) {
 }
 
 fn apply(step: Step) -> ignorable Refusal? {
-  look_for_way.stop()
+  hinting.call_off()
   slip = @open_ticket
   reason = @saved.change(book => book.apply(slip, step))
 
@@ -99,17 +97,19 @@ fn apply(step: Step) -> ignorable Refusal? {
 }
 
 pub fn set_typed(text: Str) {
-  look_for_way.stop()
+  hinting.call_off()
   @typed = text
-  @refusal = none
+  @complaint = none
 }
 
 pub fn set_mark(ends: Mark) {
   @mark = ends
-  @refusal = none
+  @complaint = none
 }
 
 pub fn clear_mark() { set_mark(Mark {}) }
+
+pub fn complain(message: Str) { @complaint = message }
 
 // The fresh bar may have been taken in another tab.
 task clear_mark_for_fresh_bar {
@@ -121,7 +121,7 @@ task clear_mark_for_fresh_bar {
 // The saved bar has the last say on a wipe, since another tab may have changed it.
 fn carry_out(step: Step) -> Bool {
   if apply(step) is some(reason) and @mark.stretch() is some(stretch) {
-    @refusal = remarks.no_wipe(reason, stretch)
+    complain(remarks.no_wipe(reason, stretch))
     return false
   }
 
@@ -131,7 +131,7 @@ fn carry_out(step: Step) -> Bool {
 
 pub fn wipe() {
   stretch = @mark.stretch() else {
-    @refusal = remarks.no_mark(@work)
+    complain(remarks.no_mark(@work))
     return
   }
 
@@ -144,7 +144,7 @@ pub fn wipe() {
 pub fn fire() {
   if @work.is_finished() { return }
   word = @typed_word else {
-    @refusal = remarks.refusal(@spelling)
+    complain(remarks.no_word(@spelling))
     return
   }
 
@@ -162,40 +162,8 @@ pub fn hand_over() {
 
 pub fn open_recipe() { apply(:open_recipe) }
 
-pub fn ask_for_hint() {
-  if @is_looking { return }
-  apply(:ask_for_hint(none))
-  if hint.needs_search(@work) { look_for_way() } else { show_hint() }
-}
+// Saves a way that takes no search, if there is one, and charges for it.
+pub fn take_known_hint() { apply(:ask_for_hint(none)) }
 
-// The page stays usable meanwhile. A move calls the search off, and so does typing, or the hint
-// could take the place of the player's own word just as they fired it.
-action look_for_way() {
-  skip if running
-
-  asked = copy @work
-
-  // The notice is on the screen before any answer.
-  _ = await Window.next_frame()
-
-  // A worker can't be loaded offline. The page then has to stand still, so whatever was pressed
-  // meanwhile gets a frame to be heard in, while the hint isn't there to be fired.
-  found = (await worker.run(() => hint.look(asked))) else hint.look(asked)
-  _ = await Window.next_frame()
-
-  // Another tab may have changed the bar.
-  apply(:ask_for_hint(found))
-  if found.is_for(@work) and not @work.is_finished() { show_hint() }
-}
-
-// The hint goes in the field and the mark, so the player sees what it would do before firing it.
-fn show_hint() {
-  offered = hint.offer(@work) else {
-    @refusal = remarks.no_hint(@work)
-    return
-  }
-
-  set_typed(offered.word.text)
-  set_mark(Mark { from: offered.mark?.first, to: offered.mark?.last })
-  Window.focus("word")
-}
+// Saves the way that a search found, if there is one for this bar, and charges for it.
+pub fn take_found_hint(found: Finding) { apply(:ask_for_hint(found)) }

@@ -137,7 +137,7 @@ pub fn no_sending(flaw: Flaw) -> Text {
 }
 
 // Why the forge won't take this text, which isn't on the list.
-pub fn refusal(text: Str) -> Text {
+pub fn no_word(text: Str) -> Text {
   if text.is_empty() { return "Type a word first." }
   if not text.bytes.all(letter => letter is 'a'..='z') {
     return "Use one word, with only the letters A to Z."

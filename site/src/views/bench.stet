@@ -2,6 +2,7 @@
 import icons { Icon }
 import widgets/combobox { Combobox }
 import ../animation
+import ../hinting
 import ../paint/firing
 import ../paint/forge { Scene }
 import ../paint/layout { Area, Row }
@@ -97,7 +98,11 @@ view Welcome() {
 }
 
 view Advice() {
-  <p id="advice" role="status" class.danger={smithy.refusal is not none and not smithy.is_looking}>
+  <p
+    id="advice"
+    role="status"
+    class.danger={smithy.complaint is not none and not hinting.is_looking}
+  >
     {smithy.advice}
   </p>
 }
@@ -178,12 +183,7 @@ view Tools() {
       <p id="helped" class="price">{remarks.third_star_gone}</p>
     }
     <div class="row">
-      <button
-        id="hint"
-        class="ghost"
-        disabled={smithy.work.is_finished()}
-        on.click={smithy.ask_for_hint()}
-      >
+      <button id="hint" class="ghost" disabled={smithy.work.is_finished()} on.click={hinting.ask()}>
         "Hint"
         if not smithy.work.has_had_help() { <small>"(costs the third star)"</small> }
       </button>
