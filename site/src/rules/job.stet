@@ -158,7 +158,7 @@ pub fn Job.play(edit self, made: Stroke) {
   if not @takes(made) { return }
   @bar = made.made_on(@bar)
   @played.push(made)
-  is_on_way = @way.first() == made and @bar.pattern() != @wanted()
+  is_on_way = @way.first() == made and @bar.pattern() != @order.sample.pattern()
   if is_on_way { _ = @way.remove(0) } else { @way.clear() }
 }
 
