@@ -11,7 +11,7 @@ import ./customers { Customer }
 import ./notation { strokes_of, texts_of }
 import ./ticket { Ticket }
 
-part ledger/saved_form, ledger/moves, ledger/questions
+part ledger/saved_form, ledger/moves, ledger/promises, ledger/questions
 
 pub type Ledger { entries: Map<Text, Entry> = Map(), latest: Text = "" }
   // A star that's been earned is never taken away.
