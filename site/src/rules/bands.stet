@@ -1,16 +1,16 @@
 // The stretches of a bar whose letters have something in common, such as their color.
-import ./steel { Place, Stretch }
+import ./steel { Stretch }
 
-pub data Band<T> { value: T, first: Place, last: Place }
+pub data Band<T> { value: T, stretch: Stretch }
 
 // Splits one value for each letter into runs of equal values.
 pub fn of<T: Equal + Copy + Owned>(values: [T]) -> List<Band<T>> {
   var found = List<Band<T>>()
   for place, value in values {
     if place > 0 and values[place - 1] == value {
-      found[found.size - 1].last = place
+      found[found.size - 1].stretch.last = place
     } else {
-      found.push(Band { value, first: place, last: place })
+      found.push(Band { value, stretch: Stretch { first: place, last: place } })
     }
   }
 
@@ -19,10 +19,7 @@ pub fn of<T: Equal + Copy + Owned>(values: [T]) -> List<Band<T>> {
 
 // Names the letters that have the value `wanted`, as in "A, D–F".
 pub fn letters_with<T: Equal + Copy + Owned>(values: [T], wanted: T) -> Text {
-  of(values)
-    .filter(band => band.value == wanted)
-    .map(band => Stretch.between(band.first, band.last).letters())
-    .join(", ")
+  of(values).filter(band => band.value == wanted).map(band => band.stretch.letters()).join(", ")
 }
 
 expect letters_with([1, 0, 0, 1, 1, 1, 2], 1) == "A, D–F"
