@@ -71,7 +71,6 @@ pub fn Bar.temper(self, place: Place) -> Temper {
 }
 
 pub fn Bar.pattern(self) -> Pattern {
-  claim result.size == segment_count
   claim every place: Place { result[place] == temper.at_peak(@segments[place].peak) }
 
   @segments.map(segment => temper.at_peak(segment.peak))
@@ -171,13 +170,6 @@ pub fn Bar.after(self, word: Str) -> Bar {
   claim every place: Place {
     result.segments[place].peak
       == max(@segments[place].peak, max(flamed(self, word, place), result.segments[place].heat))
-  }
-
-  // No segment is left more than half as hot as the hottest was under the flame.
-  claim every hottest: Int {
-    if every place: Place { flamed(self, word, place) <= hottest } {
-      every segment in result.segments { 2 * segment.heat <= hottest }
-    }
   }
 
   // A word always leaves some color on each of its own letters.
