@@ -10,6 +10,12 @@ pub fn words(text: Str) -> List<Word> {
   text.words().list().map(part => dictionary.find(part) else panic("that isn't a listed word"))
 }
 
+// Turns a generated number into a place in a list of words. Such numbers are mostly small, and the
+// list is alphabetical, so a large prime scatters them, or most words would begin with A.
+pub fn picked_index(pick: u16, count: Int) -> Int { Int(pick) * 7919 % count }
+
+pub fn picked_word(pick: u16, choices: [Word]) -> Word { choices[picked_index(pick, choices.size)] }
+
 // Reads a stretch such as "M-P" or "P".
 pub fn stretch_of(text: Str) -> Stretch {
   Stretch.between(text[0] - 'A', text[text.size - 1] - 'A')

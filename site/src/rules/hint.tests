@@ -1,5 +1,5 @@
 import ../shop/customers { Customer }
-import ./helpers { job_after, spelled, strokes }
+import ./helpers { job_after, picked_word, spelled, strokes }
 
 fn ask(edit work: Job) {
   found = if needs_search(work) { some(look(work)) } else { none }
@@ -41,7 +41,7 @@ test "once a hint has offered a word, hints alone end in a perfect match" (
   var work = job_after(customer.recipe, "")
   harmless = dictionary.all_words()
     .filter(word => not work.bar.after(word.text).is_overheated(work.wanted()))
-  work.play(:word(harmless[Int(pick) * 7919 % harmless.size]))
+  work.play(:word(picked_word(pick, harmless)))
   ask(edit work)
   was_offered = not work.way.is_empty()
   while work.way.first() is some(next) {

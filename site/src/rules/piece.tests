@@ -1,4 +1,4 @@
-import ./helpers { job_after, spelled, words }
+import ./helpers { job_after, picked_word, spelled, words }
 import ./steel { Stretch }
 
 const knight = "castle lance steed armor"
@@ -42,7 +42,7 @@ test "a bar that's sent is matched by its words, for three stars" (moves: List<(
   listed = dictionary.all_words()
   var work = job_after(knight, "")
   for (pick, wiped) in moves {
-    work.play(:word(listed[Int(pick) * 7919 % listed.size]))
+    work.play(:word(picked_word(pick, listed)))
     if wiped is some(first) { work.play(:wipe(Stretch.between(first, min(first + 4, 25)))) }
     made = of(work) catch _ { continue }
     var friend = Job(made.order())

@@ -1,7 +1,7 @@
 import random
 import time
 import ../shop/ticket { Ticket }
-import ./helpers { job_after, spelled }
+import ./helpers { job_after, picked_word, spelled }
 import ./job { Job }
 
 fn way_for(work: Job) -> List<Stroke>? { find_way(work.bar, work.wanted(), work.wipes_left()) }
@@ -26,7 +26,7 @@ test "a way has one word or two if it can, and otherwise more" {
 test "any order's last two words can be made up for in two" (first: u16, second: u16, third: u16) {
   set_time_limit(120s)
   listed = dictionary.all_words()
-  recipe = [first, second, third].map(pick => listed[Int(pick) * 7919 % listed.size].text)
+  recipe = [first, second, third].map(pick => picked_word(pick, listed).text)
   work = job_after(recipe.join(" "), recipe[0])
   way = way_for(work) else panic("there's a way")
   expect way.size <= 2 and is_match_after(work, way)
@@ -39,8 +39,8 @@ test "whatever one wipe and one word make of a bar, a way of two strokes is foun
 ) {
   set_time_limit(120s)
   listed = dictionary.all_words()
-  [opening, closing] = [first, second].map(pick => listed[Int(pick) * 7919 % listed.size].text)
-    else panic("there are two")
+  [opening, closing] =
+    [first, second].map(pick => picked_word(pick, listed).text) else panic("there are two")
   start = Int(opening[0] - 'a')
   var bar = Bar().after(opening)
   wanted = bar.wiped(Stretch.between(start, min(start + reach % 5, 25))).after(closing).pattern()

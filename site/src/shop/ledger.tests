@@ -1,9 +1,14 @@
-import ../rules/helpers { job_after, stretch_of, strokes, words }
+import ../rules/helpers { job_after, picked_index, stretch_of, strokes, words }
 import ../rules/piece
 import ../rules/steel { Bar }
-import ./drawing { Drawn }
+import ./generated_tickets { GeneratedTicket }
 
 const astronomer = Ticket.book(:astronomer)
+
+// Saves the ledger as text and reads it back, as the page does.
+fn reload(edit book: Ledger) {
+  book = from_text(json.encode(book)) else panic("it reads back")
+}
 
 test "only a finished job earns stars, and a fresh bar keeps them" {
   var book = Ledger(), work = job_after("moon", "moons")
@@ -83,7 +88,7 @@ test "the list has each unfinished piece that's been opened, and each other bar 
       :take_fresh_bar => :take_fresh_bar
     })
 
-    book = from_text(json.encode(book)) else panic("it reads back")
+    reload(edit book)
     work = book.resume(slip)
     is_due[slip.code()] = not work.is_finished() and (slip is :friend(_) or work.word_count() > 0)
     expect book.unfinished().map(listed => listed.code())
@@ -173,7 +178,7 @@ test "every grade agrees with a plain model of help" (moves: List<(Bool, Move)>)
     }
 
     model.best = max(model.best, model.grade else 0)
-    book = from_text(json.encode(book)) else panic("it reads back")
+    reload(edit book)
     for i, expected in models {
       work = book.resume(slips[i])
       expect (if work.is_finished() { some(Int(work.stars())) } else { none }) == expected.grade
@@ -189,13 +194,13 @@ fn ask_for_hint(edit book: Ledger, slip: Ticket) {
 }
 
 test "once a hint has offered a word, hints alone end in a match, with a reload at each step" (
-  drawn: Drawn,
+  generated: GeneratedTicket,
   pick: u16,
 ) {
   set_time_limit(120s)
-  slip = drawn.ticket()
+  slip = generated.ticket()
   (order, listed) = (slip.order(), dictionary.all_words())
-  start = Int(pick) * 7919 % listed.size
+  start = picked_index(pick, listed.size)
   harmless = (listed[start..] + listed[..start]).first_where(
     word => not Bar().after(word.text).is_overheated(order.sample.pattern())
   )
@@ -208,7 +213,7 @@ test "once a hint has offered a word, hints alone end in a match, with a reload 
     if slip is :friend(_) and book.resume(slip).is_match() { break }
     offered = hint.offer(book.resume(slip)) else panic("the way goes on")
     book.apply(slip, Step.firing(offered.word, offered.mark))
-    book = from_text(json.encode(book)) else panic("it reads back")
+    reload(edit book)
     ask_for_hint(edit book, slip)
   }
 
@@ -283,7 +288,7 @@ test "a word isn't fired if the wipe before it is refused" {
 type Reach = Int where 0 <= it <= 6
 type RagMove = fire(u8) | wipe(Place, Reach, then_fire: u8?) | take_fresh_bar
 
-// The ticket's rules, on plain numbers.
+// The rules of the steel and the rag, on plain numbers. It calls none of the code that it checks.
 data PlainBar {
   heat: List<Int> = List.filled(26, 0),
   peak: List<Int> = List.filled(26, 0),
@@ -344,7 +349,7 @@ test "words, wipes and fresh bars agree with a plain model, with a reload at eac
       }
     }
 
-    book = from_text(json.encode(book)) else panic("it reads back")
+    reload(edit book)
     work = book.resume(knight)
     expect model == PlainBar {
       heat: work.bar.segments.map(segment => segment.heat),
@@ -368,7 +373,7 @@ test "hints keep to a long way with wipes, whether those go by Wipe or by Fire" 
     var step = Step.firing(offered.word, offered.mark)
     if wipes_first and offered.mark is some(stretch) { step = :wipe(stretch) }
     expect book.apply(slip, step) is none
-    book = from_text(json.encode(book)) else panic("it reads back")
+    reload(edit book)
     ask_for_hint(edit book, slip)
   }
 

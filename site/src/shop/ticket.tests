@@ -1,6 +1,6 @@
 import ../rules/helpers { fingerprint }
 import ../rules/job { Job }
-import ./drawing { Drawn, piece_from }
+import ./generated_tickets { GeneratedTicket, piece_from }
 
 // The order is worth making, and its recipe earns three stars without finishing early.
 fn expect_fair(order: Order) {
@@ -35,8 +35,8 @@ test "each day has its own fair order, which is the same for everyone" {
   expect from_code("2027-03-02")?.order() != order
 }
 
-test "a ticket's code reads back" (drawn: Drawn) {
-  expect from_code(drawn.ticket().code()) == drawn.ticket()
+test "a ticket's code reads back" (generated: GeneratedTicket) {
+  expect from_code(generated.ticket().code()) == generated.ticket()
 }
 
 test "a friend's code shows none of its words, and names nothing if it's cut short" (

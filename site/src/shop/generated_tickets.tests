@@ -1,13 +1,14 @@
-// Tickets for tests to generate. Random text is never a word, so a piece is drawn as numbers.
+// Tickets for tests to generate. Random text is never a word, so a piece comes as numbers.
 import time
+import ../rules/helpers { picked_word }
 import ../rules/piece { Piece }
 import ../words/dictionary { Word }
 import ./customers { Customer }
 import ./ticket { Ticket, WalkIn }
 
-pub type Drawn = book(Customer) | daily(time.Date) | walk_in(WalkIn) | friend(List<u16>)
+pub type GeneratedTicket = book(Customer) | daily(time.Date) | walk_in(WalkIn) | friend(List<u16>)
 
-pub fn Drawn.ticket(self) -> Ticket {
+pub fn GeneratedTicket.ticket(self) -> Ticket {
   match self {
     :book(customer) => :book(customer)
     :daily(date) => :daily(date)
@@ -21,7 +22,7 @@ pub fn piece_from(picks: [u16]) -> Piece {
   listed = dictionary.all_words()
   var words = List<Word>()
   for pick in picks {
-    words.push(listed[Int(pick) * 7919 % listed.size])
+    words.push(picked_word(pick, listed))
     if piece.made_by(words) is none { _ = words.pop() }
   }
 
