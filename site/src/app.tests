@@ -1,5 +1,5 @@
 import test_tabs { css, open_tab, role, wait }
-import ./playing { advice, area_of, figures, painted, play }
+import ./playing { advice, area_of, figures, painted, play, played, store_ledger }
 
 with test_tabs
 
@@ -22,7 +22,7 @@ test "words color their own letters, and a fresh bar starts over" {
   row = area_of(tab, "#forge").bar_row()
   expect painted(tab, "#forge", row) == "1..242...........252......"
   expect figures(tab) == ["2", "2", "10"]
-  expect tab.texts(css("#played li")) == ["feed", "assesses"]
+  expect played(tab) == ["feed", "assesses"]
   expect advice(tab) == "Overheated for good: A, D–F, R–T. Carry on, or take a fresh bar."
   expect tab.name_of(css("#forge"))
     == "Order: straw M; bronze N; purple O. Yours: straw A; bronze D, F, R, T; blue E; gray S."
@@ -119,7 +119,7 @@ test "a reload keeps the bar, even in the middle of a firing" {
 test "the game can be played when its storage is damaged or full" {
   set_time_limit(120s)
   tab = open_tab("/")
-  tab.store(:local, "ledger", `{"entries":{"astronomer":{"best":7}}}`)
+  store_ledger(tab, `{"entries":{"astronomer":{"best":7}}}`)
   tab.reload()
   tab.set_storage_full(true)
   play(tab, "moon")
@@ -135,7 +135,7 @@ test "listed words are offered while typing, and picking one doesn't fire it" {
   tab.press("enter")
   expect tab.value("Word") == "quench" and figures(tab)[0] == "0"
   tab.press("enter")
-  expect tab.texts(css("#played li")) == ["quench"]
+  expect played(tab) == ["quench"]
 }
 
 test "a new player is told what to do, until they've earned a star" {

@@ -1,7 +1,7 @@
 // What the page shows and does while Hint is searching.
 import codec
 import test_tabs { BrowserTab, css, open_tab, wait }
-import ./playing { advice, is_marked, mark, play, played, wipe }
+import ./playing { advice, is_marked, mark, pick, play, played, store_ledger, stored_ledger, wipe }
 
 with test_tabs
 
@@ -73,7 +73,7 @@ test "a mark that's made during a search leaves it going, and gives way to the h
   expect tab.value("Word") == "moo" and played(tab) == ["no"]
   expect tab.texts(css(".rag option:checked")) == ["P", "P"]
   expect advice(tab) == "With P wiped, MOO would finish the order!"
-  expect tab.stored(:local, "ledger")?.contains(`"way":["wipe P-P","moo"]`) == true
+  expect stored_ledger(tab)?.contains(`"way":["wipe P-P","moo"]`) == true
 }
 
 type Meanwhile =
@@ -95,13 +95,9 @@ test "a move during a search is made as usual, and calls the hint off at no cost
     :wipe => wipe(tab, "L")
     :fresh_bar => tab.click("Fresh bar")
     :hand_over => tab.click("Hand it over")
-    :other_order => {
-      tab.click("Order book")
-      tab.click(css(".order strong", text: "A hay knife"))
-    }
-    :other_tab | :missed_save => tab.store(
-      :local,
-      "ledger",
+    :other_order => pick(tab, "A hay knife")
+    :other_tab | :missed_save => store_ledger(
+      tab,
       `{"entries":{"astronomer":{"played":["no","wipe L-L"]}}}`,
       is_heard: move == :other_tab,
     )
@@ -115,7 +111,7 @@ test "a move during a search is made as usual, and calls the hint off at no cost
     :fresh_bar | :other_order => ""
   }
 
-  expect tab.stored(:local, "ledger")?.contains(`"was_hinted":true`) == false
+  expect stored_ledger(tab)?.contains(`"was_hinted":true`) == false
   expect tab.is_visible("One for the scrap bin") == (move == :hand_over)
   if move != :hand_over {
     expect tab.value("Word") == (if move == :typing { "to" } else { "" }) and not is_marked(tab)

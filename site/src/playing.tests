@@ -1,4 +1,5 @@
 // Steps and questions that the page tests share.
+import json
 import test_tabs { BrowserTab, TestColor, becomes_true, css, wait }
 import ./paint/color
 import ./paint/layout { Area, Row }
@@ -33,6 +34,26 @@ pub fn wipe(tab: BrowserTab, letters: Str) {
   tab.click("Wipe")
 }
 
+// Opens the book, and picks the customer's card that shows this item.
+pub fn pick(tab: BrowserTab, item: Str) {
+  tab.click("Order book")
+  tab.click(css(".order strong", text: item))
+}
+
+// Replaces what the browser has saved, as another tab would. The page misses a save that it
+// hasn't heard.
+pub fn store_ledger(tab: BrowserTab, text: Str, is_heard: Bool = true) {
+  tab.store(:local, "ledger", text, is_heard: is_heard)
+}
+
+// Stores a ledger of just these entries, each of which is an order's code and its JSON.
+pub fn store_entries(tab: BrowserTab, entries: [(Text, Text)]) {
+  members = entries.map(((code, entry)) => "{json.quote(code)}:{entry}")
+  store_ledger(tab, `{"entries":{` + members.join(",") + "}}")
+}
+
+pub fn stored_ledger(tab: BrowserTab) -> Text? { tab.stored(:local, "ledger") }
+
 pub fn is_marked(tab: BrowserTab) -> Bool {
   tab.value("Mark from") != "" or tab.value("Mark to") != ""
 }
@@ -46,12 +67,15 @@ pub fn advice(tab: BrowserTab) -> Text { tab.texts(css("#advice")).join("") }
 // The words played, the par, and how many letters are off.
 pub fn figures(tab: BrowserTab) -> List<Text> { tab.texts(css(".slip dd")) }
 
+// The verdict's stars, as in "2 of 3 stars".
+pub fn stars(tab: BrowserTab) -> Text { tab.name_of(css(".verdict .stars")) }
+
 // Each customer's best stars, as the order book shows them.
 pub fn stars_in_book(tab: BrowserTab) -> List<Int> {
   tab.click("Order book")
-  stars = List.filled_by(12, i => tab.count(css(".orders li:nth-child({i + 1}) .earned")))
+  earned = List.filled_by(12, i => tab.count(css(".orders li:nth-child({i + 1}) .earned")))
   tab.click("Close")
-  stars
+  earned
 }
 
 pub fn area_of(tab: BrowserTab, canvas: Str) -> Area {

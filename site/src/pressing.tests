@@ -1,6 +1,6 @@
 // Presses that come twice on one spot of the screen, whatever is there by then.
 import test_tabs { BoundingBox, BrowserTab, css, open_blank_tab, wait }
-import ./playing { advice, area_of, is_marked, play, played }
+import ./playing { advice, area_of, is_marked, play, played, store_entries }
 
 with test_tabs
 
@@ -137,9 +137,11 @@ test "a double press in the book marks nothing, and two quick ones on the bar ma
 }
 
 fn start_over(tab: BrowserTab, code: Str) {
-  under_way = `"fiddler":{"played":["jig","fiddle"]},"3":{"played":["station"]}`
-  scrapped = `"farmer":{"played":["zoo"],"is_finished":true}`
-  tab.store(:local, "ledger", `{"entries":{` + "{under_way},{scrapped}" + "}}")
+  store_entries(tab, [
+    ("fiddler", `{"played":["jig","fiddle"]}`),
+    ("3", `{"played":["station"]}`),
+    ("farmer", `{"played":["zoo"],"is_finished":true}`),
+  ])
   tab.visit("/?order={code}")
 }
 

@@ -1,6 +1,8 @@
 // Sending a bar to a friend, from one browser to another.
 import test_tabs { BrowserTab, css, open_tab, wait }
-import ./playing { advice, area_of, figures, painted, play, played, stars_in_book, wipe }
+import ./playing {
+  advice, area_of, figures, painted, pick, play, played, stars, stars_in_book, stored_ledger, wipe,
+}
 
 with test_tabs
 
@@ -32,15 +34,13 @@ fn expect_refusal(tab: BrowserTab, reason: Str) {
 
 fn ordered(tab: BrowserTab) -> Text { tab.name_of(css("#forge")).cut('.').0 }
 
-fn stars(tab: BrowserTab) -> Text { tab.name_of(css(".verdict .stars")) }
-
 test "a matched bar opens as a friend's piece with its own stars, and sending saves nothing" {
   set_time_limit(120s)
   sender = open_tab("/")
   play(sender, "moon")
-  saved = sender.stored(:local, "ledger") else panic("nothing was saved")
+  saved = stored_ledger(sender) else panic("nothing was saved")
   expect send(sender) == moon
-  expect sender.stored(:local, "ledger") == saved and sender.address() == "/?order=astronomer"
+  expect stored_ledger(sender) == saved and sender.address() == "/?order=astronomer"
   expect stars_in_book(sender)[0] == 3
   expect sender.is_visible("If you look, later bars on this order earn two stars at most.")
 
@@ -225,11 +225,11 @@ test "a link that names no order opens the latest one, even at its verdict, and 
   set_time_limit(120s)
   tab = open_tab(moon)
   play(tab, "moon")
-  saved = tab.stored(:local, "ledger")
+  saved = stored_ledger(tab)
   tab.visit("/?order=nonsense")
   wait(1m)
   expect tab.is_visible(no_order) and tab.texts(css(".slip h2")) == ["A friend's piece"]
-  expect tab.is_visible("A masterwork") and tab.stored(:local, "ledger") == saved
+  expect tab.is_visible("A masterwork") and stored_ledger(tab) == saved
   tab.click("Dismiss")
   wait(1s)
   expect not tab.is_visible(no_order)
@@ -286,17 +286,12 @@ test "Next order goes on past a scrapped bar, and leaves it saved" {
   expect played(tab) == ["castle", "lance"]
 }
 
-fn pick_the_farmer(tab: BrowserTab) {
-  tab.click("Order book")
-  tab.click(css(".order strong", text: "A hay knife"))
-}
-
 test "a friend's piece with a fresh bar stays in the book until it's matched" {
   set_time_limit(120s)
   tab = open_tab(moon)
   play(tab, "lance")
   tab.click("Fresh bar")
-  pick_the_farmer(tab)
+  pick(tab, "A hay knife")
   expect unfinished(tab) == ["A friend's piece no. 1"]
   tab.click("Order book")
   tab.click("A friend's piece no. 1")
@@ -308,7 +303,7 @@ test "a friend's piece with a fresh bar stays in the book until it's matched" {
 test "a friend's piece that was only opened is in the book until it's handed over, unlike a walk-in" {
   set_time_limit(120s)
   tab = open_tab(moon)
-  pick_the_farmer(tab)
+  pick(tab, "A hay knife")
   expect unfinished(tab) == ["A friend's piece no. 1"]
   tab.reload()
   tab.click("Order book")
@@ -318,7 +313,7 @@ test "a friend's piece that was only opened is in the book until it's handed ove
   expect unfinished(tab) == []
 
   tab.visit(each("/?order=17", "/?order=2027-01-08"))
-  pick_the_farmer(tab)
+  pick(tab, "A hay knife")
   expect unfinished(tab) == []
 }
 

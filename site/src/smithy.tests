@@ -1,6 +1,9 @@
 import random
 import test_tabs { css, open_blank_tab, open_tab }
-import ./playing { figures, play, played, stars_in_book, take_hint }
+import ./playing {
+  figures, play, played, stars, stars_in_book, store_entries, store_ledger, stored_ledger,
+  take_hint,
+}
 
 with test_tabs
 
@@ -51,7 +54,7 @@ test "whichever tab each move is made in, both show the bar that all the moves m
 test "a tab that missed another's save still adds its word to the newest bar" {
   set_time_limit(120s)
   tab = open_tab("/?order=knight")
-  tab.store(:local, "ledger", `{"entries":{"knight":{"played":["castle"]}}}`, is_heard: false)
+  store_ledger(tab, `{"entries":{"knight":{"played":["castle"]}}}`, is_heard: false)
   play(tab, "lance")
   tab.reload()
   expect played(tab) == ["castle", "lance"]
@@ -85,7 +88,7 @@ test "a reload stays on its own order, though another tab has worked on a differ
 test "however a tab was opened, its address names its order after any move" {
   set_time_limit(120s)
   tab = open_blank_tab()
-  tab.store(:local, "ledger", `{"entries":{"3":{"played":["station"]}},"latest":"3"}`)
+  store_ledger(tab, `{"entries":{"3":{"played":["station"]}},"latest":"3"}`)
   tab.visit(each("/", "/?order=plumber"))
   tab.type("Word", "to")
   tab.click(each("Fire", css("#hint"), "Fresh bar", "Hand it over"))
@@ -95,8 +98,10 @@ test "however a tab was opened, its address names its order after any move" {
 test "a damaged entry starts its own order afresh, and no other" {
   set_time_limit(120s)
   tab = open_blank_tab()
-  farmer = `"farmer":{"played":["feed"],"is_finished":true,"best":3}`
-  tab.store(:local, "ledger", `{"entries":{"astronomer":{"best":7},` + farmer + "}}")
+  store_entries(tab, [
+    ("astronomer", `{"best":7}`),
+    ("farmer", `{"played":["feed"],"is_finished":true,"best":3}`),
+  ])
   tab.visit("/?order=farmer")
   expect tab.is_visible("A masterwork") and played(tab) == ["feed"]
   tab.visit("/?order=astronomer")
@@ -111,8 +116,10 @@ test "a damaged entry starts its own order afresh, and no other" {
 test "a bar that was saved with ABACK comes back with it" {
   set_time_limit(120s)
   tab = open_blank_tab()
-  knight = `"knight":{"played":["aback"],"was_hinted":false,"is_finished":false,"best":0}`
-  tab.store(:local, "ledger", `{"entries":{` + knight + `},"latest":"knight"}`)
+  store_ledger(
+    tab,
+    `{"entries":{"knight":{"played":["aback"],"was_hinted":false,"is_finished":false,"best":0}},"latest":"knight"}`,
+  )
   tab.visit("/")
   expect played(tab) == ["aback"]
   expect tab.name_of(css("#forge")).ends_with("Yours: straw C, K; bronze B; purple A.")
@@ -121,8 +128,10 @@ test "a bar that was saved with ABACK comes back with it" {
 test "a bar that the last version saved with a hint counts as help on its order" {
   set_time_limit(120s)
   tab = open_blank_tab()
-  entry = `{"played":["no"],"was_hinted":true,"is_finished":false,"best":0}`
-  tab.store(:local, "ledger", `{"entries":{"astronomer":` + entry + "}}")
+  store_ledger(
+    tab,
+    `{"entries":{"astronomer":{"played":["no"],"was_hinted":true,"is_finished":false,"best":0}}}`,
+  )
   tab.visit("/")
   tab.click("Fresh bar")
   play(tab, "moon")
@@ -134,7 +143,7 @@ test "the customer's words, opened in a tab that missed a fresh bar, count again
   tab = open_tab("/?order=tailor")
   play(tab, "to")
   tab.click("Hand it over")
-  tab.store(:local, "ledger", `{"entries":{"tailor":{"played":["cotton"]}}}`, is_heard: false)
+  store_ledger(tab, `{"entries":{"tailor":{"played":["cotton"]}}}`, is_heard: false)
   tab.click("How the customer's bar was made")
   play(tab, "button")
   expect tab.is_visible("A perfect match")
@@ -143,7 +152,7 @@ test "the customer's words, opened in a tab that missed a fresh bar, count again
 test "a tab that missed another's save gets its hint for the newest bar" {
   set_time_limit(120s)
   tab = open_tab("/?order=knight")
-  tab.store(:local, "ledger", `{"entries":{"knight":{"played":["castle"]}}}`, is_heard: false)
+  store_ledger(tab, `{"entries":{"knight":{"played":["castle"]}}}`, is_heard: false)
   tab.click(css("#hint"))
   expect tab.value("Word") == "lance"
 }
@@ -153,21 +162,21 @@ test "the customer's words are saved as later help on a finished bar, and as hel
   tab = open_tab("/?order=farmer")
   play(tab, "feed")
   tab.click("How the customer's bar was made")
-  expect tab.stored(:local, "ledger")
+  expect stored_ledger(tab)
     == `{"entries":{"farmer":{"played":["feed"],"was_hinted":false,"is_finished":true,"best":3,"was_helped_later":true,"way":[]}},"latest":"farmer"}`
   tab.click("Try again")
-  expect tab.stored(:local, "ledger")
+  expect stored_ledger(tab)
     == `{"entries":{"farmer":{"played":[],"was_hinted":true,"is_finished":false,"best":3,"was_helped_later":false,"way":[]}},"latest":"farmer"}`
 }
 
 test "a saved word that isn't listed is dropped, and the rest are played" {
   set_time_limit(120s)
   tab = open_blank_tab()
-  tab.store(:local, "ledger", `{"entries":{"knight":{"played":["castle","xq","lance"]}}}`)
+  store_ledger(tab, `{"entries":{"knight":{"played":["castle","xq","lance"]}}}`)
   tab.visit("/?order=knight")
   expect played(tab) == ["castle", "lance"] and figures(tab) == ["2", "6", "7"]
   play(tab, "steed armor")
-  expect tab.name_of(css(".verdict .stars")) == "3 of 3 stars"
+  expect stars(tab) == "3 of 3 stars"
 }
 
 test "saved text that isn't JSON starts every order afresh, and later stars are kept" {
@@ -182,7 +191,7 @@ test "saved text that isn't JSON starts every order afresh, and later stars are 
   expect tab.texts(css(".customer")) == ["— The astronomer"]
   expect stars_in_book(tab) == List.filled(12, 0)
   play(tab, "moon")
-  expect tab.name_of(css(".verdict .stars")) == "3 of 3 stars"
+  expect stars(tab) == "3 of 3 stars"
   tab.reload()
   expect stars_in_book(tab) == [3] + List.filled(11, 0)
 }

@@ -1,5 +1,7 @@
 import test_tabs { BrowserTab, css, open_blank_tab, open_tab, wait }
-import ../playing { advice, area_of, figures, is_marked, mark, play, played, wipe, wipes_left }
+import ../playing {
+  advice, area_of, figures, is_marked, mark, pick, play, played, store_ledger, wipe, wipes_left,
+}
 
 with test_tabs
 
@@ -80,8 +82,7 @@ test "a mark is cleared by another order, and by a fresh bar in any tab" {
   }
 
   mark(tab, "M-P")
-  tab.click("Order book")
-  tab.click(css(".order strong", text: "A longsword"))
+  pick(tab, "A longsword")
   expect not is_marked(tab)
 }
 
@@ -92,7 +93,7 @@ test "a tab that missed the last wipe gets no fourth, and doesn't fire its word"
   tab.type("Word", "moon")
   mark(tab, "M-P")
   newest = `{"entries":{"astronomer":{"played":["no","wipe L-L","wipe Q-Q","wipe N-N"]}}}`
-  tab.store(:local, "ledger", newest, is_heard: false)
+  store_ledger(tab, newest, is_heard: false)
   tab.click(each("Wipe", "Fire"))
   expect advice(tab) == "No wipes are left for this bar."
   expect played(tab) == ["no", "wipe L", "wipe Q", "wipe N"]

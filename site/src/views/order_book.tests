@@ -1,14 +1,11 @@
 import test_tabs { BrowserTab, css, open_blank_tab, open_tab, wait }
-import ../playing { advice, area_of, figures, painted, play }
+import ../playing {
+  advice, area_of, figures, painted, pick, play, played, store_entries, store_ledger,
+}
 
 with test_tabs
 
 fn customer(tab: BrowserTab) -> Text { tab.texts(css(".customer")).join("").replace("— ", "") }
-
-fn pick(tab: BrowserTab, item: Str) {
-  tab.click("Order book")
-  tab.click(css(".order strong", text: item))
-}
 
 test "stars go in the book, and the next order is the next one without any" {
   set_time_limit(120s)
@@ -95,7 +92,7 @@ test "a scrapped order keeps its recipe hidden, and comes round again with its v
   pick(tab, "A telescope ring")
   tab.click("Next order")
   expect customer(tab) == "The farmer" and tab.is_visible("One for the scrap bin")
-  expect tab.texts(css("#played li")) == ["zoo"] and tab.texts(css("#recipe li")) == []
+  expect played(tab) == ["zoo"] and tab.texts(css("#recipe li")) == []
 }
 
 // The page runs as JavaScript, and the tests in ticket.tests don't.
@@ -111,9 +108,10 @@ test "a link that's been shared still opens its pattern" {
 test "bars that the first version saved can still be finished" {
   set_time_limit(120s)
   tab = open_tab("/")
-  walk_in = `"3":{"played":["station"],"was_hinted":true,"is_finished":false,"best":0}`
-  daily = `"2027-01-08":{"played":["cell","crust"],"was_hinted":false,"is_finished":false,"best":1}`
-  tab.store(:local, "ledger", `{"entries":{` + "{walk_in},{daily}" + `},"latest":"3"}`)
+  store_ledger(
+    tab,
+    `{"entries":{"3":{"played":["station"],"was_hinted":true,"is_finished":false,"best":0},"2027-01-08":{"played":["cell","crust"],"was_hinted":false,"is_finished":false,"best":1}},"latest":"3"}`,
+  )
   tab.reload()
   play(tab, "regress")
   expect customer(tab) == "Walk-in no. 3" and tab.is_visible("A perfect match")
@@ -136,8 +134,7 @@ test "a day's order has its own stars, and its copied link names it" {
 test "once every customer has given a star, the next order is a walk-in" {
   set_time_limit(120s)
   tab = open_tab("/")
-  entries = Customer.all[1..].map(served => `"` + served.name + `":{"best":1}`)
-  tab.store(:local, "ledger", `{"entries":{` + entries.join(",") + "}}")
+  store_entries(tab, Customer.all[1..].map(served => (served.name, `{"best":1}`)))
   play(tab, "moon")
   tab.click("Next order")
   expect customer(tab).starts_with("Walk-in no. ") and figures(tab)[0] == "0"
@@ -153,7 +150,7 @@ test "two tabs on one order keep its best stars, and share a second try" {
   second.click("Hand it over")
   expect first.is_visible("One for the scrap bin")
   first.reload()
-  expect first.texts(css("#played li")) == ["zoo"]
+  expect played(first) == ["zoo"]
   first.click("Order book")
   expect first.texts(css("#total")) == ["3 of 36 stars"]
 }
@@ -177,8 +174,7 @@ test "the book leads back to an unfinished bar on every kind of order" {
 
   // These have a customer, yesterday, today, tomorrow, and the first and last walk-ins.
   codes = ["queen", "2027-02-28", "2027-03-01", "2027-03-02", "1", "9999"]
-  entries = codes.map(code => `"` + code + `":{"played":["to"]}`)
-  tab.store(:local, "ledger", `{"entries":{` + entries.join(",") + "}}")
+  store_entries(tab, codes.map(code => (code, `{"played":["to"]}`)))
   tab.visit("/")
   tab.resize(360, 800)
   for code in codes {
@@ -186,6 +182,6 @@ test "the book leads back to an unfinished bar on every kind of order" {
     tab.click("Order book")
     expect not tab.overflows_horizontally(css("dialog"))
     tab.click(css("dialog button", showing: slip.wording().customer))
-    expect tab.address() == "/?order={code}" and tab.texts(css("#played li")) == ["to"]
+    expect tab.address() == "/?order={code}" and played(tab) == ["to"]
   }
 }

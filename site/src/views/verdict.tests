@@ -1,13 +1,13 @@
 import test_tabs { BrowserTab, css, open_blank_tab, open_tab, wait }
 import ../playing {
-  advice, area_of, figures, is_marked, mark, painted, play, played, stars_in_book, take_hint, wipe,
-  wipes_left,
+  advice, area_of, figures, is_marked, mark, painted, play, played, stars, stars_in_book,
+  store_ledger, take_hint, wipe, wipes_left,
 }
 
 with test_tabs
 
 fn verdict(tab: BrowserTab) -> List<Text> {
-  [tab.name_of(css(".verdict .stars"))] + tab.texts(css(".verdict h2, #appraisal"))
+  [stars(tab)] + tab.texts(css(".verdict h2, #appraisal"))
 }
 
 test "a match ends the job by itself, and a word typed after it is ignored" {
@@ -15,7 +15,7 @@ test "a match ends the job by itself, and a word typed after it is ignored" {
   play(tab, "mono zebra")
   expect verdict(tab) == ["3 of 3 stars", "A masterwork", "Every color matches, in 1 word."]
   expect figures(tab) == ["1", "2", "0"]
-  expect tab.texts(css("#played li")) == ["mono"] and tab.count(css("#tally")) == 0
+  expect played(tab) == ["mono"] and tab.count(css("#tally")) == 0
   expect tab.texts(css("#recipe li")) == []
   tab.click("How the customer's bar was made")
   expect tab.texts(css("#recipe li")) == ["moon"]
@@ -90,18 +90,18 @@ test "a hint stays with its order through a fresh bar and a reload, and touches 
   tab.click("Fresh bar")
   tab.reload()
   play(tab, "moon")
-  expect verdict(tab)[0] == "2 of 3 stars"
+  expect stars(tab) == "2 of 3 stars"
   tab.click("Copy result")
   expect tab.copied()?.starts_with("Tempering the Alphabet ★★☆") == true
 
   tab.click("Next order")
   play(tab, "feed")
-  expect verdict(tab)[0] == "3 of 3 stars" and stars_in_book(tab)[..2] == [2, 3]
+  expect stars(tab) == "3 of 3 stars" and stars_in_book(tab)[..2] == [2, 3]
 }
 
 test "opening the customer's words costs a later bar its third star, in any tab" {
   set_time_limit(120s)
-  (opens_words, stars) = each((true, "2 of 3 stars"), (false, "3 of 3 stars"))
+  (opens_words, earned) = each((true, "2 of 3 stars"), (false, "3 of 3 stars"))
   tab = open_tab("/?order=2027-01-08")
   play(tab, "cell")
   tab.click("Hand it over")
@@ -109,7 +109,7 @@ test "opening the customer's words costs a later bar its third star, in any tab"
   tab.click("Try again")
   second = open_tab("/?order=2027-01-08")
   play(second, "cell crust descend")
-  expect verdict(second)[0] == stars
+  expect stars(second) == earned
 }
 
 test "the bar that was finished before the customer's words were opened keeps its grade" {
@@ -118,10 +118,10 @@ test "the bar that was finished before the customer's words were opened keeps it
   play(tab, "feed")
   tab.click("How the customer's bar was made")
   tab.reload()
-  expect verdict(tab)[0] == "3 of 3 stars"
+  expect stars(tab) == "3 of 3 stars"
   tab.click("Try again")
   play(tab, "feed")
-  expect verdict(tab)[0] == "2 of 3 stars" and stars_in_book(tab)[..2] == [0, 3]
+  expect stars(tab) == "2 of 3 stars" and stars_in_book(tab)[..2] == [0, 3]
 }
 
 test "hints alone finish a bar that has left the customer's words, even with reloads" {
@@ -156,7 +156,7 @@ test "a hint with no way to a match offers nothing and is free, and says why" {
     == "No way to a perfect match was found: a letter is overheated. Try a fresh bar."
   tab.click("Fresh bar")
   play(tab, "moon")
-  expect verdict(tab)[0] == "3 of 3 stars"
+  expect stars(tab) == "3 of 3 stars"
 }
 
 test "the price of the customer's words is given first, and the lost star shows while playing" {
@@ -178,7 +178,7 @@ test "the price of the customer's words is given first, and the lost star shows 
 
 test "the verdict and the copied result count the wipes, and the copy doesn't say where they were" {
   set_time_limit(120s)
-  (wipes, stars, tally) =
+  (wipes, earned, tally) =
     each(("M-P", "★★★", "2 words, 1 wipe, par 2"), ("M N-O", "★☆☆", "2 words, 2 wipes, par 2"))
   tab = open_tab("/")
   play(tab, "no")
@@ -188,7 +188,7 @@ test "the verdict and the copied result count the wipes, and the copy doesn't sa
   expect tab.texts(css("#tally")) == [tally]
   tab.click("Copy result")
   lines = (tab.copied() else panic("nothing was copied")).lines()
-  expect lines[0] == "Tempering the Alphabet {stars} {tally}"
+  expect lines[0] == "Tempering the Alphabet {earned} {tally}"
   expect lines[1..3].all(line => line.char_count() == 13)
   expect lines.size == 4 and lines[3].ends_with("/?order=astronomer")
 }
@@ -211,7 +211,7 @@ test "a hint marks its wipe, which is carried out by Wipe or by Fire" {
   tab.click(each("Wipe", "Fire", "Clear the mark"))
   tab.reload()
   follow_hints(tab)
-  expect verdict(tab)[0] == "2 of 3 stars" and played(tab) == ["no", "wipe P", "moo"]
+  expect stars(tab) == "2 of 3 stars" and played(tab) == ["no", "wipe P", "moo"]
 }
 
 test "a hint with no wipe clears the mark, and hints make up for a wipe that they didn't offer" {
@@ -223,19 +223,20 @@ test "a hint with no wipe clears the mark, and hints make up for a wipe that the
   expect tab.value("Word") == "noon" and not is_marked(tab)
   wipe(tab, "N-O")
   follow_hints(tab)
-  expect verdict(tab)[0] == "2 of 3 stars" and played(tab) == ["clock", "wipe N–O", "coo", "noon"]
+  expect stars(tab) == "2 of 3 stars" and played(tab) == ["clock", "wipe N–O", "coo", "noon"]
 }
 
 test "bars, ways and stars that were saved before there was a rag are as they were" {
   set_time_limit(120s)
   tab = open_blank_tab()
-  clockmaker = `"clockmaker":{"played":["clock"],"was_hinted":true,"way":["noon"]}`
-  farmer = `"farmer":{"played":["feed"],"is_finished":true,"best":3}`
-  tab.store(:local, "ledger", `{"entries":{` + "{clockmaker},{farmer}" + "}}")
+  store_ledger(
+    tab,
+    `{"entries":{"clockmaker":{"played":["clock"],"was_hinted":true,"way":["noon"]},"farmer":{"played":["feed"],"is_finished":true,"best":3}}}`,
+  )
   tab.visit("/?order=clockmaker")
   expect played(tab) == ["clock"] and wipes_left(tab) == "3 wipes left"
   follow_hints(tab)
-  expect verdict(tab)[0] == "2 of 3 stars" and played(tab) == ["clock", "noon"]
+  expect stars(tab) == "2 of 3 stars" and played(tab) == ["clock", "noon"]
   tab.visit("/?order=farmer")
   tab.click("Copy result")
   expect tab.copied()?.starts_with("Tempering the Alphabet ★★★ 1 word, par 2\n") == true
