@@ -1,9 +1,112 @@
-// What the page shows and does while Hint is searching.
+// What Hint offers and costs, and then what the page shows and does while it's searching.
 import codec
 import test_tabs { BrowserTab, css, open_tab, wait }
-import ./playing { advice, is_marked, mark, pick, play, played, store_ledger, stored_ledger, wipe }
+import ./playing {
+  advice, follow_hints, is_marked, mark, pick, play, played, stars, stars_in_book, store_ledger,
+  stored_ledger, take_hint, verdict, wipe,
+}
 
 with test_tabs
+
+test "a hint fills the field, and costs the third star even after a reload" {
+  set_time_limit(120s)
+  tab = open_tab("/")
+  tab.click(css("#hint"))
+  expect tab.value("Word") == "moon" and tab.is_focused("Word")
+  tab.reload()
+  play(tab, "moon")
+  expect verdict(tab) == [
+    "2 of 3 stars",
+    "A perfect match",
+    "Every color matches, in 1 word. The third star is gone, since this order has had help.",
+  ]
+}
+
+test "a hint that can't be given is free" {
+  tab = open_tab("/")
+  play(tab, "moons")
+  tab.click(css("#hint"))
+  expect tab.is_visible(
+    "No way to a perfect match was found: a letter is overheated. Try a fresh bar."
+  )
+  expect tab.is_visible("(costs the third star)")
+}
+
+test "a hint with no way to a match offers nothing and is free, and says why" {
+  set_time_limit(120s)
+  tab = open_tab("/")
+  play(tab, "no")
+  for letter in ["L", "Q", "N"] { wipe(tab, letter) }
+  take_hint(tab)
+  expect tab.value("Word") == ""
+  expect advice(tab) == "No way to a perfect match was found. Asking cost nothing."
+  tab.click("Fresh bar")
+  play(tab, "zoo")
+  tab.click(css("#hint"))
+  expect tab.value("Word") == ""
+  expect advice(tab)
+    == "No way to a perfect match was found: a letter is overheated. Try a fresh bar."
+  tab.click("Fresh bar")
+  play(tab, "moon")
+  expect stars(tab) == "3 of 3 stars"
+}
+
+test "a hint stays with its order through a fresh bar and a reload, and touches no other" {
+  set_time_limit(120s)
+  tab = open_tab("/")
+  expect tab.is_disabled("Fresh bar")
+  tab.click(css("#hint"))
+  tab.click("Fresh bar")
+  tab.reload()
+  play(tab, "moon")
+  expect stars(tab) == "2 of 3 stars"
+  tab.click("Copy result")
+  expect tab.copied()?.starts_with("Tempering the Alphabet ★★☆") == true
+
+  tab.click("Next order")
+  play(tab, "feed")
+  expect stars(tab) == "3 of 3 stars" and stars_in_book(tab)[..2] == [2, 3]
+}
+
+test "hints alone finish a bar that has left the customer's words, even with reloads" {
+  set_time_limit(120s)
+  (code, start) = each(("clockmaker", "colon"), ("barber", "snips mortar"))
+  tab = open_tab("/?order={code}")
+  play(tab, start)
+  while tab.is_visible(css("#hint")) {
+    take_hint(tab)
+    offered = tab.value("Word")
+    expect offered != ""
+    tab.reload()
+    play(tab, offered)
+  }
+
+  expect verdict(tab)[..2] == ["2 of 3 stars", "A perfect match"]
+}
+
+test "a hint marks its wipe, which is carried out by Wipe or by Fire" {
+  set_time_limit(120s)
+  tab = open_tab("/")
+  play(tab, "no")
+  take_hint(tab)
+  expect advice(tab) == "With P wiped, MOO would finish the order!"
+  tab.click(each("Wipe", "Fire", "Clear the mark"))
+  tab.reload()
+  follow_hints(tab)
+  expect stars(tab) == "2 of 3 stars" and played(tab) == ["no", "wipe P", "moo"]
+}
+
+test "a hint with no wipe clears the mark, and hints make up for a wipe that they didn't offer" {
+  set_time_limit(120s)
+  tab = open_tab("/?order=clockmaker")
+  play(tab, "clock")
+  mark(tab, "N-O")
+  tab.click(css("#hint"))
+  expect tab.value("Word") == "noon" and not is_marked(tab)
+  wipe(tab, "N-O")
+  follow_hints(tab)
+  expect stars(tab) == "2 of 3 stars" and played(tab) == ["clock", "wipe N–O", "coo", "noon"]
+}
 
 const looking = "Looking for a way…"
 

@@ -22,6 +22,16 @@ pub fn take_hint(tab: BrowserTab) {
   expect becomes_true(2s, () => advice(tab) != "Looking for a way…")
 }
 
+// Fires each hint until the bar is finished.
+pub fn follow_hints(tab: BrowserTab) {
+  tab.set_reduced_motion(true)
+  while tab.is_visible(css("#hint")) {
+    take_hint(tab)
+    expect tab.value("Word") != ""
+    tab.click("Fire")
+  }
+}
+
 // Marks a stretch such as "M-P" or "P".
 pub fn mark(tab: BrowserTab, letters: Str) {
   (from, to) = letters.cut('-')
@@ -69,6 +79,11 @@ pub fn figures(tab: BrowserTab) -> List<Text> { tab.texts(css(".slip dd")) }
 
 // The verdict's stars, as in "2 of 3 stars".
 pub fn stars(tab: BrowserTab) -> Text { tab.name_of(css(".verdict .stars")) }
+
+// The verdict's stars, headline and appraisal.
+pub fn verdict(tab: BrowserTab) -> List<Text> {
+  [stars(tab)] + tab.texts(css(".verdict h2, #appraisal"))
+}
 
 // Each customer's best stars, as the order book shows them.
 pub fn stars_in_book(tab: BrowserTab) -> List<Int> {

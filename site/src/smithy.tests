@@ -1,9 +1,6 @@
 import random
 import test_tabs { css, open_blank_tab, open_tab }
-import ./playing {
-  figures, play, played, stars, stars_in_book, store_entries, store_ledger, stored_ledger,
-  take_hint,
-}
+import ./playing { figures, play, played, stars, stars_in_book, store_entries, store_ledger, stored_ledger, take_hint }
 
 with test_tabs
 

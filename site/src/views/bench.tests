@@ -1,7 +1,5 @@
 import test_tabs { BrowserTab, css, open_blank_tab, open_tab, wait }
-import ../playing {
-  advice, area_of, figures, is_marked, mark, pick, play, played, store_ledger, wipe, wipes_left,
-}
+import ../playing { advice, area_of, figures, is_marked, mark, pick, play, played, store_ledger, wipe, wipes_left }
 
 with test_tabs
 

@@ -1,7 +1,5 @@
 import test_tabs { BrowserTab, css, open_blank_tab, open_tab, wait }
-import ../playing {
-  advice, area_of, figures, painted, pick, play, played, store_entries, store_ledger,
-}
+import ../playing { advice, area_of, figures, painted, pick, play, played, store_entries, store_ledger }
 
 with test_tabs
 

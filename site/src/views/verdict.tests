@@ -1,14 +1,10 @@
-import test_tabs { BrowserTab, css, open_blank_tab, open_tab, wait }
+import test_tabs { css, open_blank_tab, open_tab, wait }
 import ../playing {
-  advice, area_of, figures, is_marked, mark, painted, play, played, stars, stars_in_book,
-  store_ledger, take_hint, wipe, wipes_left,
+  area_of, figures, follow_hints, painted, play, played, stars, stars_in_book, store_ledger,
+  verdict, wipe, wipes_left,
 }
 
 with test_tabs
-
-fn verdict(tab: BrowserTab) -> List<Text> {
-  [stars(tab)] + tab.texts(css(".verdict h2, #appraisal"))
-}
 
 test "a match ends the job by itself, and a word typed after it is ignored" {
   tab = open_tab("/")
@@ -44,30 +40,6 @@ test "a near miss earns a star, even if it's handed over while the torch is lit"
   expect verdict(tab) == ["1 of 3 stars", "Near enough to sell", "Overheated: S."]
 }
 
-test "a hint fills the field, and costs the third star even after a reload" {
-  set_time_limit(120s)
-  tab = open_tab("/")
-  tab.click(css("#hint"))
-  expect tab.value("Word") == "moon" and tab.is_focused("Word")
-  tab.reload()
-  play(tab, "moon")
-  expect verdict(tab) == [
-    "2 of 3 stars",
-    "A perfect match",
-    "Every color matches, in 1 word. The third star is gone, since this order has had help.",
-  ]
-}
-
-test "a hint that can't be given is free" {
-  tab = open_tab("/")
-  play(tab, "moons")
-  tab.click(css("#hint"))
-  expect tab.is_visible(
-    "No way to a perfect match was found: a letter is overheated. Try a fresh bar."
-  )
-  expect tab.is_visible("(costs the third star)")
-}
-
 test "the copied result has the player's bar and a link, and none of the words" {
   tab = open_tab("/")
   play(tab, "moons")
@@ -80,23 +52,6 @@ test "the copied result has the player's bar and a link, and none of the words" 
     "🟫🟪⬜⬜⬜🟨⬜⬜⬜⬜⬜⬜⬜",
   ]
   expect lines.size == 4 and lines[3].ends_with("/?order=astronomer")
-}
-
-test "a hint stays with its order through a fresh bar and a reload, and touches no other" {
-  set_time_limit(120s)
-  tab = open_tab("/")
-  expect tab.is_disabled("Fresh bar")
-  tab.click(css("#hint"))
-  tab.click("Fresh bar")
-  tab.reload()
-  play(tab, "moon")
-  expect stars(tab) == "2 of 3 stars"
-  tab.click("Copy result")
-  expect tab.copied()?.starts_with("Tempering the Alphabet ★★☆") == true
-
-  tab.click("Next order")
-  play(tab, "feed")
-  expect stars(tab) == "3 of 3 stars" and stars_in_book(tab)[..2] == [2, 3]
 }
 
 test "opening the customer's words costs a later bar its third star, in any tab" {
@@ -122,41 +77,6 @@ test "the bar that was finished before the customer's words were opened keeps it
   tab.click("Try again")
   play(tab, "feed")
   expect stars(tab) == "2 of 3 stars" and stars_in_book(tab)[..2] == [0, 3]
-}
-
-test "hints alone finish a bar that has left the customer's words, even with reloads" {
-  set_time_limit(120s)
-  (code, start) = each(("clockmaker", "colon"), ("barber", "snips mortar"))
-  tab = open_tab("/?order={code}")
-  play(tab, start)
-  while tab.is_visible(css("#hint")) {
-    take_hint(tab)
-    offered = tab.value("Word")
-    expect offered != ""
-    tab.reload()
-    play(tab, offered)
-  }
-
-  expect verdict(tab)[..2] == ["2 of 3 stars", "A perfect match"]
-}
-
-test "a hint with no way to a match offers nothing and is free, and says why" {
-  set_time_limit(120s)
-  tab = open_tab("/")
-  play(tab, "no")
-  for letter in ["L", "Q", "N"] { wipe(tab, letter) }
-  take_hint(tab)
-  expect tab.value("Word") == ""
-  expect advice(tab) == "No way to a perfect match was found. Asking cost nothing."
-  tab.click("Fresh bar")
-  play(tab, "zoo")
-  tab.click(css("#hint"))
-  expect tab.value("Word") == ""
-  expect advice(tab)
-    == "No way to a perfect match was found: a letter is overheated. Try a fresh bar."
-  tab.click("Fresh bar")
-  play(tab, "moon")
-  expect stars(tab) == "3 of 3 stars"
 }
 
 test "the price of the customer's words is given first, and the lost star shows while playing" {
@@ -191,39 +111,6 @@ test "the verdict and the copied result count the wipes, and the copy doesn't sa
   expect lines[0] == "Tempering the Alphabet {earned} {tally}"
   expect lines[1..3].all(line => line.char_count() == 13)
   expect lines.size == 4 and lines[3].ends_with("/?order=astronomer")
-}
-
-fn follow_hints(tab: BrowserTab) {
-  tab.set_reduced_motion(true)
-  while tab.is_visible(css("#hint")) {
-    take_hint(tab)
-    expect tab.value("Word") != ""
-    tab.click("Fire")
-  }
-}
-
-test "a hint marks its wipe, which is carried out by Wipe or by Fire" {
-  set_time_limit(120s)
-  tab = open_tab("/")
-  play(tab, "no")
-  take_hint(tab)
-  expect advice(tab) == "With P wiped, MOO would finish the order!"
-  tab.click(each("Wipe", "Fire", "Clear the mark"))
-  tab.reload()
-  follow_hints(tab)
-  expect stars(tab) == "2 of 3 stars" and played(tab) == ["no", "wipe P", "moo"]
-}
-
-test "a hint with no wipe clears the mark, and hints make up for a wipe that they didn't offer" {
-  set_time_limit(120s)
-  tab = open_tab("/?order=clockmaker")
-  play(tab, "clock")
-  mark(tab, "N-O")
-  tab.click(css("#hint"))
-  expect tab.value("Word") == "noon" and not is_marked(tab)
-  wipe(tab, "N-O")
-  follow_hints(tab)
-  expect stars(tab) == "2 of 3 stars" and played(tab) == ["clock", "wipe N–O", "coo", "noon"]
 }
 
 test "bars, ways and stars that were saved before there was a rag are as they were" {
