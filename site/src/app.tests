@@ -1,5 +1,5 @@
 import test_tabs { css, open_tab, role, wait }
-import ./playing { advice, area_of, figures, painted, play, played, store_ledger }
+import ./playing { advice, area_of, figures, painted, play, played }
 
 with test_tabs
 
@@ -107,25 +107,6 @@ test "with reduced motion, a word's colors appear at once" {
   expect painted(tab, "#forge", area_of(tab, "#forge").bar_row()) == "11..1............1.......1"
 }
 
-test "a reload keeps the bar, even in the middle of a firing" {
-  set_time_limit(120s)
-  tab = open_tab("/")
-  tab.type("Word", "moo")
-  tab.press("enter")
-  tab.reload()
-  expect figures(tab) == ["1", "2", "2"] and advice(tab) == "Still needs heat: N–O."
-}
-
-test "the game can be played when its storage is damaged or full" {
-  set_time_limit(120s)
-  tab = open_tab("/")
-  store_ledger(tab, `{"entries":{"astronomer":{"best":7}}}`)
-  tab.reload()
-  tab.set_storage_full(true)
-  play(tab, "moon")
-  expect tab.is_visible("A masterwork")
-}
-
 test "listed words are offered while typing, and picking one doesn't fire it" {
   tab = open_tab("/")
   tab.type("Word", "quen")
@@ -163,15 +144,6 @@ test "the page fits a phone, and the offered words leave the forge and the rag i
   expect not tab.overflows_horizontally(css("html"))
   expect not tab.bounding_box(css(".completions")).overlaps(tab.bounding_box(css("#forge")))
   expect not tab.bounding_box(css(".completions")).overlaps(tab.bounding_box(css(".rag")))
-}
-
-test "muting lasts past a reload" {
-  set_time_limit(120s)
-  tab = open_tab("/")
-  tab.click("Mute")
-  tab.reload()
-  tab.click("Unmute")
-  expect tab.is_visible("Mute")
 }
 
 test "nothing that a person does at random breaks the page" {

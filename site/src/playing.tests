@@ -74,6 +74,8 @@ pub fn played(tab: BrowserTab) -> List<Text> { tab.texts(css("#played li")) }
 
 pub fn advice(tab: BrowserTab) -> Text { tab.texts(css("#advice")).join("") }
 
+pub fn customer(tab: BrowserTab) -> Text { tab.texts(css(".customer")).join("").replace("— ", "") }
+
 // The words played, the par, and how many letters are off.
 pub fn figures(tab: BrowserTab) -> List<Text> { tab.texts(css(".slip dd")) }
 

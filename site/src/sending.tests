@@ -1,6 +1,8 @@
 // Sending a bar to a friend, from one browser to another.
 import test_tabs { BrowserTab, css, open_tab, wait }
-import ./playing { advice, area_of, figures, painted, pick, play, played, stars, stars_in_book, stored_ledger, wipe }
+import ./playing {
+  advice, area_of, figures, painted, pick, play, played, stars, stars_in_book, stored_ledger, wipe,
+}
 
 with test_tabs
 

@@ -23,6 +23,15 @@ test "muting cuts the tune short, and no word rings until it's unmuted"
   expect Speaker.ring.calls.map(call => call.args.word) == ["castle", "steed"]
 }
 
+test "muting lasts past a reload" with test_tabs {
+  set_time_limit(120s)
+  tab = open_tab("/")
+  tab.click("Mute")
+  tab.reload()
+  tab.click("Unmute")
+  expect tab.is_visible("Mute")
+}
+
 test "a wipe hisses, by Wipe or by Fire, unless it's refused or the sound is muted"
     with test_tabs, Speaker = FakeSpeaker {} {
   set_time_limit(120s)

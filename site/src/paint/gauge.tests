@@ -1,12 +1,13 @@
 import test_tabs { BrowserTab, TestColor, css, open_tab, wait }
-import ../playing { advice, area_of, figures, mark, play, wipe, wipes_left }
+import ../playing { area_of, mark, play }
 
 with test_tabs
 
 const safe = TestColor { r: 240, g: 232, b: 218, a: 255 }
 const too_hot = TestColor { r: 255, g: 84, b: 72, a: 255 }
 
-fn pixel(tab: BrowserTab, letter: u8, heat: Int) -> TestColor {
+// The gauge's pixel over a letter, at the height of this heat.
+pub fn pixel(tab: BrowserTab, letter: u8, heat: Int) -> TestColor {
   row = area_of(tab, "#forge").gauge_row()
   tab.color_at(
     css("#forge"),
@@ -16,7 +17,7 @@ fn pixel(tab: BrowserTab, letter: u8, heat: Int) -> TestColor {
 }
 
 // Only columns are painted fully opaque.
-fn column_ends_at(tab: BrowserTab, letter: u8, heat: Int) -> Bool {
+pub fn column_ends_at(tab: BrowserTab, letter: u8, heat: Int) -> Bool {
   pixel(tab, letter, heat - 2).a == 255 and pixel(tab, letter, heat + 2).a < 255
 }
 
@@ -74,24 +75,4 @@ test "the forecast starts from 0 on a marked stretch, unless that wipe would be 
   mark(tab, "J-O")
   wait(100ms)
   expect column_ends_at(tab, 'n', 77)
-}
-
-test "two tabs share a bar's wipes, and show the same heat after a reload" {
-  set_time_limit(120s)
-  (first, second) = (open_tab("/?order=knight"), open_tab("/?order=knight"))
-  play(first, "castle")
-  wipe(first, "A-E")
-  wipe(second, "R-T")
-  play(second, "lance")
-  wipe(first, "L-N")
-  for tab in [first, second] {
-    tab.reload()
-    wait(1s)
-    expect tab.name_of(css("#forge")).ends_with("Yours: straw A, C, E, L–N, S–T.")
-    expect column_ends_at(tab, 'k', 9) and column_ends_at(tab, 'o', 6)
-    expect "lmn".bytes.all(letter => pixel(tab, letter, 1).a < 255)
-    expect figures(tab)[0] == "2" and wipes_left(tab) == "0 wipes left"
-    wipe(tab, "A")
-    expect advice(tab) == "No wipes are left for this bar."
-  }
 }

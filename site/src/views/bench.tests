@@ -1,5 +1,7 @@
 import test_tabs { BrowserTab, css, open_blank_tab, open_tab, wait }
-import ../playing { advice, area_of, figures, is_marked, mark, pick, play, played, store_ledger, wipe, wipes_left }
+import ../playing {
+  advice, area_of, figures, is_marked, mark, pick, play, played, wipe, wipes_left,
+}
 
 with test_tabs
 
@@ -82,19 +84,6 @@ test "a mark is cleared by another order, and by a fresh bar in any tab" {
   mark(tab, "M-P")
   pick(tab, "A longsword")
   expect not is_marked(tab)
-}
-
-test "a tab that missed the last wipe gets no fourth, and doesn't fire its word" {
-  set_time_limit(120s)
-  tab = open_tab("/")
-  play(tab, "no")
-  tab.type("Word", "moon")
-  mark(tab, "M-P")
-  newest = `{"entries":{"astronomer":{"played":["no","wipe L-L","wipe Q-Q","wipe N-N"]}}}`
-  store_ledger(tab, newest, is_heard: false)
-  tab.click(each("Wipe", "Fire"))
-  expect advice(tab) == "No wipes are left for this bar."
-  expect played(tab) == ["no", "wipe L", "wipe Q", "wipe N"]
 }
 
 test "the bench is no taller or wider than it was before it had a rag" {

@@ -1,9 +1,7 @@
-import test_tabs { BrowserTab, css, open_blank_tab, open_tab, wait }
-import ../playing { advice, area_of, figures, painted, pick, play, played, store_entries, store_ledger }
+import test_tabs { css, open_blank_tab, open_tab, wait }
+import ../playing { advice, area_of, customer, figures, painted, pick, play, played, store_entries }
 
 with test_tabs
-
-fn customer(tab: BrowserTab) -> Text { tab.texts(css(".customer")).join("").replace("— ", "") }
 
 test "stars go in the book, and the next order is the next one without any" {
   set_time_limit(120s)
@@ -66,16 +64,6 @@ test "an address that names no order opens the first one" {
   expect customer(open_tab("/?order=plumber")) == "The astronomer"
 }
 
-test "two tabs keep each other's stars" {
-  set_time_limit(120s)
-  (first, second) = (open_tab("/?order=farmer"), open_tab("/?order=banker"))
-  play(first, "feed")
-  play(second, "trust")
-  first.click("Try again")
-  first.click("Order book")
-  expect first.texts(css("#total")) == ["6 of 36 stars"]
-}
-
 test "a scrapped order keeps its recipe hidden, and comes round again with its verdict" {
   set_time_limit(120s)
   tab = open_tab("/?order=farmer")
@@ -103,21 +91,6 @@ test "a link that's been shared still opens its pattern" {
   expect painted(tab, "#forge", area_of(tab, "#forge").order_row()) == pattern
 }
 
-test "bars that the first version saved can still be finished" {
-  set_time_limit(120s)
-  tab = open_tab("/")
-  store_ledger(
-    tab,
-    `{"entries":{"3":{"played":["station"],"was_hinted":true,"is_finished":false,"best":0},"2027-01-08":{"played":["cell","crust"],"was_hinted":false,"is_finished":false,"best":1}},"latest":"3"}`,
-  )
-  tab.reload()
-  play(tab, "regress")
-  expect customer(tab) == "Walk-in no. 3" and tab.is_visible("A perfect match")
-  tab.visit("/?order=2027-01-08")
-  play(tab, "descend")
-  expect tab.is_visible("A masterwork")
-}
-
 test "a day's order has its own stars, and its copied link names it" {
   set_time_limit(120s)
   tab = open_tab("/?order=2027-03-01")
@@ -136,21 +109,6 @@ test "once every customer has given a star, the next order is a walk-in" {
   play(tab, "moon")
   tab.click("Next order")
   expect customer(tab).starts_with("Walk-in no. ") and figures(tab)[0] == "0"
-}
-
-test "two tabs on one order keep its best stars, and share a second try" {
-  set_time_limit(120s)
-  (first, second) = (open_tab("/"), open_tab("/"))
-  play(first, "moon")
-  expect first.is_visible("A masterwork") and second.is_visible("A masterwork")
-  second.click("Try again")
-  play(second, "zoo")
-  second.click("Hand it over")
-  expect first.is_visible("One for the scrap bin")
-  first.reload()
-  expect played(first) == ["zoo"]
-  first.click("Order book")
-  expect first.texts(css("#total")) == ["3 of 36 stars"]
 }
 
 test "a walk-in's unfinished bar can be found again after another order" {

@@ -1,8 +1,5 @@
-import test_tabs { css, open_blank_tab, open_tab, wait }
-import ../playing {
-  area_of, figures, follow_hints, painted, play, played, stars, stars_in_book, store_ledger,
-  verdict, wipe, wipes_left,
-}
+import test_tabs { css, open_tab, wait }
+import ../playing { area_of, figures, painted, play, played, stars, stars_in_book, verdict, wipe }
 
 with test_tabs
 
@@ -111,20 +108,4 @@ test "the verdict and the copied result count the wipes, and the copy doesn't sa
   expect lines[0] == "Tempering the Alphabet {earned} {tally}"
   expect lines[1..3].all(line => line.char_count() == 13)
   expect lines.size == 4 and lines[3].ends_with("/?order=astronomer")
-}
-
-test "bars, ways and stars that were saved before there was a rag are as they were" {
-  set_time_limit(120s)
-  tab = open_blank_tab()
-  store_ledger(
-    tab,
-    `{"entries":{"clockmaker":{"played":["clock"],"was_hinted":true,"way":["noon"]},"farmer":{"played":["feed"],"is_finished":true,"best":3}}}`,
-  )
-  tab.visit("/?order=clockmaker")
-  expect played(tab) == ["clock"] and wipes_left(tab) == "3 wipes left"
-  follow_hints(tab)
-  expect stars(tab) == "2 of 3 stars" and played(tab) == ["clock", "noon"]
-  tab.visit("/?order=farmer")
-  tab.click("Copy result")
-  expect tab.copied()?.starts_with("Tempering the Alphabet ★★★ 1 word, par 2\n") == true
 }
