@@ -1,9 +1,13 @@
 // Steps and questions that the page tests share.
 import json
-import test_tabs { BrowserTab, TestColor, becomes_true, css, wait }
+import test_tabs { BrowserTab, TestColor, becomes_true, css, open_tab, wait }
 import ./paint/color
 import ./paint/layout { Area, Row }
 import ./rules/temper { Temper }
+
+// The links to the friend's piece that MOON makes, and to the one that CASTLE and LANCE make.
+pub const moon_link = "/?order=f-6d6f6f6e-z"
+pub const castle_lance_link = "/?order=f-636173746c65206c616e6365-z"
 
 // Fires the words without a pause, and then waits for the torch to finish.
 pub fn play(tab: BrowserTab, words: Str) {
@@ -42,6 +46,23 @@ pub fn mark(tab: BrowserTab, letters: Str) {
 pub fn wipe(tab: BrowserTab, letters: Str) {
   mark(tab, letters)
   tab.click("Wipe")
+}
+
+// Opens an order, fires the words, and hands the bar over.
+pub fn handed_over(code: Str, words: Str) -> BrowserTab {
+  tab = open_tab("/?order={code}")
+  play(tab, words)
+  tab.click("Hand it over")
+  tab
+}
+
+// Presses Send as an order, and returns the link that's copied, without its origin.
+pub fn send(tab: BrowserTab) -> Text {
+  tab.click("Send as an order")
+  expect tab.is_visible("Copied a link that opens your bar as an order.")
+  link = tab.copied() else panic("nothing was copied")
+  expect link.starts_with("http") and link.words().list().size == 1
+  "/{link.cut_last('/').1 else panic("it has a path")}"
 }
 
 // Opens the book, and picks the customer's card that shows this item.

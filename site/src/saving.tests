@@ -1,7 +1,8 @@
 // What the page saves, and what it does when its storage is full or damaged.
-import test_tabs { css, open_blank_tab, open_tab }
+import test_tabs { open_blank_tab, open_tab }
 import ./playing {
-  advice, figures, play, played, stars, stars_in_book, store_entries, store_ledger, stored_ledger,
+  advice, customer, figures, play, played, stars, stars_in_book, store_entries, store_ledger,
+  stored_ledger,
 }
 
 with test_tabs
@@ -90,7 +91,7 @@ test "saved text that isn't JSON starts every order afresh, and later stars are 
     `{"entries":{"farmer":{"played":["feed"],"is_finished":true,"best":3}`,
   )
   tab.visit("/")
-  expect tab.texts(css(".customer")) == ["— The astronomer"]
+  expect customer(tab) == "The astronomer"
   expect stars_in_book(tab) == List.filled(12, 0)
   play(tab, "moon")
   expect stars(tab) == "3 of 3 stars"

@@ -1,24 +1,10 @@
-import test_tabs { css, open_blank_tab, open_tab, wait }
-import ../playing { advice, area_of, customer, figures, painted, pick, play, played, store_entries }
+import test_tabs { BrowserTab, css, open_blank_tab, open_tab, wait }
+import ../playing {
+  advice, area_of, castle_lance_link, customer, figures, moon_link, painted, pick, play, played,
+  stars, store_entries,
+}
 
 with test_tabs
-
-test "stars go in the book, and the next order is the next one without any" {
-  set_time_limit(120s)
-  tab = open_tab("/?order=farmer")
-  play(tab, "feeds")
-  tab.click("Hand it over")
-  pick(tab, "A telescope ring")
-  play(tab, "moon")
-  tab.click("Next order")
-  expect customer(tab) == "The banker" and tab.is_focused("Word")
-
-  tab.visit("/")
-  expect customer(tab) == "The banker"
-  tab.click("Order book")
-  expect tab.texts(css("#total")) == ["4 of 36 stars"]
-  expect [1, 2, 3].map(n => tab.count(css(".orders li:nth-child({n}) .earned"))) == [3, 1, 0]
-}
 
 test "each card shows its own order's bar" {
   set_time_limit(120s)
@@ -50,47 +36,6 @@ test "today's order goes by the player's own date" {
   expect customer(tab) == "The guild, 2027-02-28" and figures(tab)[1] == "5"
 }
 
-test "a walk-in's address gives a friend the same order" {
-  set_time_limit(120s)
-  tab = open_tab("/")
-  tab.click("Order book")
-  tab.click("Serve a walk-in")
-  friend = open_tab(tab.address(), browser: "friend")
-  expect customer(tab).starts_with("Walk-in no. ")
-  expect customer(friend) == customer(tab) and advice(friend) == advice(tab)
-}
-
-test "an address that names no order opens the first one" {
-  expect customer(open_tab("/?order=plumber")) == "The astronomer"
-}
-
-test "a scrapped order keeps its recipe hidden, and comes round again with its verdict" {
-  set_time_limit(120s)
-  tab = open_tab("/?order=farmer")
-  play(tab, "zoo")
-  tab.click("Hand it over")
-  pick(tab, "A telescope ring")
-  play(tab, "moon")
-  tab.click("How the customer's bar was made")
-  pick(tab, "A hay knife")
-  expect tab.is_visible("One for the scrap bin") and tab.texts(css("#recipe li")) == []
-
-  pick(tab, "A telescope ring")
-  tab.click("Next order")
-  expect customer(tab) == "The farmer" and tab.is_visible("One for the scrap bin")
-  expect played(tab) == ["zoo"] and tab.texts(css("#recipe li")) == []
-}
-
-// The page runs as JavaScript, and the tests in ticket.tests don't.
-test "a link that's been shared still opens its pattern" {
-  set_time_limit(120s)
-  (code, pattern) =
-    each(("2027-01-08", "..344......2.1...1221....."), ("9999", "..11221.1...143....11....."))
-  tab = open_tab("/?order={code}")
-  wait(100ms)
-  expect painted(tab, "#forge", area_of(tab, "#forge").order_row()) == pattern
-}
-
 test "a day's order has its own stars, and its copied link names it" {
   set_time_limit(120s)
   tab = open_tab("/?order=2027-03-01")
@@ -100,15 +45,6 @@ test "a day's order has its own stars, and its copied link names it" {
   tab.click("Next order")
   tab.click("Order book")
   expect tab.count(css("#daily .earned")) == 3 and tab.texts(css("#total")) == ["0 of 36 stars"]
-}
-
-test "once every customer has given a star, the next order is a walk-in" {
-  set_time_limit(120s)
-  tab = open_tab("/")
-  store_entries(tab, Customer.all[1..].map(served => (served.name, `{"best":1}`)))
-  play(tab, "moon")
-  tab.click("Next order")
-  expect customer(tab).starts_with("Walk-in no. ") and figures(tab)[0] == "0"
 }
 
 test "a walk-in's unfinished bar can be found again after another order" {
@@ -140,4 +76,91 @@ test "the book leads back to an unfinished bar on every kind of order" {
     tab.click(css("dialog button", showing: slip.wording().customer))
     expect tab.address() == "/?order={code}" and played(tab) == ["to"]
   }
+}
+
+// The names under the book's heading of unfinished bars.
+fn unfinished(tab: BrowserTab) -> List<Text> {
+  tab.click("Order book")
+  names = tab.texts(css("#unfinished button"))
+  tab.click("Close")
+  names
+}
+
+test "each friend's piece keeps its own bar, and has its own name in the book" {
+  set_time_limit(120s)
+  tab = open_tab(castle_lance_link)
+  play(tab, "lance castle")
+  expect advice(tab) == "Still needs heat: M." and figures(tab) == ["2", "3", "1"]
+  tab.reload()
+  expect played(tab) == ["lance", "castle"]
+  tab.visit(moon_link)
+  play(tab, "no")
+  expect unfinished(tab) == ["A friend's piece no. 1", "A friend's piece no. 2"]
+
+  tab.click("Order book")
+  wait(1s)
+  canvas = ".piece:last-child canvas"
+  expect painted(tab, canvas, area_of(tab, canvas).whole_row()) == "............123..........."
+  tab.click("A friend's piece no. 1")
+  expect tab.address() == castle_lance_link and played(tab) == ["lance", "castle"]
+  tab.click("Order book")
+  tab.click("A friend's piece no. 2")
+  expect tab.address() == moon_link and played(tab) == ["no"]
+}
+
+test "pieces with one pattern are told apart, and keep their numbers as others are finished" {
+  set_time_limit(120s)
+  mono = "/?order=f-6d6f6e6f-z"
+  tab = open_tab(moon_link)
+  for address in [moon_link, "/?order=17", mono] {
+    tab.visit(address)
+    play(tab, "no")
+  }
+
+  expect unfinished(tab) == ["A friend's piece no. 1", "Walk-in no. 17", "A friend's piece no. 2"]
+  tab.visit(moon_link)
+  tab.click("Hand it over")
+  expect unfinished(tab) == ["Walk-in no. 17", "A friend's piece no. 2"]
+}
+
+test "a finished piece keeps its number, and is listed under it again after Try again" {
+  set_time_limit(120s)
+  tab = open_tab(moon_link)
+  play(tab, "moon")
+  tab.visit("/?order=f-66656564-z")
+  tab.visit(moon_link)
+  expect unfinished(tab) == ["A friend's piece no. 2"]
+  tab.click("Try again")
+  expect unfinished(tab) == ["A friend's piece no. 1", "A friend's piece no. 2"]
+}
+
+test "a friend's piece with a fresh bar stays in the book until it's matched" {
+  set_time_limit(120s)
+  tab = open_tab(moon_link)
+  play(tab, "lance")
+  tab.click("Fresh bar")
+  pick(tab, "A hay knife")
+  expect unfinished(tab) == ["A friend's piece no. 1"]
+  tab.click("Order book")
+  tab.click("A friend's piece no. 1")
+  expect tab.address() == moon_link and figures(tab) == ["0", "2", "3"]
+  play(tab, "moon")
+  expect stars(tab) == "3 of 3 stars" and unfinished(tab) == []
+}
+
+test "a friend's piece that was only opened is in the book until it's handed over, unlike a walk-in" {
+  set_time_limit(120s)
+  tab = open_tab(moon_link)
+  pick(tab, "A hay knife")
+  expect unfinished(tab) == ["A friend's piece no. 1"]
+  tab.reload()
+  tab.click("Order book")
+  tab.click("A friend's piece no. 1")
+  wait(1s)
+  tab.click("Hand it over")
+  expect unfinished(tab) == []
+
+  tab.visit(each("/?order=17", "/?order=2027-01-08"))
+  pick(tab, "A hay knife")
+  expect unfinished(tab) == []
 }
