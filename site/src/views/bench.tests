@@ -86,13 +86,13 @@ test "a mark is cleared by another order, and by a fresh bar in any tab" {
   expect not is_marked(tab)
 }
 
-test "the bench is no taller or wider than it was before it had a rag" {
+test "the bench keeps within its height at each window size, and never scrolls sideways" {
   set_time_limit(120s)
   tab = open_tab("/")
   play(tab, "no")
   mark(tab, "M-P")
 
-  // Each window has the height that the bench took in it then.
+  // Each window has the lowest that the bench's last row may reach in it.
   for (width, height, bottom) in [
     (280, 650, 815.0), (320, 700, 786.0), (360, 800, 750.0), (390, 800, 730.0), (671, 800, 691.0),
     (672, 800, 810.0), (844, 390, 641.0), (1024, 700, 685.0), (1280, 800, 785.0),
