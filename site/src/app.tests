@@ -1,5 +1,5 @@
 import test_tabs { css, open_tab, role, wait }
-import ./playing { advice, area_of, figures, painted, play, played }
+import ./playing { advice, area_of, customer, figures, mark, painted, play, played, verdict }
 
 with test_tabs
 
@@ -13,6 +13,22 @@ test "the page opens on the first order, with a bare bar" {
   expect figures(tab) == ["0", "2", "3"]
   expect advice(tab) == "Still needs heat: M–O."
   expect tab.is_focused("Word")
+}
+
+test "the example in README.md plays as it's shown" {
+  set_time_limit(120s)
+  tab = open_tab("/")
+  expect customer(tab) == "The astronomer" and tab.is_visible("A telescope ring")
+  expect figures(tab)[1] == "2"
+  play(tab, "no")
+  expect tab.name_of(css("#forge")) == "Order: straw M; bronze N; purple O. Yours: straw N–O."
+  tab.type("Word", "moon")
+  expect advice(tab) == "Careful: MOON would overheat M–P."
+  mark(tab, "M-P")
+  expect advice(tab) == "With M–P wiped, MOON would finish the order!"
+  tab.click("Fire")
+  wait(4s)
+  expect verdict(tab) == ["3 of 3 stars", "A masterwork", "Every color matches, in 2 words."]
 }
 
 test "words color their own letters, and a fresh bar starts over" {
