@@ -16,9 +16,9 @@ pub type Pattern = List<Temper> where it.size == segment_count
 pub fn letter_at(place: Place) -> Char { Char(u8(place) + 'A') }
 
 // The places that heat spreads to. An end has nowhere to pass one of its shares, so it stands in
-// for its missing neighbor.
-pub fn left_of(place: Place) -> Place { max(place - 1, 0) }
-pub fn right_of(place: Place) -> Place { min(place + 1, segment_count - 1) }
+// for its missing neighbor. These and `rested_heat` are inline for the sake of Hint's inner loop.
+pub inline fn left_of(place: Place) -> Place { max(place - 1, 0) }
+pub inline fn right_of(place: Place) -> Place { min(place + 1, segment_count - 1) }
 
 // Neighboring letters, from `first` to `last`. It can't go round from Z to A.
 pub data Stretch { first: Place, last: Place } where first <= last
@@ -47,7 +47,9 @@ pub fn gain(word: Str, place: Place) -> Int {
 
 // A segment's heat after the pause between two words, given its own and its neighbors' before it.
 // Each passes a fifth of its heat to each neighbor, and then half of all the heat fades.
-pub fn rested_heat(left: Int, own: Int, right: Int) -> Int { (left + 3 * own + right) / (5 * 2) }
+pub inline fn rested_heat(left: Int, own: Int, right: Int) -> Int {
+  (left + 3 * own + right) / (5 * 2)
+}
 
 pub data Segment { heat: Int = 0, peak: Int = 0 }
 
